@@ -1,0 +1,121 @@
+// Reads the text in which a user draws an outline, and perhaps a clump of robots.
+//
+// A cell is two characters wide, and every second line's cells begin one character further left.
+// A drawing then has the same proportions on the table as it has in an editor, and a line of
+// characters that touch, even at their corners, is a line of cells that touch.
+import ./hex { Bounds, Point }
+
+// A robot's messages name its cell in 16 bits.
+pub const max_cells = 1 << 16
+
+const byte_order_mark: [u8; 3] = [0xef, 0xbb, 0xbf]
+
+pub data Drawing {
+  spots: Set<Point>,  // The shape: the outline, the seed's cell and all that they enclose.
+  seed: Point?,
+  robots: List<Point>,  // These are the others. They're outside the shape, and joined to the seed.
+}
+
+// A place in the text. Both numbers start at 1.
+pub data Position { line: Int, column: Int }
+
+Position is Shown {
+  fn text(self) -> LogLine { "line {@line}, column {@column}" }
+}
+
+pub type Problem =
+  | unknown_symbol(Position)
+  | second_seed(Position)
+  | robot_in_shape(Position)
+  | stray_robot(Position)
+  | no_outline
+  | no_seed
+  | shape_in_pieces
+  | too_large
+
+Problem is Shown {
+  fn text(self) -> LogLine {
+    match self {
+      :unknown_symbol(at) => "{at}: expected #, o, S, a period or a space"
+      :second_seed(at) => "{at}: there can only be one seed"
+      :robot_in_shape(at) => "{at}: only the seed may start inside the shape"
+      :stray_robot(at) => "{at}: no chain of touching robots joins this one to the seed"
+      :no_outline => "there's no outline, which is drawn with #"
+      :no_seed => "a clump needs a seed, which is drawn as S where the clump meets the outline"
+      :shape_in_pieces => "the outline and the seed have to be all in one piece"
+      :too_large => "the shape and the clump need a table of more than {max_cells} cells"
+    }
+  }
+}
+
+pub fn parse(text: [u8]) -> Drawing {
+  marks = read_marks(text)
+  if marks.outline.is_empty() { fail Problem.no_outline }
+
+  spots = fill(marks.outline)
+  if hex.flood(spots.key_at(0), point => spots.has(point)).size < spots.size {
+    fail Problem.shape_in_pieces
+  }
+
+  if not marks.robots.is_empty() {
+    seed = marks.seed else fail Problem.no_seed
+    clump = hex.flood(seed, point => marks.robots.has(point))
+    for point, position in marks.robots {
+      if spots.has(point) { fail Problem.robot_in_shape(position) }
+      if not clump.has(point) { fail Problem.stray_robot(position) }
+    }
+  }
+
+  Drawing { spots, seed: marks.seed, robots: marks.robots.keys() }
+}
+
+// The seed counts as a part of the outline.
+type Marks {
+  outline: Set<Point> = Set(),
+  seed: Point? = none,
+  robots: Map<Point, Position> = Map(),
+}
+
+fn read_marks(text: [u8]) -> Marks {
+  var marks = Marks {}, y = 0
+  for line in (text.strip_prefix(byte_order_mark) else text).split('\n') {
+    for at, symbol in line.strip_suffix("\r") else line {
+      point = Point { x: at - (at + y) % 2, y }
+      position = Position { line: y + 1, column: at + 1 }
+      match symbol {
+        ' ' | '.' => {}
+        '#' => marks.outline.add(point)
+        'o' => marks.robots[point] = position
+        'S' => {
+          if marks.seed is not none { fail Problem.second_seed(position) }
+          marks.seed = point
+          marks.outline.add(point)
+        }
+        else => fail Problem.unknown_symbol(position)
+      }
+
+      if marks.outline.size + marks.robots.size > max_cells { fail Problem.too_large }
+    }
+
+    y += 1
+  }
+
+  marks
+}
+
+// Returns the outline and all that it encloses, row by row.
+fn fill(outline: Set<Point>) -> Set<Point> {
+  bounds = Bounds.around(outline.keys(), 1)
+  if bounds.cell_count() > max_cells { fail Problem.too_large }
+
+  corner = Point { x: bounds.left, y: bounds.top }
+  outside = hex.flood(corner, point => bounds.has(point) and not outline.has(point))
+  var spots = Set<Point>()
+  for y in bounds.top..=bounds.bottom {
+    for x in bounds.left..=bounds.right {
+      if (x + y) % 2 == 0 and not outside.has(Point { x, y }) { spots.add(Point { x, y }) }
+    }
+  }
+
+  spots
+}

@@ -1,0 +1,61 @@
+// The geometry of a table of hexagons, which lie in rows like the cells of a honeycomb.
+
+// One of a cell's six sides, counted clockwise: east, southeast, southwest, west, northwest and
+// northeast.
+pub type Side = u8 where it < 6
+
+pub const sides: [Side; 6] = [0, 1, 2, 3, 4, 5]
+
+// A cell's place. y is its row, from the top. x counts half cells, because each row is shifted by
+// half a cell from the last, so x + y is always even.
+pub data Point { x: Int, y: Int }
+
+const steps: [(Int, Int); 6] = [(2, 0), (1, 1), (-1, 1), (-2, 0), (-1, -1), (1, -1)]
+
+pub fn Point.neighbor(self, side: Side) -> Point {
+  (right, down) = steps[side]
+  Point { x: @x + right, y: @y + down }
+}
+
+// Returns all the points that can be reached from `start` through open ones, nearest first.
+pub fn flood(start: Point, is_open: fn(Point) -> Bool) -> Set<Point> {
+  var reached = Set.of([start]), next = 0
+  while next < reached.size {
+    point = reached.key_at(next)
+    for side in sides {
+      if is_open(point.neighbor(side)) { reached.add(point.neighbor(side)) }
+    }
+
+    next += 1
+  }
+
+  reached
+}
+
+// A rectangle, which includes its edges.
+pub data Bounds { left: Int, top: Int, right: Int, bottom: Int }
+
+// Returns the smallest rectangle that holds the points and `margin` more cells on every side. Its
+// top left corner is a cell.
+pub fn Bounds.around(points: [Point], margin: Int) -> Bounds {
+  require points.size > 0
+
+  var left = points[0].x, right = left, top = points[0].y, bottom = top
+  for point in points {
+    (left, right) = (min(left, point.x), max(right, point.x))
+    (top, bottom) = (min(top, point.y), max(bottom, point.y))
+  }
+
+  Bounds {
+    left: left - 2 * margin - (left + top - margin).floor_mod(2),
+    top: top - margin,
+    right: right + 2 * margin,
+    bottom: bottom + margin,
+  }
+}
+
+pub fn Bounds.has(self, point: Point) -> Bool {
+  @left <= point.x <= @right and @top <= point.y <= @bottom
+}
+
+pub fn Bounds.cell_count(self) -> Int { ((@right - @left + 1) * (@bottom - @top + 1)).ceil_div(2) }
