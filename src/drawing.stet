@@ -3,10 +3,7 @@
 // A cell is two characters wide, and every second line's cells begin one character further left.
 // A drawing then has the same proportions on the table as it has in an editor, and a line of
 // characters that touch, even at their corners, is a line of cells that touch.
-import ./hex { Bounds, Point }
-
-// A robot's messages name its cell in 16 bits.
-pub const max_cells = 1 << 16
+import ./hex { Bounds, Point, max_cells }
 
 const byte_order_mark: [u8; 3] = [0xef, 0xbb, 0xbf]
 
@@ -32,6 +29,7 @@ pub type Problem =
   | no_seed
   | shape_in_pieces
   | too_large
+  | clump_given_twice
 
 Problem is Shown {
   fn text(self) -> LogLine {
@@ -44,6 +42,7 @@ Problem is Shown {
       :no_seed => "a clump needs a seed, which is drawn as S where the clump meets the outline"
       :shape_in_pieces => "the outline and the seed have to be all in one piece"
       :too_large => "the shape and the clump need a table of more than {max_cells} cells"
+      :clump_given_twice => "--robots is only for a drawing that has no seed or clump of its own"
     }
   }
 }

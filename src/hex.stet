@@ -1,5 +1,8 @@
 // The geometry of a table of hexagons, which lie in rows like the cells of a honeycomb.
 
+// The largest table. A robot's messages name its cell in 16 bits.
+pub const max_cells = 1 << 16
+
 // One of a cell's six sides, counted clockwise: east, southeast, southwest, west, northwest and
 // northeast.
 pub type Side = u8 where it < 6

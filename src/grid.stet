@@ -1,0 +1,64 @@
+// Numbers the cells of a rectangle row by row, so that whatever is known of them fits in flat
+// arrays.
+//
+// Every row is an odd number of half cells wide. The rows then shift by themselves, and a cell's
+// neighbor on a given side is always the same distance away in the array.
+import ./hex { Bounds, Point, Side }
+
+pub type Cell = u16
+
+pub type Grid {
+  pub readonly bounds: Bounds,
+  pub readonly width: Int,  // in half cells
+  pub readonly height: Int,
+  pub readonly size: Size,
+  pub readonly offsets: [i32; 6],  // what to add to a cell, for its neighbor on each side
+}
+
+// Returns a grid that covers the points and a margin, or none if that takes too many cells.
+pub fn Grid.around(points: [Point], margin: Int) -> Grid? {
+  var bounds = Bounds.around(points, margin)
+  bounds.right += (bounds.right - bounds.left) % 2
+  if bounds.cell_count() > hex.max_cells { return none }
+
+  width = bounds.right - bounds.left + 1
+  southeast = i32((width + 1) / 2)
+  Grid {
+    bounds,
+    width,
+    height: bounds.bottom - bounds.top + 1,
+    size: bounds.cell_count(),
+    offsets: [1, southeast, southeast - 1, -1, -southeast, 1 - southeast],
+  }
+}
+
+pub fn Grid.cell(self, point: Point) -> Cell {
+  require @bounds.has(point)
+
+  Cell(((point.y - @bounds.top) * @width + point.x - @bounds.left) / 2)
+}
+
+pub fn Grid.point(self, cell: Cell) -> Point {
+  half_cells = 2 * Int(cell)
+  Point { x: @bounds.left + half_cells % @width, y: @bounds.top + half_cells / @width }
+}
+
+// The cell mustn't be at the grid's edge.
+pub fn Grid.neighbor(self, cell: Cell, side: Side) -> Cell { Cell(Int(cell) + @offsets[side]) }
+
+test "cells and points agree about who is next to whom" {
+  corner = Point { x: each(-1, 1, 3), y: 1 }
+  grid =
+    Grid.around([corner, Point { x: each(4, 6), y: each(0, 2, 4) }], 1) else panic("it's small")
+  expect grid.bounds.has(grid.point(Cell(grid.size - 1)))
+  expect not grid.bounds.has(grid.point(Cell(grid.size)))
+  for index in 0..grid.size {
+    point = grid.point(Cell(index))
+    expect (point.x + point.y) % 2 == 0 and grid.cell(point) == index
+    for side in hex.sides {
+      if grid.bounds.has(point.neighbor(side)) {
+        expect grid.point(grid.neighbor(Cell(index), side)) == point.neighbor(side)
+      }
+    }
+  }
+}

@@ -1,0 +1,53 @@
+// Sets the table for a run: where the shape is, and where the robots start.
+import ./drawing { Drawing, Problem }
+import ./grid { Cell, Grid }
+import ./hex { Point }
+
+// A walker stays in touch with the shape or the clump, and senses one cell further.
+const margin = 2
+
+pub type RobotCount = Int where 1 <= it <= hex.max_cells
+
+pub data Layout {
+  grid: Grid,
+  shape: List<Bool>,  // for each cell, whether it's one of the shape's spots
+  seed: Cell,
+  clump: List<Cell>,  // the other robots
+}
+
+// If the drawing has no robots, this pours `robot_count` of them, or one for each spot.
+pub fn Layout.new(drawn: Drawing, robot_count: RobotCount?) -> Layout {
+  if drawn.seed is some(seed) {
+    if robot_count is not none { fail Problem.clump_given_twice }
+    return lay_out(drawn.spots.keys(), seed, drawn.robots)
+  }
+
+  spots = drawn.spots.keys()
+  seed = spots.min_by(spot => spot.x) else panic("a drawing has an outline")
+  lay_out(spots, seed, pour(seed, (robot_count else spots.size) - 1))
+}
+
+pub fn Layout.spot_count(self) -> Int { @shape.count(is_spot => is_spot) }
+
+fn lay_out(spots: [Point], seed: Point, clump: [Point]) -> Layout {
+  grid = Grid.around(spots + clump, margin) else fail Problem.too_large
+  var shape = List.filled(grid.size, false)
+  for spot in spots { shape[grid.cell(spot)] = true }
+  Layout { grid, shape, seed: grid.cell(seed), clump: clump.map(point => grid.cell(point)) }
+}
+
+// Returns a hexagon of robots whose east corner touches the seed. The seed is the shape's westmost
+// spot, so they touch no other. If the count leaves the hexagon short, the gap is at its far end.
+fn pour(seed: Point, count: Size) -> List<Point> {
+  var radius = 0
+  while 3 * radius * (radius + 1) + 1 < count { radius += 1 }
+
+  corner = Point { x: seed.x - 2, y: seed.y }
+  hexagon = hex.flood(corner, point => {
+    across = (point.x - (corner.x - 2 * radius)).abs()
+    down = (point.y - corner.y).abs()
+    down <= radius and across + down <= 2 * radius
+  })
+
+  hexagon.keys().first_items(count)
+}
