@@ -9,6 +9,11 @@ pub type Side = u8 where it < 6
 
 pub const sides: [Side; 6] = [0, 1, 2, 3, 4, 5]
 
+// A set of sides, with a bit for each.
+pub type Sides = u8 where it < 64
+
+pub fn only(side: Side) -> Sides { u8(1) << side }
+
 // A cell's place. y is its row, from the top. x counts half cells, because each row is shifted by
 // half a cell from the last, so x + y is always even.
 pub data Point { x: Int, y: Int }
