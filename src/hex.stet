@@ -12,7 +12,18 @@ pub const sides: [Side; 6] = [0, 1, 2, 3, 4, 5]
 // A set of sides, with a bit for each.
 pub type Sides = u8 where it < 64
 
+pub const all_sides: Sides = 63
+
 pub fn only(side: Side) -> Sides { u8(1) << side }
+pub fn has(set: Sides, side: Side) -> Bool { (set & only(side)) != 0 }
+
+pub fn clockwise(side: Side) -> Side {
+  if side == 5 { 0 } else { side + 1 }
+}
+
+pub fn counterclockwise(side: Side) -> Side {
+  if side == 0 { 5 } else { side - 1 }
+}
 
 // A cell's place. y is its row, from the top. x counts half cells, because each row is shifted by
 // half a cell from the last, so x + y is always even.

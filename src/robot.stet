@@ -1,7 +1,10 @@
 // The program that every robot runs. It's given the robot's memory, what the robot senses and the
 // read-only `Program`, and has no way to see the table or another robot.
 import ./grid { Cell, Grid }
-import ./hex { Side, Sides }
+import ./hex { Side, Sides, clockwise, counterclockwise, has, only }
+
+// How often a walker that's held up by another looks for a different way.
+const impatience = 25
 
 pub type Percent = Int where 0 <= it <= 100
 
@@ -15,12 +18,13 @@ pub data Program {
 pub type Phase =
   | asleep   // It hasn't heard anything yet, so it doesn't know where it is.
   | waiting  // It's in the clump.
+  | walking  // It's going clockwise around the others.
   | settled  // It's a part of the shape, for good.
 
 pub data Message { phase: Phase, place: Cell, hops: u16 }
 pub data Heard { side: Side, message: Message }
 pub data Senses { touching: Sides, heard: Heard? }
-pub type Action = listen | send(Message)
+pub type Action = listen | send(Message) | step(Side)
 
 // All of a robot's memory.
 pub type Robot {
@@ -28,6 +32,11 @@ pub type Robot {
   pub readonly place: Cell = 0,  // where it believes that it is
   pub readonly hops: u16 = 0,    // how far it is from the seed, through other robots
   dice: u32,
+
+  // What it has heard from the robots that touch it. Touch alone can't tell them apart.
+  walls: Sides = 0,  // These will stay where they are for as long as it touches them.
+  walkers: Sides = 0,
+  pivot: Side = 0,  // A walker rolls around the robot on this side, which is always a wall.
 }
 
 // `dice` starts the robot's random numbers, and is all that tells one robot from another.
@@ -38,15 +47,45 @@ pub fn Robot.seed(place: Cell, dice: u32) -> Robot { Robot { phase: :settled, pl
 
 // Decides what to do in one round.
 pub fn Robot.act(edit self, senses: Senses, program: Program) -> Action uses nothing {
-  if @phase != :settled and senses.heard is some(heard) { @count_hops(heard, program.grid) }
+  var step: Side? = none
+  match @phase {
+    :asleep | :waiting => @wait(senses, program.grid)
+    :walking => step = @walk(senses)
+    :settled => {}
+  }
 
   // Robots that all sent at once would never hear each other, so each picks its rounds at random.
   if @phase != :asleep and @chance(program.chatter) {
     return :send(Message { phase: @phase, place: @place, hops: @hops })
   }
 
-  :listen
+  if step is some(side) { :step(side) } else { :listen }
 }
+
+// Tells the robot that its step was made. If another robot got there first, it isn't called.
+pub fn Robot.stepped(edit self, side: Side, grid: Grid) {
+  @place = grid.neighbor(@place, side)
+  @pivot = clockwise(@pivot)
+  @walls = 0
+  @walkers = 0
+}
+
+// A robot leaves the clump when it has room, and all that it touches are walls. Each robot's way
+// to the seed leads through walls, and a walker isn't one, so this never cuts the clump in two or
+// takes a walker's pivot away.
+fn Robot.wait(edit self, senses: Senses, grid: Grid) {
+  if senses.heard is some(heard) and is_standing(heard.message) {
+    @count_hops(heard, grid)
+    if @will_be_outlasted(heard) { @walls |= only(heard.side) }
+  }
+
+  if @phase == :waiting and @walls == senses.touching and senses.touching != hex.all_sides {
+    @phase = :walking
+    @pivot = Side(@walls.trailing_zeros())
+  }
+}
+
+fn is_standing(sender: Message) -> Bool { sender.phase is :waiting | :settled }
 
 // A robot is one hop further from the seed than its nearest neighbor is. The first message that it
 // hears also tells it where it is.
@@ -55,7 +94,49 @@ fn Robot.count_hops(edit self, heard: Heard, grid: Grid) {
     @phase = :waiting
     @place = Cell(Int(heard.message.place) - grid.offsets[heard.side])
     @hops = heard.message.hops + 1
+    @walls = 0  // Some of them may now be due to leave before this robot.
   }
+}
+
+// Of two neighbors in the clump, the one that's further from the seed leaves first. In a tie it's
+// the one to the north or west, so that the two always agree.
+fn Robot.will_be_outlasted(self, heard: Heard) -> Bool {
+  sender = heard.message
+  sender.phase == :settled or sender.hops < @hops or (sender.hops == @hops and heard.side < 3)
+}
+
+// Returns the step to take, if there's one.
+fn Robot.walk(edit self, senses: Senses) -> Side? {
+  @walkers &= senses.touching
+  if senses.heard is some(heard) { @note_neighbor(heard) }
+
+  // A wall that's straight ahead becomes the pivot, unless the robot has been walled in.
+  if @walls == hex.all_sides { return none }
+  while has(@walls, @ahead()) { @pivot = @ahead() }
+
+  if not has(senses.touching, @ahead()) { return @ahead() }
+  if has(@walkers, @ahead()) and @chance(impatience) { @cross_over() }
+  none
+}
+
+// The next cell around the pivot, which a walker keeps on its right.
+fn Robot.ahead(self) -> Side { counterclockwise(@pivot) }
+
+fn Robot.note_neighbor(edit self, heard: Heard) {
+  if is_standing(heard.message) {
+    @walls |= only(heard.side)
+    @walkers &= ~only(heard.side)
+  } else {
+    @walkers |= only(heard.side)
+  }
+}
+
+// Two walkers can't pass in a passage that's one cell wide. So one of them takes hold of the
+// opposite wall, which leads back out. Where there's no other wall, this changes nothing.
+fn Robot.cross_over(edit self) {
+  @walls |= only(@pivot)
+  @pivot = @ahead()
+  while not has(@walls, @pivot) { @pivot = @ahead() }
 }
 
 // Rolls the dice, which are a linear congruential generator. Only its top bits are used.

@@ -17,6 +17,8 @@ const sending: u16 = 1 << 8
 // flags have `sending`.
 type Layer { flags: List<u16>, messages: List<Message> }
 
+data Step { robot: Size, side: Side }
+
 pub type Swarm {
   pub readonly program: Program,
   pub readonly robots: List<Robot>,
@@ -24,6 +26,7 @@ pub type Swarm {
   pub readonly round: Int = 0,     // how many rounds have been run
   now: Layer,
   next: Layer,
+  steps: List<Step> = [],  // the steps that robots are trying in this round
 }
 
 pub fn Swarm.new(layout: Layout, chatter: Percent, random_seed: Int) -> Swarm {
@@ -53,9 +56,24 @@ pub fn Swarm.run_round(edit self) {
         @next.flags[cell] = occupied | sending
         @next.messages[cell] = message
       }
+      :step(side) => @steps.push(Step { robot: i, side })
     }
   }
 
+  // A step needs a cell that was empty when the round began, and that nobody has just taken. So a
+  // robot always feels a gap between one neighbor and the next.
+  for step in @steps {
+    from = @cells[step.robot]
+    to = @program.grid.neighbor(from, step.side)
+    if @now.flags[to] == empty and @next.flags[to] == empty {
+      @next.flags[from] = empty
+      @next.flags[to] = occupied
+      @cells[step.robot] = to
+      @robots[step.robot].stepped(step.side, @program.grid)
+    }
+  }
+
+  @steps.clear()
   swap(edit @now, edit @next)
   @round += 1
 }

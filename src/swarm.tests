@@ -29,11 +29,13 @@ test "a message is heard only if it's the only one, by a robot that isn't sendin
   }
 }
 
-test "hop counts and places spread from the seed, around a hole" (random_seed: Int) {
+test "hop counts spread from the seed, around a hole" (random_seed: Int) {
   var swarm = swarm_of("o o o S\n o . o\n  o o", random_seed: random_seed)
   swarm.run_rounds(500)
-  expect swarm.robots.map(robot => robot.hops) == [0, 3, 2, 1, 3, 1, 3, 2]
-  expect swarm.robots.map(robot => robot.place) == swarm.cells
+
+  // A robot may leave before it has heard of the shortest way, but its count is never too low.
+  for i, shortest in [0, 3, 2, 1, 3, 1, 3, 2] { expect swarm.robots[i].hops >= shortest }
+  expect swarm.robots[3].hops == 1 or swarm.robots[5].hops == 1
 }
 
 test "news travels at most one cell in a round" {
@@ -48,4 +50,52 @@ test "a robot whose two neighbors always send at once hears neither" {
   var swarm = swarm_of("o o\n o S\n", chatter: 100)
   swarm.run_rounds(100)
   expect swarm.robots.map(robot => robot.phase) == [:settled, :asleep, :waiting, :waiting]
+}
+
+fn Swarm.points(self) -> List<Point> { @cells.map(cell => @program.grid.point(cell)) }
+
+fn neighbors(point: Point) -> List<Point> { hex.sides.map(side => point.neighbor(side)) }
+
+// Runs a round, and checks the table from above, in points and not in the flat arrays.
+fn Swarm.run_checked_round(edit self) {
+  before = @points()
+  phases = @robots.map(robot => robot.phase)
+  @run_round()
+  after = @points()
+  expect Set.of(after).size == after.size
+
+  var standing = Set<Point>()
+  for i, robot in @robots {
+    expect robot.phase == :asleep or robot.place == @cells[i]
+    if robot.phase is :asleep | :waiting | :settled { standing.add(after[i]) }
+    if phases[i] == :settled { expect robot.phase == :settled }
+    if after[i] != before[i] {
+      expect robot.phase == :walking
+      expect neighbors(before[i]).has(after[i]) and not before.has(after[i])
+    }
+  }
+
+  // Those that stand are in one piece, and the others keep to its edge.
+  expect hex.flood(after[0], point => standing.has(point)).size == standing.size
+  for point in after[1..] {
+    expect neighbors(point).any(neighbor => standing.has(neighbor))
+  }
+}
+
+test "a lone walker circles the seed clockwise" {
+  var swarm = swarm_of("o S")
+  var path: List<Point> = [swarm.points()[1]]
+  while path.size < 7 {
+    swarm.run_checked_round()
+    if swarm.points()[1] != path[path.size - 1] { path.push(swarm.points()[1]) }
+  }
+
+  expect path.map(point => (point.x, point.y))
+    == [(0, 0), (1, -1), (3, -1), (4, 0), (3, 1), (1, 1), (0, 0)]
+}
+
+test "the clump stays in one piece as robots leave it" (random_seed: Int) {
+  var swarm = swarm_of(" o o o\no o o o S\n o . . o\n  o o o", random_seed: random_seed)
+  for _ in 0..400 { swarm.run_checked_round() }
+  expect swarm.robots.any(robot => robot.phase == :walking)
 }
