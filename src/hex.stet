@@ -25,6 +25,21 @@ pub fn counterclockwise(side: Side) -> Side {
   if side == 0 { 5 } else { side - 1 }
 }
 
+// Returns whether the sides are all in a row, as east and southeast are, and east and west aren't.
+pub fn is_one_arc(set: Sides) -> Bool {
+  turned = ((set << 1) | (set >> 5)) & all_sides
+  set == all_sides or (set & ~turned).is_power_of_two()
+}
+
+test is_one_arc {
+  0b000000 => false
+  0b000100 => true
+  0b100011 => true
+  0b001001 => false
+  0b011011 => false
+  0b111111 => true
+}
+
 // A cell's place. y is its row, from the top. x counts half cells, because each row is shifted by
 // half a cell from the last, so x + y is always even.
 pub data Point { x: Int, y: Int }

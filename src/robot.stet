@@ -19,6 +19,7 @@ pub type Phase =
   | asleep   // It hasn't heard anything yet, so it doesn't know where it is.
   | waiting  // It's in the clump.
   | walking  // It's going clockwise around the others.
+  | parking  // It has found a place, and is making sure that no neighbor is settling too.
   | settled  // It's a part of the shape, for good.
 
 pub data Message { phase: Phase, place: Cell, hops: u16 }
@@ -34,8 +35,11 @@ pub type Robot {
   dice: u32,
 
   // What it has heard from the robots that touch it. Touch alone can't tell them apart.
-  walls: Sides = 0,  // These will stay where they are for as long as it touches them.
+  walls: Sides = 0,    // These will stay where they are for as long as it touches them.
+  settled: Sides = 0,  // the walls that are a part of the shape
   walkers: Sides = 0,
+  lowest_hops: u16 = 0,  // the range of the settled neighbors' counts
+  highest_hops: u16 = 0,
   pivot: Side = 0,  // A walker rolls around the robot on this side, which is always a wall.
 }
 
@@ -50,7 +54,7 @@ pub fn Robot.act(edit self, senses: Senses, program: Program) -> Action uses not
   var step: Side? = none
   match @phase {
     :asleep | :waiting => @wait(senses, program.grid)
-    :walking => step = @walk(senses)
+    :walking | :parking => step = @walk(senses, program)
     :settled => {}
   }
 
@@ -67,6 +71,7 @@ pub fn Robot.stepped(edit self, side: Side, grid: Grid) {
   @place = grid.neighbor(@place, side)
   @pivot = clockwise(@pivot)
   @walls = 0
+  @settled = 0
   @walkers = 0
 }
 
@@ -106,13 +111,23 @@ fn Robot.will_be_outlasted(self, heard: Heard) -> Bool {
 }
 
 // Returns the step to take, if there's one.
-fn Robot.walk(edit self, senses: Senses) -> Side? {
+fn Robot.walk(edit self, senses: Senses, program: Program) -> Side? {
   @walkers &= senses.touching
   if senses.heard is some(heard) { @note_neighbor(heard) }
 
   // A wall that's straight ahead becomes the pivot, unless the robot has been walled in.
-  if @walls == hex.all_sides { return none }
-  while has(@walls, @ahead()) { @pivot = @ahead() }
+  while @walls != hex.all_sides and has(@walls, @ahead()) { @pivot = @ahead() }
+
+  if program.shape[@place] {
+    // It can't judge a spot until it has heard from every robot that touches it.
+    if (@walls | @walkers) != senses.touching { return none }
+    if @is_good_spot(program) {
+      @park()
+      return none
+    }
+
+    @phase = :walking
+  }
 
   if not has(senses.touching, @ahead()) { return @ahead() }
   if has(@walkers, @ahead()) and @chance(impatience) { @cross_over() }
@@ -123,11 +138,41 @@ fn Robot.walk(edit self, senses: Senses) -> Side? {
 fn Robot.ahead(self) -> Side { counterclockwise(@pivot) }
 
 fn Robot.note_neighbor(edit self, heard: Heard) {
-  if is_standing(heard.message) {
-    @walls |= only(heard.side)
-    @walkers &= ~only(heard.side)
+  side = only(heard.side)
+  @walkers &= ~side
+  match heard.message.phase {
+    :asleep => {}
+    :waiting => @walls |= side
+    :walking => @walkers |= side
+    :parking => @phase = :walking  // It gives way, and has to hear from that side again.
+    :settled => {
+      hops = heard.message.hops
+      @lowest_hops = if @settled == 0 { hops } else { min(@lowest_hops, hops) }
+      @highest_hops = if @settled == 0 { hops } else { max(@highest_hops, hops) }
+      @walls |= side
+      @settled |= side
+    }
+  }
+}
+
+// The shape grows in layers of equal hop count. A walker goes as far along a layer as it can: until
+// its next step would leave the shape, or it meets a robot of its own layer. It never joins two
+// walls, since that would close off whatever is behind it.
+fn Robot.is_good_spot(self, program: Program) -> Bool {
+  is_leaving_shape = not program.shape[program.grid.neighbor(@place, @ahead())]
+  meets_own_layer = @highest_hops > @lowest_hops
+  hex.is_one_arc(@settled) and hex.is_one_arc(@walls) and (is_leaving_shape or meets_own_layer)
+}
+
+// Two neighbors that settled at once could close a passage between them. So a robot first says that
+// it's parking, and settles once it has heard afresh that each walker beside it is still walking.
+fn Robot.park(edit self) {
+  if @phase == :parking or @walkers == 0 {
+    @phase = :settled
+    @hops = @lowest_hops + 1
   } else {
-    @walkers |= only(heard.side)
+    @phase = :parking
+    @walkers = 0
   }
 }
 

@@ -80,3 +80,29 @@ test "a walker that has been walled in stays still" {
   bench.touching = hex.all_sides
   expect bench.hear(northeast, :settled, 4) == :listen
 }
+
+// A walker on the shape's only spot, with a settled robot to its west and a walker to its east.
+fn bench_on_a_spot() -> Bench {
+  var bench = Bench([west, east])
+  grid = bench.program.grid
+  bench.program.shape[grid.cell(center)] = true
+  bench.robot = Robot { phase: :walking, place: grid.cell(center), pivot: west, dice: 1 }
+  bench
+}
+
+test "a robot settles only once it has heard afresh that its neighbor is walking" {
+  var bench = bench_on_a_spot()
+  expect bench.hear(west, :settled, 4) == :listen and bench.robot.phase == :walking
+  expect bench.hear(east, :walking, 9) == :listen and bench.robot.phase == :parking
+  expect bench.idle() == :listen and bench.robot.phase == :parking
+  expect bench.hear(east, :walking, 9) == :listen and bench.robot.phase == :settled
+  expect bench.robot.hops == 5
+}
+
+test "a robot gives way to a neighbor that's parking, and then won't close the passage" {
+  var bench = bench_on_a_spot()
+  bench.hear(west, :settled, 4)
+  bench.hear(east, :walking, 9)
+  expect bench.hear(east, :parking, 9) == :listen and bench.robot.phase == :walking
+  expect bench.hear(east, :settled, 4) == :step(southwest) and bench.robot.phase == :walking
+}

@@ -24,6 +24,7 @@ pub type Swarm {
   pub readonly robots: List<Robot>,
   pub readonly cells: List<Cell>,  // where each robot really is
   pub readonly round: Int = 0,     // how many rounds have been run
+  pub readonly settled_count: Int = 1,
   now: Layer,
   next: Layer,
   steps: List<Step> = [],  // the steps that robots are trying in this round
@@ -48,6 +49,7 @@ pub fn Swarm.new(layout: Layout, chatter: Percent, random_seed: Int) -> Swarm {
 
 pub fn Swarm.run_round(edit self) {
   @next.flags.fill(empty)
+  var settled_count = 0
   for i, cell in @cells {
     @next.flags[cell] = occupied
     match @robots[i].act(@now.sense(cell, @program.grid), @program) {
@@ -58,6 +60,8 @@ pub fn Swarm.run_round(edit self) {
       }
       :step(side) => @steps.push(Step { robot: i, side })
     }
+
+    settled_count += Int(@robots[i].phase == :settled)
   }
 
   // A step needs a cell that was empty when the round began, and that nobody has just taken. So a
@@ -75,6 +79,7 @@ pub fn Swarm.run_round(edit self) {
 
   @steps.clear()
   swap(edit @now, edit @next)
+  @settled_count = settled_count
   @round += 1
 }
 

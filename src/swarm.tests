@@ -68,12 +68,15 @@ fn Swarm.run_checked_round(edit self) {
   for i, robot in @robots {
     expect robot.phase == :asleep or robot.place == @cells[i]
     if robot.phase is :asleep | :waiting | :settled { standing.add(after[i]) }
+    if robot.phase == :settled { expect @program.shape[@cells[i]] }
     if phases[i] == :settled { expect robot.phase == :settled }
     if after[i] != before[i] {
       expect robot.phase == :walking
       expect neighbors(before[i]).has(after[i]) and not before.has(after[i])
     }
   }
+
+  expect @settled_count == @robots.count(robot => robot.phase == :settled)
 
   // Those that stand are in one piece, and the others keep to its edge.
   expect hex.flood(after[0], point => standing.has(point)).size == standing.size
@@ -98,4 +101,56 @@ test "the clump stays in one piece as robots leave it" (random_seed: Int) {
   var swarm = swarm_of(" o o o\no o o o S\n o . . o\n  o o o", random_seed: random_seed)
   for _ in 0..400 { swarm.run_checked_round() }
   expect swarm.robots.any(robot => robot.phase == :walking)
+}
+
+// Runs until every spot is filled, checking each round.
+fn Swarm.expect_to_fill(edit self) {
+  spot_count = @program.shape.count(is_spot => is_spot)
+  while @settled_count < spot_count and @round < 20_000 { @run_checked_round() }
+  expect @settled_count == spot_count
+}
+
+test "a shape grows in layers, so each hop count is the distance from the seed" (random_seed: Int) {
+  var swarm = swarm_of("  # # #\n #     #\n#       #\n #     #\n  # # #", random_seed: random_seed)
+  swarm.expect_to_fill()
+  seed = swarm.points()[0]
+  for i, point in swarm.points() {
+    down = (point.y - seed.y).abs()
+    expect swarm.robots[i].hops == max(down, (down + point.x - seed.x) / 2)
+  }
+}
+
+test "a stencil's gap is left open, and traps nobody" (random_seed: Int) {
+  var swarm = swarm_of("  # # #\n #     #\n#\n #     #\n  # # #", random_seed: random_seed)
+  swarm.expect_to_fill()
+}
+
+// The track of a pen that makes these strokes, each two cells long.
+type Strokes = List<Side> where it.size <= 16
+
+fn scribble(strokes: Strokes) -> Text {
+  var pen = Point { x: 64, y: 32 }
+  var lines = List.filled(65, List.filled(129, u8(' ')))
+  lines[pen.y][pen.x] = '#'
+  for side in strokes {
+    for _ in 0..2 {
+      pen = pen.neighbor(side)
+      lines[pen.y][pen.x] = '#'
+    }
+  }
+
+  lines.map(line => line.utf8_lossy()).join("\n")
+}
+
+type SpareCount = Int where 0 <= it <= 20
+
+test "any scribble is filled, with or without spare robots" (
+  strokes: Strokes,
+  spare: SpareCount,
+  random_seed: Int,
+) {
+  set_time_limit(120s)
+  drawn = drawing.parse(scribble(strokes))
+  var swarm = Swarm.new(Layout.new(drawn, drawn.spots.size + spare), 25, random_seed)
+  swarm.expect_to_fill()
 }
