@@ -20,6 +20,11 @@ Position is Shown {
   fn text(self) -> LogLine { "line {@line}, column {@column}" }
 }
 
+// Returns where a cell's first character is. On every second line, the first cell has only one.
+pub fn position(point: Point) -> Position {
+  Position { line: point.y + 1, column: max(point.x, 0) + 1 }
+}
+
 pub type Problem =
   | unknown_symbol(Position)
   | second_seed(Position)
@@ -59,9 +64,9 @@ pub fn parse(text: [u8]) -> Drawing {
   if not marks.robots.is_empty() {
     seed = marks.seed else fail Problem.no_seed
     clump = hex.flood(seed, point => marks.robots.has(point))
-    for point, position in marks.robots {
-      if spots.has(point) { fail Problem.robot_in_shape(position) }
-      if not clump.has(point) { fail Problem.stray_robot(position) }
+    for point, at in marks.robots {
+      if spots.has(point) { fail Problem.robot_in_shape(at) }
+      if not clump.has(point) { fail Problem.stray_robot(at) }
     }
   }
 
@@ -80,17 +85,17 @@ fn read_marks(text: [u8]) -> Marks {
   for line in (text.strip_prefix(byte_order_mark) else text).split('\n') {
     for at, symbol in line.strip_suffix("\r") else line {
       point = Point { x: at - (at + y) % 2, y }
-      position = Position { line: y + 1, column: at + 1 }
+      here = Position { line: y + 1, column: at + 1 }
       match symbol {
         ' ' | '.' => {}
         '#' => marks.outline.add(point)
-        'o' => marks.robots[point] = position
+        'o' => marks.robots[point] = here
         'S' => {
-          if marks.seed is not none { fail Problem.second_seed(position) }
+          if marks.seed is not none { fail Problem.second_seed(here) }
           marks.seed = point
           marks.outline.add(point)
         }
-        else => fail Problem.unknown_symbol(position)
+        else => fail Problem.unknown_symbol(here)
       }
 
       if marks.outline.size + marks.robots.size > max_cells { fail Problem.too_large }

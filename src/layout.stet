@@ -27,8 +27,6 @@ pub fn Layout.new(drawn: Drawing, robot_count: RobotCount?) -> Layout {
   lay_out(spots, seed, pour(seed, (robot_count else spots.size) - 1))
 }
 
-pub fn Layout.spot_count(self) -> Int { @shape.count(is_spot => is_spot) }
-
 fn lay_out(spots: [Point], seed: Point, clump: [Point]) -> Layout {
   grid = Grid.around(spots + clump, margin) else fail Problem.too_large
   var shape = List.filled(grid.size, false)

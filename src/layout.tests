@@ -7,7 +7,7 @@ test "a drawn clump starts where it was drawn" {
   expect layout.grid.point(layout.seed) == Point { x: 2, y: 0 }
   expect layout.clump.map(cell => layout.grid.point(cell))
     == [Point { x: 0, y: 0 }, Point { x: 1, y: 1 }]
-  expect layout.spot_count() == 2 and layout.shape[layout.seed]
+  expect layout.shape.count(is_spot => is_spot) == 2 and layout.shape[layout.seed]
 }
 
 test "there's a robot for each spot, unless a count is given" {

@@ -11,10 +11,67 @@ fn refusal(message: Str) -> CommandResult {
   CommandResult { exit_code: 2, stderr: "swarm: {message}\n" }
 }
 
-test "a drawing comes from a file or from standard input" with scenarios {
+test "a finished swarm exits with 0" with scenarios {
   with_tool(() => {
-    expect run_command("ring") == CommandResult { stdout: "7 spots, 7 robots\n" }
-    expect run_command("-", input: ring) == run_command("ring")
+    stdout = """
+        @ @
+       S @ @
+        @ @
+
+      Finished in round 238.
+      Spots filled: 7 of 7
+      Robots left over: 0
+
+      """
+    expect run_command("ring") == CommandResult { stdout }
+    expect run_command("-", input: ring) == CommandResult { stdout }
+    expect run_command("ring --random-seed 2").stdout != stdout
+  })
+}
+
+test "too few robots leave spots unfilled" with scenarios {
+  with_tool(() => {
+    stdout = """
+        @ _
+       S @ _
+        @ _
+
+      Unfinished: the robots ran out in round 93.
+      Spots filled: 4 of 7
+      Robots left over: 0
+      Unfilled spots, by their places in the drawing:
+        line 1, column 5
+        line 2, column 6
+        line 3, column 5
+
+      """
+    expect run_command("ring --robots 4") == CommandResult { exit_code: 1, stdout }
+  })
+}
+
+test "a jammed swarm is unfinished" with scenarios {
+  with_tool(() => {
+    stdout = """
+          o   _ _
+       o o o S _ _
+        o o   _ _
+
+      Unfinished: jammed. No robot settled from round 1 to 500.
+      Spots filled: 1 of 7
+      Robots left over: 6
+      Unfilled spots, by their places in the drawing:
+        line 1, columns 3, 5
+        line 2, columns 4, 6
+        line 3, columns 3, 5
+
+      """
+    expect run_command("ring --chatter 0 --patience 500") == CommandResult { exit_code: 1, stdout }
+  })
+}
+
+test "a seed alone fills a shape of one spot" with scenarios {
+  with_tool(() => {
+    expect run_command("-", input: "#").stdout.starts_with("S\n\nFinished in round 0.\n")
   })
 }
 
@@ -23,6 +80,7 @@ test "bad input exits with 2" with scenarios {
     expect run_command("missing") == refusal("\"missing\": no such file or folder")
     expect run_command("-", input: "# x")
       == refusal("line 1, column 3: expected #, o, S, a period or a space")
+    expect run_command("ring --chatter 101").exit_code == 2
     expect run_command("- --robots 5", input: "o S #")
       == refusal("--robots is only for a drawing that has no seed or clump of its own")
   })

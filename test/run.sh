@@ -1,6 +1,16 @@
 #!/bin/sh
-# Runs the built program, $PROGRAM, in an empty folder.
+# Runs the built program, $PROGRAM, on the sample shapes. It starts in an empty folder.
 set -eu
+shapes=$(dirname "$0")/../shapes
 
-printf '  # #\n #   #\n  # #\n' | "$PROGRAM" - > report
-grep -q '7 spots' report
+"$PROGRAM" "$shapes/star.txt" > report
+grep -qx 'Spots filled: 1,000 of 1,000' report
+
+"$PROGRAM" "$shapes/heart.txt" > report
+grep -q '^Finished' report
+
+# A radio that's always busy jams the swarm.
+code=0
+"$PROGRAM" "$shapes/heart.txt" --chatter 100 > report || code=$?
+test "$code" = 1
+grep -q '^Unfinished: jammed' report

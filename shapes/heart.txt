@@ -1,0 +1,17 @@
+o o o o o o o o o o o o             # # # #           # # # #
+ o o o o o o o o o o o o         # #       # #     # #       # #
+o o o o o o o o o o o o o       #             #   #             #
+ o o o o o o o o o o o o o     #               # #               #
+o o o o o o o o o o o o o o   #                                   #
+ o o o o o o o o o o o o o o   #                                 #
+o o o o o o o o o o o o o o o S                                   #
+ o o o o o o o o o o o o o o   #                                 #
+o o o o o o o o o o o o o o     #                               #
+ o o o o o o o o o o o o o       # #                         # #
+o o o o o o o o o o o o o           #                       #
+ o o o o o o o o o o o o             # #                 # #
+o o o o o o o o o o o o                 #               #
+ o o o o o o o o o o o                   # #         # #
+o o o o o o o o o o o                       # #   # #
+ o o o o o o o o o o                           # #
+  o o o o o o o o o                             #

@@ -1,0 +1,52 @@
+                                            #
+                                           # #
+                                            #
+                                           # #
+                                          #   #
+                                         #     #
+                                        #       #
+                                       #         #
+                                      #           #
+                                     #             #
+                                      #           #
+                                     #             #
+                                    #               #
+                                   #                 #
+                                  #                   #
+                                 #                     #
+                                #                       #
+                               #                         #
+                        # # # #                           # # # #
+         # # # # # # # #                                         # # # # # # # #
+# # # # #                                                                       # # # # #
+ #                                                                                     #
+  #                                                                                   #
+   # #                                                                             # #
+      #                                                                           #
+       # #                                                                     # #
+          #                                                                   #
+           # #                                                             # #
+              #                                                           #
+               # #                                                     # #
+                  #                                                   #
+                   # #                                             # #
+                      #                                           #
+                       #                                         #
+                      #                                           #
+                     #                                             #
+                      #                                           #
+                     #                                             #
+                    #                                               #
+                     #                                             #
+                    #                                               #
+                   #                                                 #
+                    #                     # # #                     #
+                   #                   # #     # #                   #
+                  #                 # #           # #                 #
+                   #             # #                 # #             #
+                  #           # #                       # #           #
+                 #         # #                             # #         #
+                  #     # #                                   # #     #
+                 #   # #                                         # #   #
+                # # #                                               # # #
+               # #                                                     # #

@@ -1,0 +1,72 @@
+// Watches a swarm from above, and decides when its run is over. The robots never hear of this.
+import ./grid { Cell }
+import ./hex
+import ./layout { Layout }
+import ./swarm { Swarm }
+
+// A step usually takes 10 to 30 rounds, so this leaves time for several laps.
+const patience_per_edge_cell = 200
+
+pub type Rounds = Int where it >= 1
+
+pub type Verdict = finished | out_of_robots | jammed
+
+pub data Outcome {
+  verdict: Verdict,
+  unfilled: List<Cell>,  // the spots with no settled robot, row by row
+  last_settling: Int,    // the last round in which a robot settled
+}
+
+// Returns how many rounds to wait for the next robot to settle. The longest fair wait is for a lone
+// walker that goes all the way around the clump and the shape.
+pub fn default_patience(layout: Layout) -> Rounds {
+  var is_solid = copy layout.shape
+  for cell in layout.clump { is_solid[cell] = true }
+
+  var open_sides = 0
+  for cell, solid in is_solid {
+    if solid {
+      open_sides += hex.sides.count(side => not is_solid[layout.grid.neighbor(Cell(cell), side)])
+    }
+  }
+
+  patience_per_edge_cell * open_sides / 2
+}
+
+// Runs rounds until the shape is full, no robots are left, or none has settled for `patience`
+// rounds. It calls `watch` before each one.
+pub fn run<E>(edit swarm: Swarm, patience: Rounds, watch: fn(Swarm) fails E) -> Outcome {
+  goal = min(swarm.robots.size, swarm.program.shape.count(is_spot => is_spot))
+  var last_settling = swarm.round
+  while swarm.settled_count < goal and swarm.round - last_settling < patience {
+    watch(swarm)
+    settled_before = swarm.settled_count
+    swarm.run_round()
+    if swarm.settled_count > settled_before { last_settling = swarm.round }
+  }
+
+  judge(swarm, last_settling)
+}
+
+// This goes by where the robots really are, and not by their count.
+fn judge(swarm: Swarm, last_settling: Int) -> Outcome {
+  var is_unfilled = copy swarm.program.shape
+  for i, robot in swarm.robots {
+    if robot.phase == :settled { is_unfilled[swarm.cells[i]] = false }
+  }
+
+  var unfilled = List<Cell>()
+  for cell in 0..is_unfilled.size {
+    if is_unfilled[cell] { unfilled.push(Cell(cell)) }
+  }
+
+  verdict: Verdict = if unfilled.is_empty() {
+    :finished
+  } else if swarm.robots.all(robot => robot.phase == :settled) {
+    :out_of_robots
+  } else {
+    :jammed
+  }
+
+  Outcome { verdict, unfilled, last_settling }
+}
