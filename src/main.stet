@@ -1,11 +1,12 @@
 // swarm DRAWING [OPTIONS]
 //
-// Reads a drawing, runs a swarm on it, and reports how that ended.
+// Reads a drawing, runs a swarm on it, films it, and reports how it ended.
 import cli
 import io
+import ./animation { Camera }
 import ./drawing
 import ./layout { Layout, RobotCount }
-import ./referee { Rounds }
+import ./referee { Outcome, Rounds }
 import ./report
 import ./robot { Percent }
 import ./swarm { Swarm }
@@ -17,28 +18,62 @@ const exit_output_lost: u8 = 3
 // Simulates a swarm of robots that forms a drawn shape.
 data Options {
   drawing: cli.FileOrDash,  // a text file with an outline drawn in #, or - for standard input
+  out: cli.File?,           // save the animation here, as a GIF
+  interval: Rounds?,        // show every Nth round (default: start slowly, and speed up)
   robots: RobotCount?,      // how many robots to pour (default: one for each spot)
   chatter: Percent = 25,    // the percentage of rounds in which a robot sends
   random_seed: Int = 1,     // another number gives another run
   patience: Rounds?,        // call it a jam if no robot settles for N rounds (default: a few laps)
+} where interval is none or out is not none, "--every needs --out"
+
+Options is cli.Cli {
+  drawing as "DRAWING", out as "-o --out", interval as "--every"
 }
 
-Options is cli.Cli { drawing as "DRAWING" }
-
 fn read_layout(options: Options) -> Layout {
+  if would_overwrite_drawing(options) { fail cli.invalid("swarm", "--out is the drawing itself") }
+
   text = io.reader_or_stdin(options.drawing.path()).read_all()
   Layout.new(drawing.parse(text), options.robots)
+}
+
+fn would_overwrite_drawing(options: Options) -> Bool {
+  options.out is some(out)
+    and options.drawing.path() is some(path)
+    and io.is_same_file(out.path(), path)
+}
+
+fn film(edit swarm: Swarm, patience: Rounds, interval: Rounds?, path: Path) -> Outcome {
+  var camera = Camera.new(swarm, interval), outcome: Outcome? = none
+  io.save_with(path, add => {
+    add(camera.header())
+    ended = referee.run(edit swarm, patience, now => {
+      if camera.frame(now) is some(frame) { add(frame) }
+    })
+
+    add(camera.ending(swarm, ended))
+    outcome = ended
+  })
+
+  outcome else panic("a saved film has an ending")
+}
+
+fn run(options: Options, start: Layout) -> Outcome {
+  var swarm = Swarm.new(start, options.chatter, options.random_seed)
+  patience = options.patience else referee.default_patience(start)
+  outcome = if options.out is some(out) {
+    film(edit swarm, patience, options.interval, out.path())
+  } else {
+    referee.run(edit swarm, patience, _ => {})
+  }
+
+  io.write_stdout(report.describe(swarm, outcome))
+  outcome
 }
 
 fn main() -> u8 {
   options = cli.read<Options>("swarm") catch e { return cli.report(e) }
   start = read_layout(options) catch e { return io.report(exit_bad_input, "swarm: {e}") }
-
-  var swarm = Swarm.new(start, options.chatter, options.random_seed)
-  outcome = referee.run(edit swarm, options.patience else referee.default_patience(start), _ => {})
-  io.write_stdout(report.describe(swarm, outcome)) catch e {
-    return io.report(exit_output_lost, "swarm: {e}")
-  }
-
+  outcome = run(options, start) catch e { return io.report(exit_output_lost, "swarm: {e}") }
   if outcome.verdict == :finished { 0 } else { exit_unfinished }
 }

@@ -1,5 +1,6 @@
 // These tests run the real main on a simulated machine.
-import server/scenarios { CommandResult, run_command }
+import server/scenarios { CommandResult, read_file, read_file_bytes, run_command }
+import ./gif_reader { read_gif }
 
 const ring = "  # #\n #   #\n  # #\n"
 
@@ -83,5 +84,24 @@ test "bad input exits with 2" with scenarios {
     expect run_command("ring --chatter 101").exit_code == 2
     expect run_command("- --robots 5", input: "o S #")
       == refusal("--robots is only for a drawing that has no seed or clump of its own")
+  })
+}
+
+test "filming doesn't change the run, and the film has every Nth round and the last"
+    with scenarios {
+  set_time_limit(120s)
+  with_tool(() => {
+    expect run_command("ring -o ring.gif --every 100") == run_command("ring")
+    movie = read_gif(read_file_bytes("ring.gif") else panic("no film was saved"))
+    expect movie.frames.map(frame => frame.delay) == [100, 5, 5, 400]
+    for i in 1..4 { expect movie.frames[i].pixels != movie.frames[i - 1].pixels }
+  })
+}
+
+test "a film that can't be saved is reported, and the drawing is never overwritten" with scenarios {
+  with_tool(() => {
+    expect run_command("ring -o missing/ring.gif").exit_code == 3
+    expect run_command("ring -o ./ring").exit_code == 2 and read_file("ring") == ring
+    expect run_command("ring --every 5").exit_code == 2
   })
 }

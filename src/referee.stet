@@ -14,7 +14,6 @@ pub type Verdict = finished | out_of_robots | jammed
 pub data Outcome {
   verdict: Verdict,
   unfilled: List<Cell>,  // the spots with no settled robot, row by row
-  last_settling: Int,    // the last round in which a robot settled
 }
 
 // Returns how many rounds to wait for the next robot to settle. The longest fair wait is for a lone
@@ -36,20 +35,17 @@ pub fn default_patience(layout: Layout) -> Rounds {
 // Runs rounds until the shape is full, no robots are left, or none has settled for `patience`
 // rounds. It calls `watch` before each one.
 pub fn run<E>(edit swarm: Swarm, patience: Rounds, watch: fn(Swarm) fails E) -> Outcome {
-  goal = min(swarm.robots.size, swarm.program.shape.count(is_spot => is_spot))
-  var last_settling = swarm.round
-  while swarm.settled_count < goal and swarm.round - last_settling < patience {
+  goal = min(swarm.robots.size, swarm.program.spot_count())
+  while swarm.settled_count < goal and swarm.round - swarm.last_settling < patience {
     watch(swarm)
-    settled_before = swarm.settled_count
     swarm.run_round()
-    if swarm.settled_count > settled_before { last_settling = swarm.round }
   }
 
-  judge(swarm, last_settling)
+  judge(swarm)
 }
 
 // This goes by where the robots really are, and not by their count.
-fn judge(swarm: Swarm, last_settling: Int) -> Outcome {
+fn judge(swarm: Swarm) -> Outcome {
   var is_unfilled = copy swarm.program.shape
   for i, robot in swarm.robots {
     if robot.phase == :settled { is_unfilled[swarm.cells[i]] = false }
@@ -68,5 +64,5 @@ fn judge(swarm: Swarm, last_settling: Int) -> Outcome {
     :jammed
   }
 
-  Outcome { verdict, unfilled, last_settling }
+  Outcome { verdict, unfilled }
 }

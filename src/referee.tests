@@ -4,31 +4,30 @@ import ./robot { Percent }
 
 const ring = "  # #\n #   #\n  # #"
 
-// Returns the outcome, and the number of rounds that were run.
 fn outcome_of(
   text: Str,
   robots: RobotCount?,
   chatter: Percent = 25,
   random_seed: Int = 1,
-) -> (Outcome, Int) {
+) -> (Outcome, Swarm) {
   layout = Layout.new(drawing.parse(text), robots)
   var swarm = Swarm.new(layout, chatter, random_seed)
   outcome = run(edit swarm, default_patience(layout), _ => {})
-  (outcome, swarm.round)
+  (outcome, swarm)
 }
 
 test "a run ends as soon as the shape is full or the robots are used up" (random_seed: Int) {
   for robots in 1..=10 {
-    (outcome, rounds) = outcome_of(ring, robots, random_seed: random_seed)
+    (outcome, swarm) = outcome_of(ring, robots, random_seed: random_seed)
     expect outcome.verdict == if robots < 7 { Verdict.out_of_robots } else { Verdict.finished }
-    expect outcome.unfilled.size == max(7 - robots, 0) and outcome.last_settling == rounds
+    expect outcome.unfilled.size == max(7 - robots, 0) and swarm.last_settling == swarm.round
   }
 }
 
 test "robots that never send, or never listen, are jammed" {
-  (outcome, rounds) = outcome_of("o o S # #", none, chatter: each(0, 100))
+  (outcome, swarm) = outcome_of("o o S # #", none, chatter: each(0, 100))
   expect outcome.verdict == :jammed and outcome.unfilled.size == 2
 
   // Five cells in a row have 22 open sides.
-  expect outcome.last_settling == 0 and rounds == 2200
+  expect swarm.last_settling == 0 and swarm.round == 2200
 }

@@ -34,7 +34,7 @@ fn summary(swarm: Swarm, outcome: Outcome) -> Text {
   headline = match outcome.verdict {
     :finished => "Finished in round {round}."
     :out_of_robots => "Unfinished: the robots ran out in round {round}."
-    :jammed => "Unfinished: jammed. No robot settled from round {(outcome.last_settling + 1).with_commas()} to {round}."
+    :jammed => "Unfinished: jammed. No robot settled from round {(swarm.last_settling + 1).with_commas()} to {round}."
   }
 
   spot_count = swarm.settled_count + outcome.unfilled.size

@@ -15,6 +15,8 @@ pub data Program {
   chatter: Percent,   // how often a robot sends a message
 }
 
+pub fn Program.spot_count(self) -> Int { @shape.count(is_spot => is_spot) }
+
 pub type Phase =
   | asleep   // It hasn't heard anything yet, so it doesn't know where it is.
   | waiting  // It's in the clump.

@@ -25,6 +25,7 @@ pub type Swarm {
   pub readonly cells: List<Cell>,  // where each robot really is
   pub readonly round: Int = 0,     // how many rounds have been run
   pub readonly settled_count: Int = 1,
+  pub readonly last_settling: Int = 0,  // the last round in which a robot settled
   now: Layer,
   next: Layer,
   steps: List<Step> = [],  // the steps that robots are trying in this round
@@ -79,8 +80,9 @@ pub fn Swarm.run_round(edit self) {
 
   @steps.clear()
   swap(edit @now, edit @next)
-  @settled_count = settled_count
   @round += 1
+  if settled_count > @settled_count { @last_settling = @round }
+  @settled_count = settled_count
 }
 
 fn Layer.new(size: Size) -> Layer {

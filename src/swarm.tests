@@ -105,7 +105,7 @@ test "the clump stays in one piece as robots leave it" (random_seed: Int) {
 
 // Runs until every spot is filled, checking each round.
 fn Swarm.expect_to_fill(edit self) {
-  spot_count = @program.shape.count(is_spot => is_spot)
+  spot_count = @program.spot_count()
   while @settled_count < spot_count and @round < 20_000 { @run_checked_round() }
   expect @settled_count == spot_count
 }

@@ -6,8 +6,10 @@ shapes=$(dirname "$0")/../shapes
 "$PROGRAM" "$shapes/star.txt" > report
 grep -qx 'Spots filled: 1,000 of 1,000' report
 
-"$PROGRAM" "$shapes/heart.txt" > report
+"$PROGRAM" "$shapes/heart.txt" -o heart.gif > report
 grep -q '^Finished' report
+test "$(head -c 6 heart.gif)" = GIF89a
+test "$(tail -c 1 heart.gif)" = ';'
 
 # A radio that's always busy jams the swarm.
 code=0
