@@ -154,3 +154,78 @@ test "any scribble is filled, with or without spare robots" (
   var swarm = Swarm.new(Layout.new(drawn, drawn.spots.size + spare), 25, random_seed)
   swarm.expect_to_fill()
 }
+
+// A plain version of the table, which has points and maps in place of flat arrays. Only the robots'
+// own program is shared.
+type Model { robots: List<Robot>, points: List<Point>, sent: Map<Point, Message> = Map() }
+
+fn Model.senses(self, point: Point) -> Senses {
+  var touching = 0, arriving = List<Heard>()
+  for side, neighbor in neighbors(point) {
+    if @points.has(neighbor) { touching += 1 << side }
+    if @sent.get(neighbor) is some(message) { arriving.push(Heard { side: Side(side), message }) }
+  }
+
+  is_clear = arriving.size == 1 and not @sent.has(point)
+  Senses { touching: Sides(touching), heard: if is_clear { arriving[0] } else { none } }
+}
+
+fn Model.run_round(edit self, program: Program) {
+  before = copy self
+  @sent.clear()
+  for i, point in before.points {
+    match @robots[i].act(before.senses(point), program) {
+      :listen => {}
+      :send(message) => @sent[point] = message
+      :step(side) => {
+        to = point.neighbor(side)
+        if not before.points.has(to) and not @points.has(to) {
+          @points[i] = to
+          @robots[i].stepped(side, program.grid)
+        }
+      }
+    }
+  }
+}
+
+test "every robot's memory is the same as on a plain table" (
+  strokes: Strokes,
+  chatter: Percent,
+  random_seed: Int,
+) {
+  set_time_limit(120s)
+  var swarm = swarm_of(scribble(strokes), chatter, random_seed)
+  var model = Model { robots: swarm.robots, points: swarm.points() }
+  for _ in 0..600 {
+    swarm.run_round()
+    model.run_round(swarm.program)
+    expect swarm.robots == model.robots and swarm.points() == model.points
+  }
+}
+
+// Each item adds a cell beside an earlier one, to the clump or to the outline. So the clump may
+// have holes, and may wrap around the shape.
+type Growth = List<(u8, Side, Bool)>
+
+fn tangle(growth: Growth) -> Text {
+  var lines = List.filled(41, List.filled(81, u8(' ')))
+  var outline: List<Point> = [Point { x: 40, y: 20 }], clump = copy outline
+  lines[20][40] = 'S'
+  for (parent, side, is_robot) in growth.first_items(60) {
+    edit group = if is_robot { clump } else { outline }
+    point = group[group.size - 1 - parent % min(group.size, 4)].neighbor(side)
+    if 0 <= point.y < 41 and 0 <= point.x < 81 and lines[point.y][point.x] == ' ' {
+      lines[point.y][point.x] = if is_robot { 'o' } else { '#' }
+      group.push(point)
+    }
+  }
+
+  lines.map(line => line.utf8_lossy()).join("\n")
+}
+
+test "the rules hold for any drawn clump, even one that jams" (growth: Growth, random_seed: Int) {
+  set_time_limit(120s)
+  drawn = drawing.parse(tangle(growth)) catch :robot_in_shape(_) { return }
+  var swarm = Swarm.new(Layout.new(drawn, none), 25, random_seed)
+  for _ in 0..600 { swarm.run_checked_round() }
+}
