@@ -157,13 +157,22 @@ fn Robot.note_neighbor(edit self, heard: Heard) {
   }
 }
 
-// The shape grows in layers of equal hop count. A walker goes as far along a layer as it can: until
-// its next step would leave the shape, or it meets a robot of its own layer. It never joins two
-// walls, since that would close off whatever is behind it.
 fn Robot.is_good_spot(self, program: Program) -> Bool {
+  @is_at_end_of_layer(program) and not @would_block_passage()
+}
+
+// The shape grows in layers of equal hop count, and a walker goes as far along one as it can.
+fn Robot.is_at_end_of_layer(self, program: Program) -> Bool {
   is_leaving_shape = not program.shape[program.grid.neighbor(@place, @ahead())]
   meets_own_layer = @highest_hops > @lowest_hops
-  hex.is_one_arc(@settled) and hex.is_one_arc(@walls) and (is_leaving_shape or meets_own_layer)
+  meets_clump = not has(@settled, @pivot)
+  @settled != 0 and (is_leaving_shape or meets_own_layer or meets_clump)
+}
+
+// A robot that joined two parts of the shape would close off what's behind it for good. The clump
+// will go away, so it may join the shape to that, unless a walker is using the passage.
+fn Robot.would_block_passage(self) -> Bool {
+  not hex.is_one_arc(@settled) or (not hex.is_one_arc(@walls) and @walkers != 0)
 }
 
 // Two neighbors that settled at once could close a passage between them. So a robot first says that

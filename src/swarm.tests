@@ -125,6 +125,19 @@ test "a stencil's gap is left open, and traps nobody" (random_seed: Int) {
   swarm.expect_to_fill()
 }
 
+test "a clump that lies along the outline doesn't hem the seed in" (random_seed: Int) {
+  set_time_limit(120s)
+  text = """
+    o o o o # # #
+     o o o #     #
+    o o o o S     #
+     o o o #     #
+    o o o o # # #
+    """
+  var swarm = swarm_of(text, random_seed: random_seed)
+  swarm.expect_to_fill()
+}
+
 // The track of a pen that makes these strokes, each two cells long.
 type Strokes = List<Side> where it.size <= 16
 
