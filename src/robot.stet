@@ -27,7 +27,9 @@ pub type Phase =
 pub data Message { phase: Phase, place: Cell, hops: u16 }
 pub data Heard { side: Side, message: Message }
 pub data Senses { touching: Sides, heard: Heard? }
-pub type Action = listen | send(Message) | step(Side)
+
+// A robot can't do both at once, so one that sends loses its step.
+pub data Action { sends: Bool, step: Side? }
 
 // All of a robot's memory.
 pub type Robot {
@@ -54,19 +56,21 @@ pub fn Robot.seed(place: Cell, dice: u32) -> Robot { Robot { phase: :settled, pl
 // Decides what to do in one round.
 pub fn Robot.act(edit self, senses: Senses, program: Program) -> Action uses nothing {
   var step: Side? = none
-  match @phase {
-    :asleep | :waiting => @wait(senses, program.grid)
-    :walking | :parking => step = @walk(senses, program)
-    :settled => {}
+  if @phase is :walking | :parking {
+    step = @walk(senses, program)
+  } else if @phase != :settled {
+    @wait(senses, program.grid)
   }
 
   // Robots that all sent at once would never hear each other, so each picks its rounds at random.
-  if @phase != :asleep and @chance(program.chatter) {
-    return :send(Message { phase: @phase, place: @place, hops: @hops })
-  }
-
-  if step is some(side) { :step(side) } else { :listen }
+  Action { sends: @phase != :asleep and @chance(program.chatter), step }
 }
+
+// A settled robot has nothing left to decide, so it switches its sensors off.
+pub fn Robot.is_sensing(self) -> Bool { @phase != :settled }
+
+// What the robot says when it sends.
+pub fn Robot.message(self) -> Message { Message { phase: @phase, place: @place, hops: @hops } }
 
 // Tells the robot that its step was made. If another robot got there first, it isn't called.
 pub fn Robot.stepped(edit self, side: Side, grid: Grid) {

@@ -8,6 +8,10 @@ const west: Side = 3
 const northwest: Side = 4
 const northeast: Side = 5
 
+const listen = Action { sends: false, step: none }
+
+fn step(side: Side) -> Action { Action { sends: false, step: side } }
+
 const center = Point { x: 0, y: 0 }
 
 // A robot at the center, which never sends, so that it always does what it has decided.
@@ -50,7 +54,7 @@ test "a robot stays in the clump until the neighbor that's further out has gone"
 
   bench.touching = only(east)
   bench.idle()
-  expect bench.idle() == :step(northeast)
+  expect bench.idle() == step(northeast)
 }
 
 test "in a tie, the robot to the north or west leaves first" {
@@ -64,21 +68,21 @@ test "in a tie, the robot to the north or west leaves first" {
 test "a walker that's met head on in a passage turns back" {
   var bench = Bench([southeast, southwest, northwest, northeast])
   for side in [southeast, southwest, northwest, northeast] { bench.hear(side, :settled, 4) }
-  expect bench.idle() == :step(east)
+  expect bench.idle() == step(east)
 
   // It only turns for a robot that it has heard walking.
   bench.touching |= only(east)
-  for _ in 0..50 { expect bench.idle() == :listen }
+  for _ in 0..50 { expect bench.idle() == listen }
   bench.hear(east, :walking, 9)
   for _ in 0..50 { bench.idle() }
-  expect bench.idle() == :step(west)
+  expect bench.idle() == step(west)
 }
 
 test "a walker that has been walled in stays still" {
   var bench = Bench([east, southeast, southwest, west, northwest])
   for side in [east, southeast, southwest, west, northwest] { bench.hear(side, :settled, 4) }
   bench.touching = hex.all_sides
-  expect bench.hear(northeast, :settled, 4) == :listen
+  expect bench.hear(northeast, :settled, 4) == listen
 }
 
 // A walker on the shape's only spot, with a settled robot to its west and a walker to its east.
@@ -92,10 +96,10 @@ fn bench_on_a_spot() -> Bench {
 
 test "a robot settles only once it has heard afresh that its neighbor is walking" {
   var bench = bench_on_a_spot()
-  expect bench.hear(west, :settled, 4) == :listen and bench.robot.phase == :walking
-  expect bench.hear(east, :walking, 9) == :listen and bench.robot.phase == :parking
-  expect bench.idle() == :listen and bench.robot.phase == :parking
-  expect bench.hear(east, :walking, 9) == :listen and bench.robot.phase == :settled
+  expect bench.hear(west, :settled, 4) == listen and bench.robot.phase == :walking
+  expect bench.hear(east, :walking, 9) == listen and bench.robot.phase == :parking
+  expect bench.idle() == listen and bench.robot.phase == :parking
+  expect bench.hear(east, :walking, 9) == listen and bench.robot.phase == :settled
   expect bench.robot.hops == 5
 }
 
@@ -103,6 +107,6 @@ test "a robot gives way to a neighbor that's parking, and then won't close the p
   var bench = bench_on_a_spot()
   bench.hear(west, :settled, 4)
   bench.hear(east, :walking, 9)
-  expect bench.hear(east, :parking, 9) == :listen and bench.robot.phase == :walking
-  expect bench.hear(east, :settled, 4) == :step(southwest) and bench.robot.phase == :walking
+  expect bench.hear(east, :parking, 9) == listen and bench.robot.phase == :walking
+  expect bench.hear(east, :settled, 4) == step(southwest) and bench.robot.phase == :walking
 }

@@ -13,8 +13,10 @@ const empty: u16 = 0
 const occupied: u16 = 1
 const sending: u16 = 1 << 8
 
-// Both lists are indexed by cell. A message is left over from an earlier round, unless its cell's
-// flags have `sending`.
+const southeast: Side = 1
+const no_senses = Senses { touching: 0, heard: none }
+
+// Both lists are indexed by cell. A message was only sent if its cell's flags have `sending`.
 type Layer { flags: List<u16>, messages: List<Message> }
 
 data Step { robot: Size, side: Side }
@@ -28,6 +30,7 @@ pub type Swarm {
   pub readonly last_settling: Int = 0,  // the last round in which a robot settled
   now: Layer,
   next: Layer,
+  readings: List<u16>,     // for each cell, what its sensors make of `now`
   steps: List<Step> = [],  // the steps that robots are trying in this round
 }
 
@@ -45,24 +48,29 @@ pub fn Swarm.new(layout: Layout, chatter: Percent, random_seed: Int) -> Swarm {
     cells,
     now,
     next: Layer.new(layout.grid.size),
+    readings: List.filled(layout.grid.size, u16(0)),
   }
 }
 
 pub fn Swarm.run_round(edit self) {
+  take_readings(@now.flags, @program.grid.offsets[southeast], edit @readings)
   @next.flags.fill(empty)
   var settled_count = 0
   for i, cell in @cells {
-    @next.flags[cell] = occupied
-    match @robots[i].act(@now.sense(cell, @program.grid), @program) {
-      :listen => {}
-      :send(message) => {
-        @next.flags[cell] = occupied | sending
-        @next.messages[cell] = message
-      }
-      :step(side) => @steps.push(Step { robot: i, side })
+    edit robot = @robots[i]
+    senses = if robot.is_sensing() {
+      sense(cell, @readings[cell], @now.messages, @program.grid)
+    } else {
+      no_senses
     }
 
-    settled_count += Int(@robots[i].phase == :settled)
+    action = robot.act(senses, @program)
+
+    // Whether it sends is random, so it's quicker to always store the message than to branch.
+    @next.flags[cell] = occupied + sending * u16(Int(action.sends))
+    @next.messages[cell] = robot.message()
+    if action.step is some(side) and not action.sends { @steps.push(Step { robot: i, side }) }
+    settled_count += Int(robot.phase == :settled)
   }
 
   // A step needs a cell that was empty when the round began, and that nobody has just taken. So a
@@ -92,17 +100,31 @@ fn Layer.new(size: Size) -> Layer {
   }
 }
 
-// A robot hears a message only if exactly one of its neighbors sent one, and it didn't itself.
-inline fn Layer.sense(self, cell: Cell, grid: Grid) -> Senses {
-  var around = u16(0)
-  for side in 0..6 { around |= @flags[Int(cell) + grid.offsets[side]] << side }
+// Works out what the sensors in every cell would read, many cells at a time. A reading's low byte
+// is the sides that are touched, and its high byte is the side that's heard. A robot hears a
+// message only if exactly one of its neighbors sent one, and it didn't itself.
+simd fn take_readings(flags: [u16], row: Int, edit readings: [u16]) {
+  require flags.size == readings.size, 1 <= row, 2 * row <= flags.size
 
-  touching = Sides(around & 63)
-  senders = around >> 8
-  if not senders.is_power_of_two() or (@flags[cell] & sending) != 0 {
-    return Senses { touching, heard: none }
+  for cell in row..flags.size - row {
+    // These are the grid's offsets, written out so that the loop can be vectorized.
+    around = flags[cell + 1]
+      | (flags[cell + row] <<% 1)
+      | (flags[cell + row - 1] <<% 2)
+      | (flags[cell - 1] <<% 3)
+      | (flags[cell - row] <<% 4)
+      | (flags[cell - row + 1] <<% 5)
+    senders = around >> 8
+    all_but_one = senders & (senders -% 1)
+    is_lost = (all_but_one | (flags[cell] & sending)) != 0
+    readings[cell] = if is_lost { around & 0xff } else { around }
   }
+}
 
-  side = Side(senders.trailing_zeros())
-  Senses { touching, heard: Heard { side, message: @messages[Int(cell) + grid.offsets[side]] } }
+inline fn sense(cell: Cell, reading: u16, messages: [Message], grid: Grid) -> Senses {
+  touching = Sides(reading & 0xff)
+  if reading >> 8 == 0 { return Senses { touching, heard: none } }
+
+  side = Side((reading >> 8).trailing_zeros())
+  Senses { touching, heard: Heard { side, message: messages[grid.neighbor(cell, side)] } }
 }

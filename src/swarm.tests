@@ -22,7 +22,9 @@ test "a message is heard only if it's the only one, by a robot that isn't sendin
         layer.flags[grid.neighbor(center, side)] = flags
       }
 
-      senses = layer.sense(center, grid)
+      var readings = List.filled(grid.size, u16(0))
+      take_readings(layer.flags, grid.offsets[southeast], edit readings)
+      senses = sense(center, readings[center], layer.messages, grid)
       expect senses.touching == 63
       expect senses.heard?.side == if sides.size == 1 and not is_sending { sides[0] } else { none }
     }
@@ -187,15 +189,14 @@ fn Model.run_round(edit self, program: Program) {
   before = copy self
   @sent.clear()
   for i, point in before.points {
-    match @robots[i].act(before.senses(point), program) {
-      :listen => {}
-      :send(message) => @sent[point] = message
-      :step(side) => {
-        to = point.neighbor(side)
-        if not before.points.has(to) and not @points.has(to) {
-          @points[i] = to
-          @robots[i].stepped(side, program.grid)
-        }
+    action = @robots[i].act(before.senses(point), program)
+    if action.sends {
+      @sent[point] = @robots[i].message()
+    } else if action.step is some(side) {
+      to = point.neighbor(side)
+      if not before.points.has(to) and not @points.has(to) {
+        @points[i] = to
+        @robots[i].stepped(side, program.grid)
       }
     }
   }
