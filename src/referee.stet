@@ -35,6 +35,8 @@ pub fn default_patience(layout: Layout) -> Rounds {
 // Runs rounds until the shape is full, no robots are left, or none has settled for `patience`
 // rounds. It calls `watch` before each one.
 pub fn run<E>(edit swarm: Swarm, patience: Rounds, watch: fn(Swarm) fails E) -> Outcome {
+  claim if succeeds { is_fair(swarm, result) }
+
   goal = min(swarm.robots.size, swarm.program.spot_count())
   while swarm.settled_count < goal and swarm.round - swarm.last_settling < patience {
     watch(swarm)
@@ -44,15 +46,44 @@ pub fn run<E>(edit swarm: Swarm, patience: Rounds, watch: fn(Swarm) fails E) -> 
   judge(swarm)
 }
 
+// The unfilled spots are just those with no settled robot, and it's finished only if there are
+// none.
+spec fn is_fair(swarm: Swarm, outcome: Outcome) -> Bool {
+  (outcome.verdict == :finished) == (outcome.unfilled.size == 0)
+    and (every cell in outcome.unfilled { cell < swarm.program.shape.size })
+    and every cell in 0..swarm.program.shape.size {
+      (any listed in outcome.unfilled { listed == cell })
+        == (swarm.program.shape[cell] and not is_filled(swarm, cell, swarm.cells.size))
+    }
+}
+
+// Returns whether one of the first `count` robots has settled in the cell.
+spec fn is_filled(swarm: Swarm, cell: Int, count: Int) -> Bool {
+  any i in 0..min(count, swarm.cells.size) {
+    swarm.cells[i] == cell and swarm.robots[i].phase == :settled
+  }
+}
+
 // This goes by where the robots really are, and not by their count.
 fn judge(swarm: Swarm) -> Outcome {
+  claim is_fair(swarm, result)
+
   var is_unfilled = copy swarm.program.shape
   for i, robot in swarm.robots {
+    invariant every cell in 0..is_unfilled.size {
+      is_unfilled[cell] == (swarm.program.shape[cell] and not is_filled(swarm, cell, i))
+    }
+
     if robot.phase == :settled { is_unfilled[swarm.cells[i]] = false }
   }
 
   var unfilled = List<Cell>()
   for cell in 0..is_unfilled.size {
+    invariant every listed in unfilled { listed < cell and is_unfilled[listed] }
+    invariant every done in 0..cell {
+      not is_unfilled[done] or any listed in unfilled { listed == done }
+    }
+
     if is_unfilled[cell] { unfilled.push(Cell(cell)) }
   }
 

@@ -55,6 +55,18 @@ pub fn Robot.seed(place: Cell, dice: u32) -> Robot { Robot { phase: :settled, pl
 
 // Decides what to do in one round.
 pub fn Robot.act(edit self, senses: Senses, program: Program) -> Action uses nothing {
+  // It settles only where it believes the shape is, and for good. Only a walker steps.
+  claim if old @phase == :settled { @phase == :settled }
+  claim if old @phase != :settled and @phase == :settled { program.shape.get(@place) == true }
+  claim if result.step is not none { @phase == :walking }
+
+  // Its place is the one that it had, or else the one beside a sender that knew its own.
+  claim @phase == :asleep
+    or (old @phase != :asleep and @place == old @place)
+    or (senses.heard is some(heard)
+      and heard.message.phase != :asleep
+      and Int(@place) + program.grid.offsets[heard.side] == heard.message.place)
+
   var step: Side? = none
   if @phase is :walking | :parking {
     step = @walk(senses, program)
@@ -74,6 +86,8 @@ pub fn Robot.message(self) -> Message { Message { phase: @phase, place: @place, 
 
 // Tells the robot that its step was made. If another robot got there first, it isn't called.
 pub fn Robot.stepped(edit self, side: Side, grid: Grid) {
+  claim @phase == old @phase and @place == Int(old @place) + grid.offsets[side]
+
   @place = grid.neighbor(@place, side)
   @pivot = clockwise(@pivot)
   @walls = 0
@@ -131,10 +145,9 @@ fn Robot.walk(edit self, senses: Senses, program: Program) -> Side? {
       @park()
       return none
     }
-
-    @phase = :walking
   }
 
+  @phase = :walking
   if not has(senses.touching, @ahead()) { return @ahead() }
   if has(@walkers, @ahead()) and @chance(impatience) { @cross_over() }
   none

@@ -33,15 +33,58 @@ pub type Swarm {
   readings: List<u16>,     // for each cell, what its sensors make of `now`
   steps: List<Step> = [],  // the steps that robots are trying in this round
 }
+  claim @robots.size == @cells.size and @steps.is_empty()
+
+  // Two robots never share a cell.
+  claim are_apart(@cells) and are_marked(@cells, @now.flags)
+
+  // A robot that's awake knows where it really is, so none settles outside the shape.
+  claim every i in 0..@cells.size { is_well_placed(@robots[i], @cells[i], @program.shape) }
+  claim are_truthful(@now.messages) and are_truthful(@next.messages)
+
+spec fn are_apart(cells: [Cell]) -> Bool {
+  every i in 0..cells.size {
+    every j in 0..cells.size { i == j or cells[i] != cells[j] }
+  }
+}
+
+spec fn are_marked(cells: [Cell], flags: [u16]) -> Bool {
+  every i in 0..cells.size { cells[i] < flags.size and flags[cells[i]] != empty }
+}
+
+spec fn is_well_placed(robot: Robot, cell: Cell, shape: [Bool]) -> Bool {
+  (robot.phase == :asleep or robot.place == cell)
+    and (robot.phase != :settled or (cell < shape.size and shape[cell]))
+}
+
+spec fn are_truthful(messages: [Message]) -> Bool {
+  every cell in 0..messages.size {
+    messages[cell].phase == :asleep or messages[cell].place == cell
+  }
+}
 
 pub fn Swarm.new(layout: Layout, chatter: Percent, random_seed: Int) -> Swarm {
+  require layout.shape[layout.seed]
+  claim result.program.shape == layout.shape
+
   var rng = random.new(random_seed)
   var robots: List<Robot> = [Robot.seed(layout.seed, u32.wrap(rng.next()))]
-  for _ in layout.clump { robots.push(Robot.new(u32.wrap(rng.next()))) }
+  for done, _ in layout.clump {
+    invariant robots.size == done + 1 and robots[0].place == layout.seed
+    invariant every i in 1..robots.size { robots[i].phase == :asleep }
+
+    robots.push(Robot.new(u32.wrap(rng.next())))
+  }
 
   cells = [layout.seed] + layout.clump
   var now = Layer.new(layout.grid.size)
-  for cell in cells { now.flags[cell] = occupied }
+  for done, cell in cells {
+    invariant are_apart(cells[..done]) and are_marked(cells[..done], now.flags)
+
+    if now.flags[cell] != empty { panic("a layout gives each robot its own cell") }
+    now.flags[cell] = occupied
+  }
+
   Swarm {
     program: Program { grid: layout.grid, shape: layout.shape, chatter },
     robots,
@@ -53,10 +96,28 @@ pub fn Swarm.new(layout: Layout, chatter: Percent, random_seed: Int) -> Swarm {
 }
 
 pub fn Swarm.run_round(edit self) {
+  claim @program == old @program
+
+  // A robot that has settled stays settled, in the same cell.
+  claim @robots.size == (old @robots).size
+  claim every i in 0..@robots.size {
+    if (old @robots)[i].phase == :settled {
+      @robots[i].phase == :settled and @cells[i] == (old @cells)[i]
+    }
+  }
+
   take_readings(@now.flags, @program.grid.offsets[southeast], edit @readings)
   @next.flags.fill(empty)
   var settled_count = 0
   for i, cell in @cells {
+    invariant are_marked(@cells[..i], @next.flags) and are_truthful(@next.messages)
+    invariant every k in 0..@cells.size { is_well_placed(@robots[k], @cells[k], @program.shape) }
+    invariant every k in 0..@cells.size {
+      (old @robots)[k].phase != :settled or @robots[k].phase == :settled
+    }
+
+    invariant every step in @steps { step.robot < i and @robots[step.robot].phase == :walking }
+
     edit robot = @robots[i]
     senses = if robot.is_sensing() {
       sense(cell, @readings[cell], @now.messages, @program.grid)
@@ -76,6 +137,17 @@ pub fn Swarm.run_round(edit self) {
   // A step needs a cell that was empty when the round began, and that nobody has just taken. So a
   // robot always feels a gap between one neighbor and the next.
   for step in @steps {
+    invariant are_apart(@cells) and are_marked(@cells, @next.flags)
+    invariant every k in 0..@cells.size { is_well_placed(@robots[k], @cells[k], @program.shape) }
+    invariant every k in 0..@cells.size {
+      (old @robots)[k].phase != :settled
+        or (@robots[k].phase == :settled and @cells[k] == (old @cells)[k])
+    }
+
+    invariant every other in @steps {
+      other.robot < @robots.size and @robots[other.robot].phase == :walking
+    }
+
     from = @cells[step.robot]
     to = @program.grid.neighbor(from, step.side)
     if @now.flags[to] == empty and @next.flags[to] == empty {
