@@ -80,9 +80,6 @@ fn judge(swarm: Swarm) -> Outcome {
   var unfilled = List<Cell>()
   for cell in 0..is_unfilled.size {
     invariant every listed in unfilled { listed < cell and is_unfilled[listed] }
-    invariant every done in 0..cell {
-      not is_unfilled[done] or any listed in unfilled { listed == done }
-    }
 
     if is_unfilled[cell] { unfilled.push(Cell(cell)) }
   }

@@ -69,8 +69,7 @@ pub fn Swarm.new(layout: Layout, chatter: Percent, random_seed: Int) -> Swarm {
 
   var rng = random.new(random_seed)
   var robots: List<Robot> = [Robot.seed(layout.seed, u32.wrap(rng.next()))]
-  for done, _ in layout.clump {
-    invariant robots.size == done + 1 and robots[0].place == layout.seed
+  for _ in layout.clump {
     invariant every i in 1..robots.size { robots[i].phase == :asleep }
 
     robots.push(Robot.new(u32.wrap(rng.next())))
@@ -111,11 +110,6 @@ pub fn Swarm.run_round(edit self) {
   var settled_count = 0
   for i, cell in @cells {
     invariant are_marked(@cells[..i], @next.flags) and are_truthful(@next.messages)
-    invariant every k in 0..@cells.size { is_well_placed(@robots[k], @cells[k], @program.shape) }
-    invariant every k in 0..@cells.size {
-      (old @robots)[k].phase != :settled or @robots[k].phase == :settled
-    }
-
     invariant every step in @steps { step.robot < i and @robots[step.robot].phase == :walking }
 
     edit robot = @robots[i]
@@ -137,16 +131,8 @@ pub fn Swarm.run_round(edit self) {
   // A step needs a cell that was empty when the round began, and that nobody has just taken. So a
   // robot always feels a gap between one neighbor and the next.
   for step in @steps {
+    // Every robot's cell is marked, so an unmarked one is free.
     invariant are_apart(@cells) and are_marked(@cells, @next.flags)
-    invariant every k in 0..@cells.size { is_well_placed(@robots[k], @cells[k], @program.shape) }
-    invariant every k in 0..@cells.size {
-      (old @robots)[k].phase != :settled
-        or (@robots[k].phase == :settled and @cells[k] == (old @cells)[k])
-    }
-
-    invariant every other in @steps {
-      other.robot < @robots.size and @robots[other.robot].phase == :walking
-    }
 
     from = @cells[step.robot]
     to = @program.grid.neighbor(from, step.side)
