@@ -52,6 +52,7 @@ pub fn Encoder.header(self, palette: [u32]) -> List<u8> {
 // Returns a frame that shows `pixels`, row by row, for this many hundredths of a second.
 pub fn Encoder.frame(edit self, pixels: [u8], delay: u16) -> List<u8> {
   require pixels.size == @shown.size
+  require (pixels.max() else 0) < color_count
 
   // A frame can't be empty, so one with no changes still has a row.
   width = Int(@width)

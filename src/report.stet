@@ -6,7 +6,8 @@ import ./referee { Outcome }
 import ./swarm { Swarm }
 
 pub fn describe(swarm: Swarm, outcome: Outcome) -> Text {
-  "{map(swarm, outcome)}\n{summary(swarm, outcome)}{list_spots(outcome.unfilled, swarm.program.grid)}"
+  unfilled = list_spots(outcome.unfilled, swarm.program.grid)
+  "{map(swarm, outcome)}\n{summary(swarm, outcome)}{unfilled}"
 }
 
 // Draws the table as a drawing would, with @ for a settled robot and _ for an unfilled spot.
@@ -31,10 +32,11 @@ fn mark(edit lines: [List<u8>], bounds: Bounds, point: hex.Point, symbol: u8) {
 
 fn summary(swarm: Swarm, outcome: Outcome) -> Text {
   round = swarm.round.with_commas()
+  stalled = (swarm.last_settling + 1).with_commas()
   headline = match outcome.verdict {
     :finished => "Finished in round {round}."
     :out_of_robots => "Unfinished: the robots ran out in round {round}."
-    :jammed => "Unfinished: jammed. No robot settled from round {(swarm.last_settling + 1).with_commas()} to {round}."
+    :jammed => "Unfinished: jammed. No robot settled from round {stalled} to {round}."
   }
 
   spot_count = swarm.settled_count + outcome.unfilled.size

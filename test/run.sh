@@ -3,7 +3,8 @@
 set -eu
 shapes=$(dirname "$0")/../shapes
 
-"$PROGRAM" "$shapes/star.txt" > report
+# The star takes some 45,000 rounds, so this asks for 2,000 a second.
+timeout 23 "$PROGRAM" "$shapes/star.txt" > report
 grep -qx 'Spots filled: 1,000 of 1,000' report
 
 "$PROGRAM" "$shapes/heart.txt" -o heart.gif > report

@@ -1,0 +1,19 @@
+#!/bin/sh
+# Runs the built program, $PROGRAM, on tables that are about as large as it allows.
+set -eu
+
+# A huge clump, and a tiny shape.
+echo '# # #' | "$PROGRAM" - --robots 45000 -o clump.gif > report
+grep -qx 'Robots left over: 44,997' report
+
+# A huge shape, and a tiny clump.
+awk 'BEGIN { for (y = 0; y < 240; y++) { for (x = 0; x < 480; x++) printf "#"; print "" } }' > block
+code=0
+"$PROGRAM" block --robots 100 -o block.gif > report || code=$?
+test "$code" = 1
+grep -qx 'Spots filled: 100 of 57,720' report
+
+code=0
+"$PROGRAM" block 2> errors || code=$?
+test "$code" = 2
+grep -q 'more than 65536 cells' errors
