@@ -16,3 +16,21 @@
 5. A swarm is called finished only if a settled robot stands on every spot. Any other run ends, is
    called unfinished, and lists each spot that's unfilled.
 6. The same drawing and options always give the same run.
+
+## Other rules that a user would notice
+- The table is just large enough for the shape and the clump, with a margin. It can have at most
+  65,536 cells, so that a message can name a cell in two bytes. That's about 20,000 poured robots in
+  a round shape.
+- A drawing is refused if its shape is in several pieces, if a robot other than the seed starts
+  inside the shape, or if a robot isn't joined to the seed by other robots.
+- A drawing with an `S` supplies all its own robots, so `--robots` is refused with it.
+- The seed counts as one of the robots, and fills one of the spots. When robots are poured, it's the
+  shape's leftmost spot, or the highest of those in a tie.
+- A run ends as soon as the shape is full, and spare robots stay wherever they are.
+- A jam means that no robot has settled for `--patience` rounds. By default that's 100 for each
+  open side of a cell in the shape or the clump. It doesn't grow with an extreme `--chatter`, so a
+  swarm that's merely very slow may be called jammed.
+- If two robots step toward one cell, the one that was drawn or poured first gets it.
+- A spot that has only a walker on it counts as unfilled.
+- `--out` replaces its file, but never the drawing that's named beside it. If the GIF can't be saved,
+  no report is printed.
