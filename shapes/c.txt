@@ -1,0 +1,51 @@
+                                    # # # # # # # #
+                             # # # #               # # # #
+                          # #                             # #
+                       # #                                   # #
+                    # #                                         # #
+                 # #                                               # #
+              # #                                                     # #
+             #                                                           #
+            #                                                             #
+         # #                                                               # #
+        #                                                                     #
+       #                           # # # # # # # # #                         # #
+      #                       # # #                 # # #                 # #
+     #                       #                           #               #
+    #                     # #                             # #         # #
+   #                     #                                   #     # #
+  #                     #                                     # # #
+   #                   #                                       #
+  #                   #
+ #                   #
+#                   #
+ #                 #
+#                 #
+ #                 #
+#                 #
+ #               #
+#                 #
+ #                 #
+#                 #
+ #                 #
+#                   #
+ #                   #
+  #                   #
+   #                   #                                       #
+  #                     #                                     # # #
+   #                     #                                   #     # #
+    #                     # #                             # #         # #
+     #                       #                           #               #
+      #                       # # #                 # # #                 # #
+       #                           # # # # # # # # #                         # #
+        #                                                                     #
+         # #                                                               # #
+            #                                                             #
+             #                                                           #
+              # #                                                     # #
+                 # #                                               # #
+                    # #                                         # #
+                       # #                                   # #
+                          # #                             # #
+                             # # # #               # # # #
+                                    # # # # # # # #

@@ -1,0 +1,47 @@
+# # # # # # # # # # # # # # # # # # # # # # # # # # # # # #
+ #                                                       #
+#                                                         #
+ #                                                       #
+#                                                         #
+ #                                                       #
+#                                                         #
+ #                                                       #
+#                 # # # # # # # # # # # # # # # # # # # # #
+ #               #
+#               #
+ #               #
+#               #
+ #               #
+#               #
+ #               #
+#               #
+ #               #
+#               #
+ #               # # # # # # # # # # # # # # # # # # # # #
+#                                                         #
+ #                                                       #
+#                                                         #
+ #                                                       #
+#                                                         #
+ #                                                       #
+#                                                         #
+ #               # # # # # # # # # # # # # # # # # # # # #
+#               #
+ #               #
+#               #
+ #               #
+#               #
+ #               #
+#               #
+ #               #
+#               #
+ #               #
+#                 # # # # # # # # # # # # # # # # # # # # #
+ #                                                       #
+#                                                         #
+ #                                                       #
+#                                                         #
+ #                                                       #
+#                                                         #
+ #                                                       #
+# # # # # # # # # # # # # # # # # # # # # # # # # # # # # #

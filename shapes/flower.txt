@@ -1,0 +1,83 @@
+                                            # # # #                                                             # # # #
+                                         # #       # #                                                       # #       # #
+                                      # #             # #                                                 # #             # #
+                                     #                   # #                                           # #                   #
+                                    #                       # #                                     # #                       #
+                                   #                           #                                   #                           #
+                                    #                           # #                             # #                           #
+                                   #                               #                           #                               #
+                                    #                               # #                     # #                               #
+                                   #                                   #                   #                                   #
+                                    #                                   #                 #                                   #
+                                   #                                     # #           # #                                     #
+                                    #                                       #         #                                       #
+                                   #                                         # # # # #                                         #
+                                    #                                                                                         #
+                                     #                                                                                       #
+                                    #                                                                                         #
+                                     #                                                                                       #
+                                      #                                                                                     #
+                                     #                                                                                       #
+                                      #                                                                                     #
+                                       #                                                                                   #
+                                        #                                                                                 #
+                                       #                                                                                   #
+                                        #                                                                                 #
+                                         #                                                                               #
+                                        #                                                                                 #
+                                       #                                                                                   #
+                                      #                                                                                     #
+                                 # # #                                                                                       # # #
+                          # # # #                                                                                                 # # # #
+                     # # #                                                                                                               # # #
+                # # #                                                                                                                         # # #
+             # #                                                                                                                                   # #
+          # #                                                                                                                                         # #
+       # #                                                                                                                                               # #
+    # #                                                                                                                                                     # #
+   #                                                                                                                                                           #
+  #                                                                                                                                                             #
+ #                                                                                                                                                               #
+  #                                                                                                                                                             #
+ #                                                                                                                                                               #
+  #                                                                                                                                                             #
+ #                                                                                                                                                               #
+  #                                                                                                                                                             #
+   #                                                                                                                                                           #
+    # #                                                                                                                                                     # #
+       # #                                                                                                                                               # #
+          # #                                                                                                                                         # #
+             # #                                                                                                                                   # #
+                # # #                                                                                                                         # # #
+                     # # #                                                                                                               # # #
+                          # # # #                                                                                                 # # # #
+                                 # # #                                                                                       # # #
+                                      #                                                                                     #
+                                       #                                                                                   #
+                                        #                                                                                 #
+                                         #                                                                               #
+                                        #                                                                                 #
+                                       #                                                                                   #
+                                        #                                                                                 #
+                                       #                                                                                   #
+                                      #                                                                                     #
+                                     #                                                                                       #
+                                      #                                                                                     #
+                                     #                                                                                       #
+                                    #                                                                                         #
+                                     #                                                                                       #
+                                    #                                                                                         #
+                                   #                                         # # # # #                                         #
+                                    #                                       #         #                                       #
+                                   #                                     # #           # #                                     #
+                                    #                                   #                 #                                   #
+                                   #                                   #                   #                                   #
+                                    #                               # #                     # #                               #
+                                   #                               #                           #                               #
+                                    #                           # #                             # #                           #
+                                   #                           #                                   #                           #
+                                    #                       # #                                     # #                       #
+                                     #                   # #                                           # #                   #
+                                      # #             # #                                                 # #             # #
+                                         # #       # #                                                       # #       # #
+                                            # # # #                                                             # # # #
