@@ -4,11 +4,11 @@
 import cli
 import io
 import ./animation { Camera }
+import ./dice { Percent }
 import ./drawing
 import ./layout { Layout, RobotCount }
 import ./referee { Outcome, Rounds }
 import ./report
-import ./robot { Percent }
 import ./swarm { Swarm }
 
 const exit_unfinished: u8 = 1

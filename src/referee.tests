@@ -1,6 +1,6 @@
+import ./dice { Percent }
 import ./drawing
 import ./layout { RobotCount }
-import ./robot { Percent }
 
 const ring = "  # #\n #   #\n  # #"
 

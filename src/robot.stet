@@ -1,12 +1,11 @@
 // The program that every robot runs. It's given the robot's memory, what the robot senses and the
 // read-only `Program`, and has no way to see the table or another robot.
+import ./dice { Percent }
 import ./grid { Cell, Grid }
 import ./hex { Side, Sides, clockwise, counterclockwise, has, only }
 
 // How often a walker that's held up by another looks for a different way.
 const impatience = 25
-
-pub type Percent = Int where 0 <= it <= 100
 
 // What's loaded into all the robots before a run.
 pub data Program {
@@ -24,6 +23,8 @@ pub type Phase =
   | parking  // It has found a place, and is making sure that no neighbor is settling too.
   | settled  // It's a part of the shape, for good.
 
+pub fn Phase.is_moving(self) -> Bool { self is :walking | :parking }
+
 pub data Message { phase: Phase, place: Cell, hops: u16 }
 pub data Heard { side: Side, message: Message }
 pub data Senses { touching: Sides, heard: Heard? }
@@ -36,7 +37,7 @@ pub type Robot {
   pub readonly phase: Phase = :asleep,
   pub readonly place: Cell = 0,  // where it believes that it is
   pub readonly hops: u16 = 0,    // how far it is from the seed, through other robots
-  dice: u32,
+  pub dice: u32,
 
   // What it has heard from the robots that touch it. Touch alone can't tell them apart.
   walls: Sides = 0,    // These will stay where they are for as long as it touches them.
@@ -78,8 +79,16 @@ pub fn Robot.act(edit self, senses: Senses, program: Program) -> Action uses not
   Action { sends: @phase != :asleep and @chance(program.chatter), step }
 }
 
-// A settled robot has nothing left to decide, so it switches its sensors off.
-pub fn Robot.is_sensing(self) -> Bool { @phase != :settled }
+// Returns whether a robot in the clump would change its memory if it heard this.
+pub fn Robot.would_learn(self, heard: Heard) -> Bool {
+  is_new_wall = @will_be_outlasted(heard) and not has(@walls, heard.side)
+  is_standing(heard.message) and (@is_shorter_way(heard) or is_new_wall)
+}
+
+// Returns whether a robot in the clump would leave it if it touched just these sides.
+pub fn Robot.would_leave(self, touching: Sides) -> Bool {
+  @phase == :waiting and @walls == touching and touching != hex.all_sides
+}
 
 // What the robot says when it sends.
 pub fn Robot.message(self) -> Message { Message { phase: @phase, place: @place, hops: @hops } }
@@ -104,7 +113,7 @@ fn Robot.wait(edit self, senses: Senses, grid: Grid) {
     if @will_be_outlasted(heard) { @walls |= only(heard.side) }
   }
 
-  if @phase == :waiting and @walls == senses.touching and senses.touching != hex.all_sides {
+  if @would_leave(senses.touching) {
     @phase = :walking
     @pivot = Side(@walls.trailing_zeros())
   }
@@ -115,12 +124,16 @@ fn is_standing(sender: Message) -> Bool { sender.phase is :waiting | :settled }
 // A robot is one hop further from the seed than its nearest neighbor is. The first message that it
 // hears also tells it where it is.
 fn Robot.count_hops(edit self, heard: Heard, grid: Grid) {
-  if @phase == :asleep or heard.message.hops + 1 < @hops {
+  if @is_shorter_way(heard) {
     @phase = :waiting
     @place = Cell(Int(heard.message.place) - grid.offsets[heard.side])
     @hops = heard.message.hops + 1
     @walls = 0  // Some of them may now be due to leave before this robot.
   }
+}
+
+fn Robot.is_shorter_way(self, heard: Heard) -> Bool {
+  @phase == :asleep or heard.message.hops + 1 < @hops
 }
 
 // Of two neighbors in the clump, the one that's further from the seed leaves first. In a tie it's
@@ -212,8 +225,7 @@ fn Robot.cross_over(edit self) {
   while not has(@walls, @pivot) { @pivot = @ahead() }
 }
 
-// Rolls the dice, which are a linear congruential generator. Only its top bits are used.
 fn Robot.chance(edit self, percent: Percent) -> Bool {
-  @dice = @dice *% 747_796_405 +% 2_891_336_453
-  Int(@dice) * 100 < percent << 32
+  @dice = dice.roll(@dice)
+  dice.came_up(@dice, percent)
 }

@@ -1,46 +1,45 @@
 // The table's physics. It runs the robots in lockstep, and decides what each one senses.
 //
-// In a round, the robots all read one layer of flat arrays and write the other, and then the two
-// are swapped. So no robot learns of anything in the round in which it happens.
+// Most robots have nothing to do in a round but roll their dice, which the radio sees to. So only
+// its listeners are run: the walkers, and those in the clump that could learn something or leave.
+// What they do is only applied once they've all acted, so no robot learns of anything in the round
+// in which it happens.
 import random
-import ./grid { Cell, Grid }
+import ./dice { Percent }
+import ./grid { Cell }
 import ./hex { Side, Sides }
 import ./layout { Layout }
-import ./robot { Heard, Message, Percent, Program, Robot, Senses }
+import ./radio { Radio, Seat }
+import ./robot { Heard, Program, Robot, Senses }
 
-// A cell's flags are a byte apart, so that six cells' flags can be shifted into two sets of sides.
-const empty: u16 = 0
-const occupied: u16 = 1
-const sending: u16 = 1 << 8
+type RobotId = u16
 
-const southeast: Side = 1
-const no_senses = Senses { touching: 0, heard: none }
+const nobody: RobotId = 0xffff  // A table's margin keeps real ids well below this.
 
-// Both lists are indexed by cell. A message was only sent if its cell's flags have `sending`.
-type Layer { flags: List<u16>, messages: List<Message> }
-
-data Step { robot: Size, side: Side }
+data Update { id: RobotId, robot: Robot }
+data Step { from: Cell, side: Side }
 
 pub type Swarm {
   pub readonly program: Program,
-  pub readonly robots: List<Robot>,
-  pub readonly cells: List<Cell>,  // where each robot really is
-  pub readonly round: Int = 0,     // how many rounds have been run
+  pub readonly robots: List<Robot>,  // Their dice are out of date, so see `memory`.
+  pub readonly cells: List<Cell>,    // where each robot really is
+  pub readonly round: Int = 0,       // how many rounds have been run
   pub readonly settled_count: Int = 1,
   pub readonly last_settling: Int = 0,  // the last round in which a robot settled
-  now: Layer,
-  next: Layer,
-  readings: List<u16>,     // for each cell, what its sensors make of `now`
-  steps: List<Step> = [],  // the steps that robots are trying in this round
+  robot_at: List<RobotId>,
+  radio: Radio,
+
+  // What the robots have done in this round, and the steps that they're trying.
+  updates: List<Update> = [],
+  steps: List<Step> = [],
 }
-  claim @robots.size == @cells.size and @steps.is_empty()
+  claim @robots.size == @cells.size
 
   // Two robots never share a cell.
-  claim are_apart(@cells) and are_marked(@cells, @now.flags)
+  tested claim are_apart(@cells)
 
   // A robot that's awake knows where it really is, so none settles outside the shape.
-  claim every i in 0..@cells.size { is_well_placed(@robots[i], @cells[i], @program.shape) }
-  claim are_truthful(@now.messages) and are_truthful(@next.messages)
+  tested claim every i in 0..@cells.size { is_well_placed(@robots[i], @cells[i], @program.shape) }
 
 spec fn are_apart(cells: [Cell]) -> Bool {
   every i in 0..cells.size {
@@ -48,19 +47,9 @@ spec fn are_apart(cells: [Cell]) -> Bool {
   }
 }
 
-spec fn are_marked(cells: [Cell], flags: [u16]) -> Bool {
-  every i in 0..cells.size { cells[i] < flags.size and flags[cells[i]] != empty }
-}
-
-spec fn is_well_placed(robot: Robot, cell: Cell, shape: [Bool]) -> Bool {
+fn is_well_placed(robot: Robot, cell: Cell, shape: [Bool]) -> Bool {
   (robot.phase == :asleep or robot.place == cell)
     and (robot.phase != :settled or (cell < shape.size and shape[cell]))
-}
-
-spec fn are_truthful(messages: [Message]) -> Bool {
-  every cell in 0..messages.size {
-    messages[cell].phase == :asleep or messages[cell].place == cell
-  }
 }
 
 pub fn Swarm.new(layout: Layout, chatter: Percent, random_seed: Int) -> Swarm {
@@ -69,29 +58,33 @@ pub fn Swarm.new(layout: Layout, chatter: Percent, random_seed: Int) -> Swarm {
 
   var rng = random.new(random_seed)
   var robots: List<Robot> = [Robot.seed(layout.seed, u32.wrap(rng.next()))]
-  for _ in layout.clump {
-    invariant every i in 1..robots.size { robots[i].phase == :asleep }
-
-    robots.push(Robot.new(u32.wrap(rng.next())))
-  }
+  for _ in layout.clump { robots.push(Robot.new(u32.wrap(rng.next()))) }
 
   cells = [layout.seed] + layout.clump
-  var now = Layer.new(layout.grid.size)
-  for done, cell in cells {
-    invariant are_apart(cells[..done]) and are_marked(cells[..done], now.flags)
-
-    if now.flags[cell] != empty { panic("a layout gives each robot its own cell") }
-    now.flags[cell] = occupied
+  var robot_at = List.filled(layout.grid.size, nobody)
+  for id, cell in cells {
+    if robot_at[cell] != nobody { panic("a layout gives each robot its own cell") }
+    robot_at[cell] = RobotId(id)
   }
 
-  Swarm {
+  var swarm = Swarm {
     program: Program { grid: layout.grid, shape: layout.shape, chatter },
     robots,
     cells,
-    now,
-    next: Layer.new(layout.grid.size),
-    readings: List.filled(layout.grid.size, u16(0)),
+    robot_at,
+    radio: Radio.new(layout.grid, cells, chatter),
   }
+
+  swarm.radio.wake_seed(layout.seed, swarm.robots[0].dice)
+  swarm.review_neighbors(layout.seed)
+  swarm
+}
+
+// Returns all that a robot has in its memory.
+pub fn Swarm.memory(self, id: Int) -> Robot {
+  var robot = @robots[id]
+  if robot.phase != :asleep { robot.dice = @radio.dice(@cells[id]) }
+  robot
 }
 
 pub fn Swarm.run_round(edit self) {
@@ -99,90 +92,105 @@ pub fn Swarm.run_round(edit self) {
 
   // A robot that has settled stays settled, in the same cell.
   claim @robots.size == (old @robots).size
-  claim every i in 0..@robots.size {
+  tested claim every i in 0..@robots.size {
     if (old @robots)[i].phase == :settled {
       @robots[i].phase == :settled and @cells[i] == (old @cells)[i]
     }
   }
 
-  take_readings(@now.flags, @program.grid.offsets[southeast], edit @readings)
-  @next.flags.fill(empty)
-  var settled_count = 0
-  for i, cell in @cells {
-    invariant are_marked(@cells[..i], @next.flags) and are_truthful(@next.messages)
-    invariant every step in @steps { step.robot < i and @robots[step.robot].phase == :walking }
-
-    edit robot = @robots[i]
-    senses = if robot.is_sensing() {
-      sense(cell, @readings[cell], @now.messages, @program.grid)
-    } else {
-      no_senses
-    }
-
-    action = robot.act(senses, @program)
-
-    // Whether it sends is random, so it's quicker to always store the message than to branch.
-    @next.flags[cell] = occupied + sending * u16(Int(action.sends))
-    @next.messages[cell] = robot.message()
-    if action.step is some(side) and not action.sends { @steps.push(Step { robot: i, side }) }
-    settled_count += Int(robot.phase == :settled)
-  }
-
-  // A step needs a cell that was empty when the round began, and that nobody has just taken. So a
-  // robot always feels a gap between one neighbor and the next.
-  for step in @steps {
-    // Every robot's cell is marked, so an unmarked one is free.
-    invariant are_apart(@cells) and are_marked(@cells, @next.flags)
-
-    from = @cells[step.robot]
-    to = @program.grid.neighbor(from, step.side)
-    if @now.flags[to] == empty and @next.flags[to] == empty {
-      @next.flags[from] = empty
-      @next.flags[to] = occupied
-      @cells[step.robot] = to
-      @robots[step.robot].stepped(step.side, @program.grid)
-    }
-  }
-
-  @steps.clear()
-  swap(edit @now, edit @next)
   @round += 1
-  if settled_count > @settled_count { @last_settling = @round }
-  @settled_count = settled_count
+  @radio.begin_round()
+  for seat in 1..@radio.listeners_end { @run_robot(Seat(seat)) }
+  while @updates.pop() is some(update) { @apply(update) }
+  @make_steps()
+  @radio.end_round()
 }
 
-fn Layer.new(size: Size) -> Layer {
-  Layer {
-    flags: List.filled(size, empty),
-    messages: List.filled_by(size, cell => Message { phase: :asleep, place: Cell(cell), hops: 0 }),
+fn Swarm.run_robot(edit self, seat: Seat) {
+  cell = @radio.cell(seat)
+  (touching, heard_side) = @radio.sense(seat)
+  heard = heard_side.map(side => @message_from(cell, side))
+
+  // The radio has already rolled its dice for this round.
+  id = @robot_at[cell]
+  var robot = @memory(id)
+  if robot.phase != :asleep { robot.dice = dice.unroll(robot.dice) }
+
+  action = robot.act(Senses { touching, heard }, @program)
+  if robot.phase != :asleep { @radio.set_dice(seat, robot.dice) }
+  if action.step is some(side) and not action.sends { @steps.push(Step { from: cell, side }) }
+
+  robot.dice = @robots[id].dice
+  if robot != @robots[id] { @updates.push(Update { id, robot }) }
+}
+
+// Returns what the robot on this side of a cell says when it sends.
+fn Swarm.message_from(self, cell: Cell, side: Side) -> Heard {
+  Heard { side, message: @robots[@robot_at[@program.grid.neighbor(cell, side)]].message() }
+}
+
+fn Swarm.apply(edit self, update: Update) {
+  require is_well_placed(update.robot, @cells[update.id], @program.shape)
+
+  before = replace(edit @robots[update.id], update.robot)
+  cell = @cells[update.id]
+  if update.robot.phase == :settled {
+    @settled_count += 1
+    @last_settling = @round
+  }
+
+  @review(cell)
+  if update.robot.message() != before.message() { @review_neighbors(cell) }
+}
+
+fn Swarm.review_neighbors(edit self, cell: Cell) {
+  for side in hex.sides {
+    neighbor = @program.grid.neighbor(cell, side)
+    if @robot_at[neighbor] != nobody { @review(neighbor) }
   }
 }
 
-// Works out what the sensors in every cell would read, many cells at a time. A reading's low byte
-// is the sides that are touched, and its high byte is the side that's heard. A robot hears a
-// message only if exactly one of its neighbors sent one, and it didn't itself.
-simd fn take_readings(flags: [u16], row: Int, edit readings: [u16]) {
-  require flags.size == readings.size, 1 <= row, 2 * row <= flags.size
-
-  for cell in row..flags.size - row {
-    // These are the grid's offsets, written out so that the loop can be vectorized.
-    around = flags[cell + 1]
-      | (flags[cell + row] <<% 1)
-      | (flags[cell + row - 1] <<% 2)
-      | (flags[cell - 1] <<% 3)
-      | (flags[cell - row] <<% 4)
-      | (flags[cell - row + 1] <<% 5)
-    senders = around >> 8
-    all_but_one = senders & (senders -% 1)
-    is_lost = (all_but_one | (flags[cell] & sending)) != 0
-    readings[cell] = if is_lost { around & 0xff } else { around }
+// Decides whether a robot has to be run, from now until it or a neighbor changes.
+fn Swarm.review(edit self, cell: Cell) {
+  robot = @robots[@robot_at[cell]]
+  if robot.phase.is_moving() or (robot.phase != :settled and @could_change(robot, cell)) {
+    @radio.start_listening(cell)
+  } else {
+    @radio.stop_listening(cell)
   }
 }
 
-inline fn sense(cell: Cell, reading: u16, messages: [Message], grid: Grid) -> Senses {
-  touching = Sides(reading & 0xff)
-  if reading >> 8 == 0 { return Senses { touching, heard: none } }
+// Returns whether a robot in the clump could learn from a neighbor, or leave once no walker
+// touches it.
+fn Swarm.could_change(self, robot: Robot, cell: Cell) -> Bool {
+  var standing: Sides = 0
+  for side in hex.sides {
+    if @robot_at[@program.grid.neighbor(cell, side)] == nobody { continue }
 
-  side = Side((reading >> 8).trailing_zeros())
-  Senses { touching, heard: Heard { side, message: messages[grid.neighbor(cell, side)] } }
+    heard = @message_from(cell, side)
+    if robot.would_learn(heard) { return true }
+    if not heard.message.phase.is_moving() { standing |= hex.only(side) }
+  }
+
+  robot.would_leave(standing)
+}
+
+// A robot only steps toward a cell that was empty when the round began, so it always feels a gap
+// between one neighbor and the next. If several step toward one cell, the first robot gets it.
+fn Swarm.make_steps(edit self) {
+  for step in @steps {
+    to = @program.grid.neighbor(step.from, step.side)
+    @robot_at[to] = min(@robot_at[to], @robot_at[step.from])
+  }
+
+  while @steps.pop() is some(step) {
+    id = @robot_at[step.from]
+    to = @program.grid.neighbor(step.from, step.side)
+    if @robot_at[to] == id {
+      @robot_at[step.from] = nobody
+      @cells[id] = to
+      @robots[id].stepped(step.side, @program.grid)
+      @radio.move(step.from, to)
+    }
+  }
 }

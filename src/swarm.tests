@@ -1,5 +1,6 @@
 import ./drawing
 import ./hex { Point }
+import ./robot { Message }
 
 fn swarm_of(text: Str, chatter: Percent = 25, random_seed: Int = 1) -> Swarm {
   Swarm.new(Layout.new(drawing.parse(text), none), chatter, random_seed)
@@ -7,28 +8,6 @@ fn swarm_of(text: Str, chatter: Percent = 25, random_seed: Int = 1) -> Swarm {
 
 fn Swarm.run_rounds(edit self, count: Int) {
   for _ in 0..count { @run_round() }
-}
-
-test "a message is heard only if it's the only one, by a robot that isn't sending" {
-  grid = swarm_of("#").program.grid
-  center = grid.cell(Point { x: 0, y: 0 })
-  for senders in 0..64 {
-    for is_sending in [false, true] {
-      var layer = Layer.new(grid.size)
-      layer.flags[center] = if is_sending { occupied | sending } else { occupied }
-      sides = hex.sides.filter(side => (senders >> side) & 1 == 1)
-      for side in hex.sides {
-        flags = if sides.has(side) { occupied | sending } else { occupied }
-        layer.flags[grid.neighbor(center, side)] = flags
-      }
-
-      var readings = List.filled(grid.size, u16(0))
-      take_readings(layer.flags, grid.offsets[southeast], edit readings)
-      senses = sense(center, readings[center], layer.messages, grid)
-      expect senses.touching == 63
-      expect senses.heard?.side == if sides.size == 1 and not is_sending { sides[0] } else { none }
-    }
-  }
 }
 
 test "hop counts spread from the seed, around a hole" (random_seed: Int) {
@@ -202,6 +181,8 @@ fn Model.run_round(edit self, program: Program) {
   }
 }
 
+fn Swarm.memories(self) -> List<Robot> { List.filled_by(@robots.size, id => @memory(id)) }
+
 test "every robot's memory is the same as on a plain table" (
   strokes: Strokes,
   chatter: Percent,
@@ -213,7 +194,7 @@ test "every robot's memory is the same as on a plain table" (
   for _ in 0..600 {
     swarm.run_round()
     model.run_round(swarm.program)
-    expect swarm.robots == model.robots and swarm.points() == model.points
+    expect swarm.memories() == model.robots and swarm.points() == model.points
   }
 }
 
