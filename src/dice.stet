@@ -10,6 +10,7 @@ expect multiplier *% inverse == 1
 pub type Percent = Int where 0 <= it <= 100
 
 pub fn roll(dice: u32) -> u32 { dice *% multiplier +% increment }
+pub fn roll_twice(dice: u32) -> u32 { dice *% (multiplier *% multiplier) +% roll(increment) }
 pub fn unroll(dice: u32) -> u32 { (dice -% increment) *% inverse }
 
 // Returns whether the last roll came up, if it had this chance.
@@ -35,7 +36,7 @@ pub fn Rolls.undo(self, dice: u32) -> u32 { (dice -% @increment) *% @inverse }
 test "many rolls at once are the same as one at a time" (start: u32, count: u8) {
   var rolls = Rolls.new(), dice = start
   for _ in 0..count {
-    expect unroll(roll(dice)) == dice
+    expect unroll(roll(dice)) == dice and roll_twice(dice) == roll(roll(dice))
     dice = roll(dice)
     rolls.add_one()
   }

@@ -25,6 +25,10 @@ pub fn counterclockwise(side: Side) -> Side {
   if side == 0 { 5 } else { side - 1 }
 }
 
+pub fn opposite(side: Side) -> Side {
+  if side < 3 { side + 3 } else { side - 3 }
+}
+
 // Returns whether the sides are all in a row, as east and southeast are, and east and west aren't.
 pub fn is_one_arc(set: Sides) -> Bool {
   turned = ((set << 1) | (set >> 5)) & all_sides

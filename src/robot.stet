@@ -5,7 +5,7 @@ import ./grid { Cell, Grid }
 import ./hex { Side, Sides, clockwise, counterclockwise, has, only }
 
 // How often a walker that's held up by another looks for a different way.
-const impatience = 25
+pub const impatience = 25
 
 // What's loaded into all the robots before a run.
 pub data Program {
@@ -23,6 +23,7 @@ pub type Phase =
   | parking  // It has found a place, and is making sure that no neighbor is settling too.
   | settled  // It's a part of the shape, for good.
 
+pub fn Phase.is_standing(self) -> Bool { self is :waiting | :settled }
 pub fn Phase.is_moving(self) -> Bool { self is :walking | :parking }
 
 pub data Message { phase: Phase, place: Cell, hops: u16 }
@@ -40,8 +41,8 @@ pub type Robot {
   pub dice: u32,
 
   // What it has heard from the robots that touch it. Touch alone can't tell them apart.
-  walls: Sides = 0,    // These will stay where they are for as long as it touches them.
-  settled: Sides = 0,  // the walls that are a part of the shape
+  pub readonly walls: Sides = 0,  // These will stay where they are for as long as it touches them.
+  settled: Sides = 0,             // the walls that are a part of the shape
   walkers: Sides = 0,
   lowest_hops: u16 = 0,  // the range of the settled neighbors' counts
   highest_hops: u16 = 0,
@@ -82,7 +83,7 @@ pub fn Robot.act(edit self, senses: Senses, program: Program) -> Action uses not
 // Returns whether a robot in the clump would change its memory if it heard this.
 pub fn Robot.would_learn(self, heard: Heard) -> Bool {
   is_new_wall = @will_be_outlasted(heard) and not has(@walls, heard.side)
-  is_standing(heard.message) and (@is_shorter_way(heard) or is_new_wall)
+  heard.message.phase.is_standing() and (@is_shorter_way(heard) or is_new_wall)
 }
 
 // Returns whether a robot in the clump would leave it if it touched just these sides.
@@ -99,16 +100,45 @@ pub fn Robot.stepped(edit self, side: Side, grid: Grid) {
 
   @place = grid.neighbor(@place, side)
   @pivot = clockwise(@pivot)
-  @walls = 0
-  @settled = 0
-  @walkers = 0
+  @forget_neighbors()
+}
+
+fn Robot.forget_neighbors(edit self) {
+  (@walls, @settled, @walkers, @lowest_hops, @highest_hops) = (0, 0, 0, 0, 0)
+}
+
+// The part of a walker's memory that routine.stet works on. Each is a set of sides, and `ahead` has
+// just one.
+pub data Track { walls: u8, walkers: u8, ahead: u8 }
+
+pub fn Robot.track(self) -> Track {
+  Track { walls: @walls, walkers: @walkers, ahead: only(@ahead()) }
+}
+
+// Takes a walker's track back. What it knew of its settled neighbors is lost until it's reminded.
+pub fn Robot.resume(edit self, track: Track) {
+  @forget_neighbors()
+  (@walls, @walkers) = (Sides(track.walls), Sides(track.walkers))
+  @pivot = clockwise(Side(track.ahead.trailing_zeros()))
+}
+
+// Reminds a walker of what a wall told it. That can't have changed in any way that it would note.
+pub fn Robot.remind(edit self, heard: Heard) { @note_neighbor(heard) }
+
+// Returns whether this walker would pass its spot, as would any other that had heard from just the
+// same walls. Walls that are all in a row leave only one way to face.
+pub fn Robot.finds_spot_poor(self, program: Program) -> Bool {
+  hex.is_one_arc(@walls)
+    and @walls != hex.all_sides
+    and not has(@walls, @ahead())
+    and not @is_good_spot(program)
 }
 
 // A robot leaves the clump when it has room, and all that it touches are walls. Each robot's way
 // to the seed leads through walls, and a walker isn't one, so this never cuts the clump in two or
 // takes a walker's pivot away.
 fn Robot.wait(edit self, senses: Senses, grid: Grid) {
-  if senses.heard is some(heard) and is_standing(heard.message) {
+  if senses.heard is some(heard) and heard.message.phase.is_standing() {
     @count_hops(heard, grid)
     if @will_be_outlasted(heard) { @walls |= only(heard.side) }
   }
@@ -118,8 +148,6 @@ fn Robot.wait(edit self, senses: Senses, grid: Grid) {
     @pivot = Side(@walls.trailing_zeros())
   }
 }
-
-fn is_standing(sender: Message) -> Bool { sender.phase is :waiting | :settled }
 
 // A robot is one hop further from the seed than its nearest neighbor is. The first message that it
 // hears also tells it where it is.

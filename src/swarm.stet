@@ -4,20 +4,22 @@
 // its listeners are run: the walkers, and those in the clump that could learn something or leave.
 // What they do is only applied once they've all acted, so no robot learns of anything in the round
 // in which it happens.
+import hint
 import random
 import ./dice { Percent }
 import ./grid { Cell }
 import ./hex { Side, Sides }
 import ./layout { Layout }
 import ./radio { Radio, Seat }
-import ./robot { Heard, Program, Robot, Senses }
+import ./robot { Heard, Message, Program, Robot, Senses, Track }
+import ./routine { Cues, Lane }
 
 type RobotId = u16
 
 const nobody: RobotId = 0xffff  // A table's margin keeps real ids well below this.
 
-data Update { id: RobotId, robot: Robot }
-data Step { from: Cell, side: Side }
+// `is_news` is true if the robot has something else to say now.
+data Update { id: RobotId, robot: Robot, is_news: Bool }
 
 pub type Swarm {
   pub readonly program: Program,
@@ -29,9 +31,15 @@ pub type Swarm {
   robot_at: List<RobotId>,
   radio: Radio,
 
+  // For each cell, the cues for a walker in it, and the sides that a robot in the clump there could
+  // learn from.
+  cues: List<Cues>,
+  lessons: List<Sides>,
+
   // What the robots have done in this round, and the steps that they're trying.
   updates: List<Update> = [],
-  steps: List<Step> = [],
+  steps: List<Cell> = [],
+  unusual: List<Seat> = [],
 }
   claim @robots.size == @cells.size
 
@@ -73,21 +81,37 @@ pub fn Swarm.new(layout: Layout, chatter: Percent, random_seed: Int) -> Swarm {
     cells,
     robot_at,
     radio: Radio.new(layout.grid, cells, chatter),
+    cues: layout.shape.map(is_spot => {
+      Cues { ground: if is_spot { routine.possible_spot } else { routine.bare } }
+    }),
+    lessons: List.filled(layout.grid.size, Sides(0)),
   }
 
   swarm.radio.wake_seed(layout.seed, swarm.robots[0].dice)
-  swarm.review_neighbors(layout.seed)
+  swarm.announce(layout.seed, swarm.robots[0].message())
   swarm
 }
 
 // Returns all that a robot has in its memory.
 pub fn Swarm.memory(self, id: Int) -> Robot {
   var robot = @robots[id]
-  if robot.phase != :asleep { robot.dice = @radio.dice(@cells[id]) }
+  cell = @cells[id]
+  if robot.phase != :asleep { robot.dice = @radio.dice(cell) }
+  if robot.phase.is_moving() {
+    robot.resume(@radio.track(cell))
+
+    // Settled neighbors only matter on a spot.
+    for side in hex.sides {
+      if @program.shape[cell] and hex.has(robot.walls, side) {
+        robot.remind(@message_from(cell, side))
+      }
+    }
+  }
+
   robot
 }
 
-pub fn Swarm.run_round(edit self) {
+pub simd fn Swarm.run_round(edit self) {
   claim @program == old @program
 
   // A robot that has settled stays settled, in the same cell.
@@ -99,11 +123,24 @@ pub fn Swarm.run_round(edit self) {
   }
 
   @round += 1
-  @radio.begin_round()
-  for seat in 1..@radio.listeners_end { @run_robot(Seat(seat)) }
-  while @updates.pop() is some(update) { @apply(update) }
+  @radio.begin_round(edit @steps, edit @unusual)
+  if not @unusual.is_empty() { @run_unusual_robots() }
   @make_steps()
   @radio.end_round()
+}
+
+fn Swarm.run_unusual_robots(edit self) {
+  hint.no_inline()
+  while @unusual.pop() is some(seat) { @run_robot(seat) }
+  for update in @updates {
+    if not is_well_placed(update.robot, @cells[update.id], @program.shape) {
+      panic("a robot knows where it is")
+    }
+
+    @robots[update.id] = update.robot
+  }
+
+  while @updates.pop() is some(update) { @follow_up(update) }
 }
 
 fn Swarm.run_robot(edit self, seat: Seat) {
@@ -118,10 +155,20 @@ fn Swarm.run_robot(edit self, seat: Seat) {
 
   action = robot.act(Senses { touching, heard }, @program)
   if robot.phase != :asleep { @radio.set_dice(seat, robot.dice) }
-  if action.step is some(side) and not action.sends { @steps.push(Step { from: cell, side }) }
+  if action.step is not none and not action.sends { @steps.push(cell) }
 
-  robot.dice = @robots[id].dice
-  if robot != @robots[id] { @updates.push(Update { id, robot }) }
+  if robot.phase.is_moving() {
+    @radio.set_lane(cell, Lane { track: robot.track(), cues: @cues[cell] })
+    if @cues[cell].ground == routine.possible_spot
+        and robot.walls == @cues[cell].standing
+        and robot.finds_spot_poor(@program) {
+      @cues[cell].ground = routine.poor_spot
+      @radio.set_cues(cell, @cues[cell])
+    }
+  }
+
+  is_news = robot.message() != @robots[id].message()
+  if is_news or not robot.phase.is_moving() { @updates.push(Update { id, robot, is_news }) }
 }
 
 // Returns what the robot on this side of a cell says when it sends.
@@ -129,68 +176,86 @@ fn Swarm.message_from(self, cell: Cell, side: Side) -> Heard {
   Heard { side, message: @robots[@robot_at[@program.grid.neighbor(cell, side)]].message() }
 }
 
-fn Swarm.apply(edit self, update: Update) {
-  require is_well_placed(update.robot, @cells[update.id], @program.shape)
-
-  before = replace(edit @robots[update.id], update.robot)
+fn Swarm.follow_up(edit self, update: Update) {
+  robot = update.robot
   cell = @cells[update.id]
-  if update.robot.phase == :settled {
+  if robot.phase == :settled {
     @settled_count += 1
     @last_settling = @round
-  }
-
-  @review(cell)
-  if update.robot.message() != before.message() { @review_neighbors(cell) }
-}
-
-fn Swarm.review_neighbors(edit self, cell: Cell) {
-  for side in hex.sides {
-    neighbor = @program.grid.neighbor(cell, side)
-    if @robot_at[neighbor] != nobody { @review(neighbor) }
-  }
-}
-
-// Decides whether a robot has to be run, from now until it or a neighbor changes.
-fn Swarm.review(edit self, cell: Cell) {
-  robot = @robots[@robot_at[cell]]
-  if robot.phase.is_moving() or (robot.phase != :settled and @could_change(robot, cell)) {
-    @radio.start_listening(cell)
-  } else {
     @radio.stop_listening(cell)
+  } else if not robot.phase.is_moving() {
+    var lessons: Sides = 0
+    for side in hex.sides {
+      if hex.has(@cues[cell].standing, side) and robot.would_learn(@message_from(cell, side)) {
+        lessons |= hex.only(side)
+      }
+    }
+
+    @review(cell, robot, lessons)
+  }
+
+  if update.is_news { @announce(cell, robot.message()) }
+}
+
+// Brings the cells around a robot up to date with what it says now.
+fn Swarm.announce(edit self, cell: Cell, message: Message) {
+  for away in hex.sides {
+    neighbor = @program.grid.neighbor(cell, away)
+    side = hex.opposite(away)
+    edit cues = @cues[neighbor]
+    standing = with_side(cues.standing, side, message.phase.is_standing())
+    if standing != cues.standing and cues.ground == routine.poor_spot {
+      cues.ground = routine.possible_spot
+    }
+
+    cues.standing = standing
+    cues.alerts = with_side(cues.alerts, side, message.phase == :parking)
+    if @robot_at[neighbor] == nobody { continue }
+
+    robot = @robots[@robot_at[neighbor]]
+    if robot.phase.is_moving() {
+      @radio.set_cues(neighbor, @cues[neighbor])
+    } else if robot.phase != :settled {
+      is_lesson = robot.would_learn(Heard { side, message })
+      @review(neighbor, robot, with_side(@lessons[neighbor], side, is_lesson))
+    }
   }
 }
 
-// Returns whether a robot in the clump could learn from a neighbor, or leave once no walker
+fn with_side(set: u8, side: Side, is_in: Bool) -> u8 {
+  (set & ~hex.only(side)) | (u8(Int(is_in)) << side)
+}
+
+// A robot in the clump listens while it could learn from a neighbor, or leave once no walker
 // touches it.
-fn Swarm.could_change(self, robot: Robot, cell: Cell) -> Bool {
-  var standing: Sides = 0
-  for side in hex.sides {
-    if @robot_at[@program.grid.neighbor(cell, side)] == nobody { continue }
+fn Swarm.review(edit self, cell: Cell, robot: Robot, lessons: Sides) {
+  @lessons[cell] = lessons
+  could_leave = robot.would_leave(@cues[cell].standing)
+  if lessons == 0 and not could_leave { return @radio.stop_listening(cell) }
 
-    heard = @message_from(cell, side)
-    if robot.would_learn(heard) { return true }
-    if not heard.message.phase.is_moving() { standing |= hex.only(side) }
-  }
-
-  robot.would_leave(standing)
+  @radio.start_listening(cell)
+  awaited = if could_leave { robot.walls } else { routine.never_touched }
+  @radio.set_lane(cell, Lane { cues: Cues { alerts: lessons }, awaited })
 }
 
 // A robot only steps toward a cell that was empty when the round began, so it always feels a gap
 // between one neighbor and the next. If several step toward one cell, the first robot gets it.
-fn Swarm.make_steps(edit self) {
-  for step in @steps {
-    to = @program.grid.neighbor(step.from, step.side)
-    @robot_at[to] = min(@robot_at[to], @robot_at[step.from])
+inline fn Swarm.make_steps(edit self) {
+  for from in @steps {
+    to = @program.grid.neighbor(from, Side(@radio.track(from).ahead.trailing_zeros()))
+    @robot_at[to] = min(@robot_at[to], @robot_at[from])
   }
 
-  while @steps.pop() is some(step) {
-    id = @robot_at[step.from]
-    to = @program.grid.neighbor(step.from, step.side)
+  while @steps.pop() is some(from) {
+    id = @robot_at[from]
+    side = Side(@radio.track(from).ahead.trailing_zeros())
+    to = @program.grid.neighbor(from, side)
     if @robot_at[to] == id {
-      @robot_at[step.from] = nobody
+      @robot_at[from] = nobody
       @cells[id] = to
-      @robots[id].stepped(step.side, @program.grid)
-      @radio.move(step.from, to)
+      @robots[id].stepped(side, @program.grid)
+      track = Track { walls: 0, walkers: 0, ahead: hex.only(hex.clockwise(side)) }
+      @radio.move(from, to, track, @cues[to])
     }
   }
 }

@@ -181,6 +181,16 @@ fn Model.run_round(edit self, program: Program) {
   }
 }
 
+// Off the shape, a walker has no use for which of its walls are settled, and the swarm doesn't say.
+fn Model.memories(self, program: Program) -> List<Robot> {
+  var robots = @robots
+  for edit robot in robots {
+    if robot.phase.is_moving() and not program.shape[robot.place] { robot.resume(robot.track()) }
+  }
+
+  robots
+}
+
 fn Swarm.memories(self) -> List<Robot> { List.filled_by(@robots.size, id => @memory(id)) }
 
 test "every robot's memory is the same as on a plain table" (
@@ -194,7 +204,7 @@ test "every robot's memory is the same as on a plain table" (
   for _ in 0..600 {
     swarm.run_round()
     model.run_round(swarm.program)
-    expect swarm.memories() == model.robots and swarm.points() == model.points
+    expect swarm.memories() == model.memories(swarm.program) and swarm.points() == model.points
   }
 }
 
