@@ -1,36 +1,20 @@
 // Writes an animated GIF a frame at a time. Each frame holds only the pixels that have changed.
-import cursor/low_bits
-
-const color_bits = 5
-pub const color_count = 1 << color_bits
+import ./lzw { Compressor, color_bits, color_count }
 
 // A pixel is an index into the palette. A picture mustn't use this one.
 pub const transparent: u8 = 0
 
 pub const trailer = ";"
 
-// LZW's first codes stand for the colors, and these follow them.
-const clear_code = color_count
-const end_code = color_count + 1
-const code_count = 1 << 12
-
 const max_block_bytes = 255
 
-pub type Encoder {
-  width: u16,
-  height: u16,
-  shown: List<u8>,  // the picture that the frames so far add up to
-
-  // longer[pixel * code_count + code] is the code for that code's pixels and one more, or else 0.
-  // In this order, a long run of one color reads the table from left to right.
-  longer: List<u16>,
-}
+pub type Encoder { width: u16, height: u16, shown: List<u8>, compressor: Box<Compressor> }
 
 pub fn Encoder.new(width: u16, height: u16) -> Encoder {
   require width > 0, height > 0
 
   shown = List.filled(Int(width) * height, transparent)
-  Encoder { width, height, shown, longer: List.filled(color_count * code_count, u16(0)) }
+  Encoder { width, height, shown, compressor: Compressor.new() }
 }
 
 // Returns the start of a file that plays in a loop. Each color is written as 0xrrggbb.
@@ -67,7 +51,7 @@ pub fn Encoder.frame(edit self, pixels: [u8], delay: u16) -> List<u8> {
   out.extend([transparent, 0, 0x2c])
   for number in [0, top, width, bottom - top] { out.put_le16(u16(number)) }
   out.extend([0, color_bits])
-  for block in compress(changes, edit @longer).chunks(max_block_bytes) {
+  for block in compress(changes, edit @compressor).chunks(max_block_bytes) {
     out.push(u8(block.size))
     out.extend(block)
   }
@@ -95,33 +79,7 @@ simd fn take_changes(pixels: [u8], edit shown: [u8]) -> List<u8> {
   changes
 }
 
-// LZW: writes the code for the longest run of pixels that has one, and gives the next free code to
-// that run and the pixel after it. A code is as wide as the highest that has been given out.
-fn compress(pixels: [u8], edit longer: [u16]) -> List<u8> {
-  var out = low_bits.Writer.new(), last_code = end_code, code = Int(pixels[0])
-  out.put(clear_code, last_code.bit_width())
-  longer.fill(0)
-  for pixel in pixels[1..] {
-    slot = Int(pixel) * code_count + code
-    if longer[slot] != 0 {
-      code = longer[slot]
-      continue
-    }
-
-    out.put(code, last_code.bit_width())
-    code = pixel
-    if last_code < code_count - 1 {
-      last_code += 1
-      longer[slot] = u16(last_code)
-    } else {
-      out.put(clear_code, last_code.bit_width())
-      last_code = end_code
-      longer.fill(0)
-    }
-  }
-
-  // A reader gives out a code after this run too, before it sees that it was the last.
-  out.put(code, last_code.bit_width())
-  out.put(end_code, min(last_code + 1, code_count - 1).bit_width())
-  out.finish()
+fn compress(pixels: [u8], edit compressor: Compressor) -> List<u8> {
+  for run in pixels.chunks_by(pixel => pixel) { compressor.add(lzw.Pixel(run[0]), run.size) }
+  compressor.finish()
 }
