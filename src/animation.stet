@@ -1,7 +1,10 @@
 // Films a run as a GIF, and chooses which rounds to show.
+import masks
 import ./gif
 import ./grid { Cell }
-import ./picture { Picture }
+import ./lzw { Compressor }
+import ./palette { Color }
+import ./picture { Change, Picture, Shot }
 import ./referee { Outcome, Rounds }
 import ./swarm { Swarm }
 
@@ -12,20 +15,30 @@ const last_frame_delay = 400
 
 pub type Camera {
   picture: Picture,
-  encoder: gif.Encoder,
+  compressor: Box<Compressor>,
   interval: Rounds?,
   spot_count: Int,
-  last_shown: Int? = none,  // the round in the latest frame
+
+  // The round, the cells' colors and the caption in the latest frame.
+  last_shown: Int? = none,
+  colors: List<u8>,
+  caption: Text? = none,
 }
 
 // With no `interval`, the camera picks the rounds itself.
 pub fn Camera.new(swarm: Swarm, interval: Rounds?) -> Camera {
-  picture = Picture.new(swarm.program.grid)
-  encoder = gif.Encoder.new(picture.width, picture.height)
-  Camera { picture, encoder, interval, spot_count: swarm.program.spot_count() }
+  Camera {
+    picture: Picture.new(swarm.program.grid),
+    compressor: Compressor.new(),
+    interval,
+    spot_count: swarm.program.spot_count(),
+    colors: List.filled(swarm.colors.size, u8(gif.transparent)),
+  }
 }
 
-pub fn Camera.header(self) -> List<u8> { @encoder.header(picture.palette()) }
+pub fn Camera.header(self) -> List<u8> {
+  gif.header(@picture.width, @picture.height, palette.all_rgb())
+}
 
 // Returns a frame, if this round is one to show.
 pub fn Camera.frame(edit self, swarm: Swarm) -> List<u8>? {
@@ -33,13 +46,15 @@ pub fn Camera.frame(edit self, swarm: Swarm) -> List<u8>? {
   if @last_shown is some(round) and swarm.round - round < interval { return none }
 
   @last_shown = swarm.round
-  @shoot(swarm, [], "", if swarm.round == 0 { first_frame_delay } else { frame_delay })
+  @shoot(swarm, swarm.colors, "", if swarm.round == 0 { first_frame_delay } else { frame_delay })
 }
 
 // Returns the last frame, which has the verdict, and the end of the file.
 pub fn Camera.ending(edit self, swarm: Swarm, outcome: Outcome) -> List<u8> {
   verdict = if outcome.verdict == :finished { "FINISHED" } else { "UNFINISHED" }
-  concat([@shoot(swarm, outcome.unfilled, verdict, last_frame_delay), gif.trailer])
+  var colors = swarm.colors
+  for cell in outcome.unfilled { colors[cell] = Color.unfilled.pixel() }
+  concat([@shoot(swarm, colors, verdict, last_frame_delay), gif.trailer])
 }
 
 // The film starts slowly, to show the hop counts spread, and speeds up until the whole run takes
@@ -49,8 +64,37 @@ fn Camera.automatic_interval(self, swarm: Swarm) -> Int {
   max(min(2 + swarm.round / 40, cruising), (swarm.round - swarm.last_settling) / 40)
 }
 
-fn Camera.shoot(edit self, swarm: Swarm, unfilled: [Cell], verdict: Str, delay: u16) -> List<u8> {
+fn Camera.shoot(edit self, swarm: Swarm, colors: [u8], verdict: Str, delay: u16) -> List<u8> {
   caption = "{swarm.settled_count}/{@spot_count}  ROUND {swarm.round}  {verdict}"
-  @picture.paint(swarm, unfilled, caption)
-  @encoder.frame(@picture.pixels, delay)
+  old_caption = replace(edit @caption, caption)
+  var frame = List<u8>()
+  shot = Shot { changes: take_changes(colors, edit @colors), caption, old_caption, delay }
+  @picture.paint(shot, edit @compressor, edit frame)
+  frame
+}
+
+// Brings `shown` up to date, and returns what was different.
+simd fn take_changes(colors: [u8], edit shown: [u8]) -> List<Change> {
+  require colors.size == shown.size
+
+  var changes = List<Change>(), at = 0
+  while at + 64 <= colors.size {
+    var different = masks.bitmask_x64(k => colors[at + k] != shown[at + k])
+    while different != 0 {
+      cell = at + masks.first_set_bit(different)
+      changes.push(Change { cell: Cell(cell), color: colors[cell] })
+      different = masks.clear_first_set_bit(different)
+    }
+
+    at += 64
+  }
+
+  for cell in at..colors.size {
+    if colors[cell] != shown[cell] {
+      changes.push(Change { cell: Cell(cell), color: colors[cell] })
+    }
+  }
+
+  shown.copy_from(colors)
+  changes
 }

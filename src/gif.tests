@@ -2,9 +2,18 @@ import random
 import ./gif_reader { read_gif }
 
 fn expect_round_trip(width: u16, height: u16, pictures: [List<u8>]) {
-  var encoder = Encoder.new(width, height)
-  var file = encoder.header([0x010203, 0xa0b0c0])
-  for delay, picture in pictures { file.append(encoder.frame(picture, u16(delay))) }
+  var file = header(width, height, [0x010203, 0xa0b0c0]), compressor = Compressor.new()
+  for delay, picture in pictures {
+    var canvas = Canvas.new(width, 0, height, transparent)
+    for i, pixel in picture {
+      if delay == 0 or pixel != pictures[delay - 1][i] {
+        canvas.paint(i % width, i / width, 1, pixel, edit compressor)
+      }
+    }
+
+    canvas.finish(u16(delay), edit compressor, edit file)
+  }
+
   file.extend(trailer)
 
   movie = read_gif(file)

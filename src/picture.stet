@@ -1,43 +1,9 @@
-// Paints the table from above, with a line of text below it.
+// Paints the table from above, with a line of text below it. Only what has changed is painted, and
+// it goes straight into the compressor, so the whole picture is never in memory.
+import ./gif { Canvas }
 import ./grid { Cell, Grid }
-import ./robot { Robot }
-import ./swarm { Swarm }
-
-table Color   | rgb: u32 {
-  transparent | 0x000000  // GIF frames need the first color for this.
-  background  | 0x11151c
-  bare_cell   | 0x181d26
-  open_spot   | 0x3d3b36
-  unfilled    | 0xff2d2d
-  asleep      | 0x56606e
-  walker      | 0xffffff
-  seed        | 0xff5cf0
-  text        | 0xc9d1dc
-}
-
-// Hop counts go around these cycles, so they show as ripples that spread from the seed.
-const waiting_rgb: [u32; 6] = [0x2f5fb3, 0x3a78cf, 0x4f97e3, 0x74b8f2, 0x4f97e3, 0x3a78cf]
-
-const settled_rgb: [u32; 12] = [
-  0xffe066, 0xffc94d, 0xffad42, 0xff9147, 0xffad42, 0xffc94d,
-  0xffe066, 0xd4e86a, 0x96dd7c, 0x55cc98, 0x96dd7c, 0xd4e86a,
-]
-
-pub fn palette() -> List<u32> {
-  Color.all.map(color => color.rgb) + waiting_rgb + settled_rgb
-}
-
-fn Color.pixel(self) -> u8 { u8(Int(self)) }
-
-fn robot_pixel(robot: Robot) -> u8 {
-  match robot.phase {
-    :asleep => Color.asleep.pixel()
-    :walking | :parking => Color.walker.pixel()
-    :waiting => u8(Color.all.size + robot.hops % waiting_rgb.size)
-    :settled if robot.hops == 0 => Color.seed.pixel()
-    :settled => u8(Color.all.size + waiting_rgb.size + robot.hops % settled_rgb.size)
-  }
-}
+import ./lzw { Compressor, Pixel }
+import ./palette { Color }
 
 // The cells are scaled to fit about this many pixels.
 const wanted_width = 1280
@@ -47,12 +13,25 @@ const min_width = 560  // This leaves room for the caption.
 const dot_size = 3     // A letter is 3 dots wide and 5 high.
 const caption_height = 9 * dot_size
 
+// Where things go in the picture.
 pub type Picture {
   pub readonly width: u16,
   pub readonly height: u16,
-  pub readonly pixels: List<u8>,
-  corners: List<Int>,      // for each cell, the index of its top left pixel
+  grid_width: Int,
+  left: Int,  // where the table begins
+  half_cell: Int,
+  row_height: Int,
   disk: List<(Int, Int)>,  // for each row of a robot's pixels, where it starts and ends
+}
+
+pub data Change { cell: Cell, color: Pixel }
+
+// What's new in one frame. The first has every cell, and no old caption.
+pub data Shot {
+  changes: List<Change>,  // in the order of their cells
+  caption: Text,
+  old_caption: Text?,
+  delay: u16,  // in hundredths of a second
 }
 
 pub fn Picture.new(grid: Grid) -> Picture {
@@ -60,15 +39,15 @@ pub fn Picture.new(grid: Grid) -> Picture {
   row_height = (half_cell * 7 + 1) / 4  // 7/4 is close to the square root of 3.
   table_width = (grid.width + 1) * half_cell
   width = max(table_width, min_width)
-  height = (grid.height + 1) * row_height + caption_height
-  corners = List.filled_by(grid.size, cell => {
-    point = grid.point(Cell(cell))
-    left = (width - table_width) / 2 + (point.x - grid.bounds.left) * half_cell
-    (point.y - grid.bounds.top) * row_height * width + left
-  })
-
-  pixels = List.filled(width * height, Color.background.pixel())
-  Picture { width: u16(width), height: u16(height), pixels, corners, disk: disk(2 * half_cell - 1) }
+  Picture {
+    width: u16(width),
+    height: u16((grid.height + 1) * row_height + caption_height),
+    grid_width: grid.width,
+    left: (width - table_width) / 2,
+    half_cell,
+    row_height,
+    disk: disk(2 * half_cell - 1),
+  }
 }
 
 fn disk(diameter: Size) -> List<(Int, Int)> {
@@ -79,40 +58,112 @@ fn disk(diameter: Size) -> List<(Int, Int)> {
   })
 }
 
-// The `unfilled` spots are marked as a warning.
-pub fn Picture.paint(edit self, swarm: Swarm, unfilled: [Cell], caption: Str) {
-  var colors = swarm.program.shape.map(is_spot => {
-    if is_spot { Color.open_spot.pixel() } else { Color.bare_cell.pixel() }
-  })
+// A disk or a dot of the caption, by its top left pixel.
+data Mark { x: u16, y: u16, color: Pixel }
 
-  for i, robot in swarm.robots { colors[swarm.cells[i]] = robot_pixel(robot) }
-  for cell in unfilled { colors[cell] = Color.unfilled.pixel() }
-  for cell, corner in @corners {
-    for y, (start, end) in @disk {
-      row = corner + y * @width
-      @pixels[row + start..row + end].fill(colors[cell])
+// Adds a frame of a GIF to `out`.
+pub fn Picture.paint(self, shot: Shot, edit compressor: Compressor, edit out: List<u8>) {
+  disks = shot.changes.map(change => @place(change))
+  dots = @changed_dots(shot.old_caption else "", shot.caption)
+  (top, bottom) = if shot.old_caption is none { (0, Int(@height)) } else { @extent(disks, dots) }
+  unpainted = if shot.old_caption is none { Color.background.pixel() } else { gif.transparent }
+  var canvas = Canvas.new(@width, top, bottom, unpainted)
+  @paint_disks(disks, edit canvas, edit compressor)
+  for row in dots.chunks_by(dot => dot.y) {
+    for down in 0..dot_size {
+      for dot in row {
+        canvas.paint(dot.x, dot.y + down, dot_size, dot.color, edit compressor)
+      }
     }
   }
 
-  @write_caption(caption)
+  canvas.finish(shot.delay, edit compressor, edit out)
 }
 
-fn Picture.write_caption(edit self, caption: Str) {
-  top = Int(@height) - caption_height
-  @pixels[top * @width..].fill(Color.background.pixel())
-  for i, letter in caption.bytes.first_items(@width / (4 * dot_size) - 1) {
-    for y in 0..5 * dot_size {
-      for x in 0..3 * dot_size {
-        if (glyph(letter) >> (14 - y / dot_size * 3 - x / dot_size)) & 1 == 1 {
-          @pixels[(top + dot_size + y) * @width + (i + 1) * 4 * dot_size + x] = Color.text.pixel()
+fn Picture.place(self, change: Change) -> Mark {
+  half_cells = 2 * Int(change.cell)
+  Mark {
+    x: u16(@left + half_cells % @grid_width * @half_cell),
+    y: u16(half_cells / @grid_width * @row_height),
+    color: change.color,
+  }
+}
+
+// Returns the rows of pixels that have changed. A frame can't be empty, so there's at least one.
+fn Picture.extent(self, disks: [Mark], dots: [Mark]) -> (Int, Int) {
+  first = disks.first() else dots.first() else return (0, 1)
+  bottom = if dots.last() is some(dot) {
+    dot.y + dot_size
+  } else {
+    disks[disks.size - 1].y + @disk.size
+  }
+
+  (first.y, bottom)
+}
+
+// The disks never overlap, but the bottoms of one row may reach down between the tops of the next.
+fn Picture.paint_disks(self, disks: [Mark], edit canvas: Canvas, edit compressor: Compressor) {
+  var start = 0, painted = 0
+  while start < disks.size {
+    y = Int(disks[start].y)
+    row = leading_row(disks[start..], y)
+    start += row.size
+    below = leading_row(disks[start..], y + @row_height)
+    alone = if below.is_empty() { @disk.size } else { min(@row_height, @disk.size) }
+    for down in painted..alone {
+      (left, right) = @disk[down]
+      for mark in row {
+        canvas.paint(mark.x + left, y + down, right - left, mark.color, edit compressor)
+      }
+    }
+
+    for down in alone..@disk.size {
+      var upper = 0, lower = 0
+      while upper + lower < row.size + below.size {
+        is_upper = lower == below.size or (upper < row.size and row[upper].x < below[lower].x)
+        mark = if is_upper { row[upper] } else { below[lower] }
+        (upper, lower) = (upper + Int(is_upper), lower + Int(not is_upper))
+        (left, right) = @disk[y + down - mark.y]
+        canvas.paint(mark.x + left, y + down, right - left, mark.color, edit compressor)
+      }
+    }
+
+    painted = @disk.size - alone
+  }
+}
+
+fn leading_row(marks: [Mark], y: Int) -> [Mark] {
+  marks[..marks.find_where(mark => mark.y != y) else marks.size]
+}
+
+// Returns the dots that differ between two captions, row by row.
+fn Picture.changed_dots(self, before: Str, after: Str) -> List<Mark> {
+  var letters = List<(Int, u16, u16)>()
+  for i in 0..min(max(before.size, after.size), @width / (4 * dot_size) - 1) {
+    lit = glyph(after.get(i) else ' ')
+    changed = lit ^ glyph(before.get(i) else ' ')
+    if changed != 0 { letters.push(((i + 1) * 4 * dot_size, lit, changed)) }
+  }
+
+  var dots = List<Mark>()
+  for row in 0..5 {
+    y = u16(@height - caption_height + (row + 1) * dot_size)
+    for (left, lit, changed) in letters {
+      for column in 0..3 {
+        bit = u16(1) << (14 - 3 * row - column)
+        color = if lit & bit != 0 { Color.text } else { Color.background }
+        if changed & bit != 0 {
+          dots.push(Mark { x: u16(left + column * dot_size), y, color: color.pixel() })
         }
       }
     }
   }
+
+  dots
 }
 
 // The dots of the characters that captions use, row by row.
-table glyph(letter: u8) -> u16 {
+pub table glyph(letter: u8) -> u16 {
   '0' or 'O' => 0b111_101_101_101_111
   '1'        => 0b010_110_010_010_111
   '2'        => 0b111_001_111_100_111

@@ -10,6 +10,7 @@ import ./dice { Percent }
 import ./grid { Cell }
 import ./hex { Side, Sides }
 import ./layout { Layout }
+import ./palette { Color }
 import ./radio { Radio, Seat }
 import ./robot { Heard, Message, Program, Robot, Senses, Track }
 import ./routine { Cues, Lane }
@@ -28,6 +29,7 @@ pub type Swarm {
   pub readonly round: Int = 0,       // how many rounds have been run
   pub readonly settled_count: Int = 1,
   pub readonly last_settling: Int = 0,  // the last round in which a robot settled
+  pub readonly colors: List<u8>,        // how each cell looks from above
   robot_at: List<RobotId>,
   radio: Radio,
 
@@ -70,15 +72,18 @@ pub fn Swarm.new(layout: Layout, chatter: Percent, random_seed: Int) -> Swarm {
 
   cells = [layout.seed] + layout.clump
   var robot_at = List.filled(layout.grid.size, nobody)
+  var colors = layout.shape.map(palette.floor_pixel)
   for id, cell in cells {
     if robot_at[cell] != nobody { panic("a layout gives each robot its own cell") }
     robot_at[cell] = RobotId(id)
+    colors[cell] = palette.robot_pixel(robots[id])
   }
 
   var swarm = Swarm {
     program: Program { grid: layout.grid, shape: layout.shape, chatter },
     robots,
     cells,
+    colors,
     robot_at,
     radio: Radio.new(layout.grid, cells, chatter),
     cues: layout.shape.map(is_spot => {
@@ -194,7 +199,10 @@ fn Swarm.follow_up(edit self, update: Update) {
     @review(cell, robot, lessons)
   }
 
-  if update.is_news { @announce(cell, robot.message()) }
+  if update.is_news {
+    @colors[cell] = palette.robot_pixel(robot)
+    @announce(cell, robot.message())
+  }
 }
 
 // Brings the cells around a robot up to date with what it says now.
@@ -253,6 +261,8 @@ inline fn Swarm.make_steps(edit self) {
     if @robot_at[to] == id {
       @robot_at[from] = nobody
       @cells[id] = to
+      @colors[from] = palette.floor_pixel(@program.shape[from])
+      @colors[to] = Color.walker.pixel()
       @robots[id].stepped(side, @program.grid)
       track = Track { walls: 0, walkers: 0, ahead: hex.only(hex.clockwise(side)) }
       @radio.move(from, to, track, @cues[to])

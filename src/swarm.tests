@@ -57,6 +57,9 @@ fn Swarm.run_checked_round(edit self) {
     }
   }
 
+  var colors = @program.shape.map(palette.floor_pixel)
+  for i, robot in @robots { colors[@cells[i]] = palette.robot_pixel(robot) }
+  expect @colors == colors
   expect @settled_count == @robots.count(robot => robot.phase == :settled)
 
   // Those that stand are in one piece, and the others keep to its edge.
