@@ -5,7 +5,7 @@ import ./grid { Cell }
 import ./lzw { Compressor }
 import ./palette { Color }
 import ./picture { Change, Picture, Shot }
-import ./referee { Outcome, Rounds }
+import ./referee { Outcome, Referee, Rounds }
 import ./swarm { Swarm }
 
 // These are in hundredths of a second.
@@ -40,13 +40,24 @@ pub fn Camera.header(self) -> List<u8> {
   gif.header(@picture.width, @picture.height, palette.all_rgb())
 }
 
-// Returns a frame, if this round is one to show.
-pub fn Camera.frame(edit self, swarm: Swarm) -> List<u8>? {
-  interval = @interval else @automatic_interval(swarm)
-  if @last_shown is some(round) and swarm.round - round < interval { return none }
+// Runs the swarm up to the next round to show, and returns its frame, or none if the run has ended.
+pub fn Camera.next_frame(edit self, edit swarm: Swarm, referee: Referee) -> List<u8>? {
+  while not referee.is_over(swarm) {
+    wait = @rounds_to_wait(swarm)
+    if wait <= 0 {
+      @last_shown = swarm.round
+      return @shoot(
+        swarm,
+        swarm.colors,
+        "",
+        if swarm.round == 0 { first_frame_delay } else { frame_delay },
+      )
+    }
 
-  @last_shown = swarm.round
-  @shoot(swarm, swarm.colors, "", if swarm.round == 0 { first_frame_delay } else { frame_delay })
+    referee.run(edit swarm, wait)
+  }
+
+  none
 }
 
 // Returns the last frame, which has the verdict, and the end of the file.
@@ -58,10 +69,18 @@ pub fn Camera.ending(edit self, swarm: Swarm, outcome: Outcome) -> List<u8> {
 }
 
 // The film starts slowly, to show the hop counts spread, and speeds up until the whole run takes
-// about half a minute. It hurries through a jam.
-fn Camera.automatic_interval(self, swarm: Swarm) -> Int {
+// about half a minute. It hurries through a jam, but that can end in any round.
+fn Camera.rounds_to_wait(self, swarm: Swarm) -> Int {
+  waited = swarm.round - (@last_shown else return 0)
+  if @interval is some(interval) { return interval - waited }
+
   cruising = 2 + min(@spot_count, swarm.robots.size) / 10
-  max(min(2 + swarm.round / 40, cruising), (swarm.round - swarm.last_settling) / 40)
+  usual = min(2 + swarm.round / 40, cruising)
+  if waited < usual {
+    usual - waited
+  } else {
+    Int(waited < (swarm.round - swarm.last_settling) / 40)
+  }
 }
 
 fn Camera.shoot(edit self, swarm: Swarm, colors: [u8], verdict: Str, delay: u16) -> List<u8> {

@@ -7,7 +7,7 @@ import ./animation { Camera }
 import ./dice { Percent }
 import ./drawing
 import ./layout { Layout, RobotCount }
-import ./referee { Outcome, Rounds }
+import ./referee { Outcome, Referee, Rounds }
 import ./report
 import ./swarm { Swarm }
 
@@ -43,30 +43,25 @@ fn would_overwrite_drawing(options: Options) -> Bool {
     and io.is_same_file(out.path(), path)
 }
 
-fn film(edit swarm: Swarm, patience: Rounds, interval: Rounds?, path: Path) -> Outcome {
-  var camera = Camera.new(swarm, interval), outcome: Outcome? = none
+fn film(edit swarm: Swarm, rules: Referee, interval: Rounds?, path: Path) {
+  var camera = Camera.new(swarm, interval)
   io.save_with(path, add => {
     add(camera.header())
-    ended = referee.run(edit swarm, patience, now => {
-      if camera.frame(now) is some(frame) { add(frame) }
-    })
-
-    add(camera.ending(swarm, ended))
-    outcome = ended
+    while camera.next_frame(edit swarm, rules) is some(frame) { add(frame) }
+    add(camera.ending(swarm, referee.judge(swarm)))
   })
-
-  outcome else panic("a saved film has an ending")
 }
 
 fn run(options: Options, start: Layout) -> Outcome {
   var swarm = Swarm.new(start, options.chatter, options.random_seed)
-  patience = options.patience else referee.default_patience(start)
-  outcome = if options.out is some(out) {
-    film(edit swarm, patience, options.interval, out.path())
+  rules = Referee.new(swarm, options.patience else referee.default_patience(start))
+  if options.out is some(out) {
+    film(edit swarm, rules, options.interval, out.path())
   } else {
-    referee.run(edit swarm, patience, _ => {})
+    rules.run_to_end(edit swarm)
   }
 
+  outcome = referee.judge(swarm)
   io.write_stdout(report.describe(swarm, outcome))
   outcome
 }

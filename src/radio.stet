@@ -11,6 +11,7 @@ import masks
 import ./dice { Percent, Rolls }
 import ./grid { Cell, Grid }
 import ./hex { Side, Sides }
+import ./links { Links, Page }
 import ./robot { Track }
 import ./routine { Cues, Lane, Lanes, Row }
 
@@ -23,14 +24,11 @@ const vacant: Seat = 0
 const unseated_asleep: Seat = 0xfffe
 const unseated_awake: Seat = 0xffff
 
+const southeast: Side = 1
+
 const block_size = routine.lane_count
 
-// A page of the air has a bit for each of 512 seats, which is set if it sends. One shuffle looks up
-// a side of a whole block in it. With many pages, it's quicker to look at one listener at a time.
-type Page = [u8; 64]
-
 const blocks_per_page = 8
-const max_shuffled_pages = 4
 
 // The seats that are worked on at once, with one in each lane of a vector.
 type Block {
@@ -38,10 +36,9 @@ type Block {
   cells: [Cell; block_size] = [0; block_size],
   lanes: Lanes = Lanes.new(),
 
-  // For each side of a listener, where in the first pages its neighbor's bit is. If there's no
-  // neighbor, the mask is 0.
-  neighbor_bytes: [Row; 6] = [[0; block_size]; 6],
-  neighbor_masks: [Row; 6] = [[0; block_size]; 6],
+  // What the listeners sensed in this round. `heard` has one side or none.
+  touching: Row = [0; block_size],
+  heard: Row = [0; block_size],
 
   // These have a bit for each seat.
   awake: u64 = 0,
@@ -49,9 +46,12 @@ type Block {
   unusual: u64 = 0,
 }
 
+type RowLength = Int where 2 <= it <= hex.max_cells
+
 pub type Radio {
-  offsets: [i32; 6],
-  highest_sending: u32?,  // the highest dice that make a robot send
+  row: RowLength,
+  sending_limit: u32,  // A robot that's awake sends if its dice are no higher than this,
+  is_silent: Bool,     // unless no robot ever sends.
   seat_at: List<Seat>,
 
   // For each cell whose robot is awake with no seat, the dice that would have led to its present
@@ -64,6 +64,7 @@ pub type Radio {
   seats_end: Size = 1,
   stopped_count: Size = 0,  // how many have stopped listening since the seats were last thinned
 
+  links: Box<Links> = Links.new(),  // These are only kept up while all the seats fit in them.
   now: List<Page> = [[0; 64]],
   next: List<Page> = [[0; 64]],
 }
@@ -73,8 +74,9 @@ pub fn Radio.new(grid: Grid, cells: [Cell], chatter: Percent) -> Radio {
   var seat_at = List.filled(grid.size, vacant)
   for cell in cells { seat_at[cell] = unseated_asleep }
   Radio {
-    offsets: grid.offsets,
-    highest_sending: dice.highest_to_come_up(chatter),
+    row: grid.offsets[southeast],
+    sending_limit: dice.highest_to_come_up(chatter) else 0,
+    is_silent: chatter == 0,
     seat_at,
     first_dice: List.filled(grid.size, u32(0)),
     rolls: Rolls.new(),
@@ -101,136 +103,131 @@ pub fn Radio.set_dice(edit self, seat: Seat, rolled: u32) {
   edit block = @blocks[seat / block_size]
   block.dice[seat % block_size] = rolled
   set_bit(edit block.awake, seat, true)
-  set_sending(edit @next, seat, @makes_send(rolled))
+  set_sending(edit @next, seat, (rolled <= @sending_limit) & (not @is_silent))
 }
 
-fn Radio.makes_send(self, rolled: u32) -> Bool {
-  @highest_sending is some(highest) and rolled <= highest
-}
+// Runs the routine for each listener, and rolls the dice of all the others. Returns whether any
+// robot needs its whole program.
+pub inline fn Radio.begin_round(edit self) -> Bool {
+  is_linked = @are_seats_linked()
+  if not is_linked { @sense_singly() }
 
-// Runs the routine for each listener, and rolls the dice of all the others. Lists the cells of the
-// walkers that step, and the seats of the robots that need their whole program.
-pub inline fn Radio.begin_round(edit self, edit steps: List<Cell>, edit unusual: List<Seat>) {
-  highest = @highest_sending else 0
-  can_send = if @highest_sending is none { 0 } else { u64.max_value() }
-  listening_blocks = @listeners_end.ceil_div(block_size)
-  used_blocks = @seats_end.ceil_div(block_size)
-  used_pages = used_blocks.ceil_div(blocks_per_page)
+  can_send = if @is_silent { 0 } else { u64.max_value() }
+  listening_blocks = (@listeners_end + block_size - 1) / block_size
+  used_blocks = (@seats_end + block_size - 1) / block_size
+  used_pages = (used_blocks + blocks_per_page - 1) / blocks_per_page
+  var unusual: u64 = 0
   for i in 0..listening_blocks {
-    var touching: Row = [0; block_size], heard: Row = [0; block_size]
-    if used_pages <= max_shuffled_pages {
-      @blocks[i].sense(@now[..used_pages], i, edit touching, edit heard)
+    edit block = @blocks[i]
+    var touching: Row = [0; block_size], senders: Row = [0; block_size]
+    if is_linked {
+      @links.sense(@now[..used_pages], i, edit touching, edit senders)
     } else {
-      (touching, heard) = @sense_singly(i)
+      (touching, senders) = (copy block.touching, copy block.heard)
     }
 
-    edit block = @blocks[i]
-    decisions = block.lanes.run(touching, heard, edit block.dice, highest)
+    heard = hear(senders, @now[i / blocks_per_page].load_le64(i % blocks_per_page * 8))
+    (block.touching, block.heard) = (touching, heard)
+    decisions = block.lanes.run(touching, heard, edit block.dice, @sending_limit)
     sends = decisions.sends & block.awake & can_send
     @next[i / blocks_per_page].store_le64(i % blocks_per_page * 8, sends)
-    block.steps = decisions.steps & ~sends
+    block.steps = decisions.steps
     block.unusual = decisions.unusual
+    unusual |= decisions.unusual
   }
 
   for i in listening_blocks..used_blocks {
     edit block = @blocks[i]
-    for k in 0..block_size { block.dice[k] = dice.roll(block.dice[k]) }
-    sends = masks.bitmask_x64(k => block.dice[k] <= highest) & block.awake & can_send
+    var rolled = [u32(0); block_size]
+    for k in 0..block_size { rolled[k] = dice.roll(block.dice[k]) }
+    block.dice = rolled
+    sends = routine.at_most(rolled, @sending_limit) & block.awake & can_send
     @next[i / blocks_per_page].store_le64(i % blocks_per_page * 8, sends)
   }
 
   @rolls.add_one()
-  for i, block in @blocks[..listening_blocks] {
-    var bits = block.steps
-    while bits != 0 {
-      steps.push(block.cells[masks.first_set_bit(bits)])
-      bits = masks.clear_first_set_bit(bits)
-    }
-
-    bits = block.unusual
-    while bits != 0 {
-      unusual.push(Seat(i * block_size + masks.first_set_bit(bits)))
-      bits = masks.clear_first_set_bit(bits)
-    }
-  }
+  unusual != 0
 }
 
-// Does what `Radio.sense` does, for a whole block.
-inline fn Block.sense(self, air: [Page], index: Size, edit touching: Row, edit heard: Row) {
-  var bytes: [Row; 6] = [[0; block_size]; 6]
-  first_page = air[0]
-  for side in 0..6 {
-    for k in 0..block_size { bytes[side][k] = first_page[@neighbor_bytes[side][k] & 63] }
-  }
-
-  for number in 1..air.size {
-    page = air[number]
-    start = u8(number * 64)
-    for side in 0..6 {
-      for k in 0..block_size {
-        at = @neighbor_bytes[side][k]
-        bytes[side][k] = if at >= start { page[at & 63] } else { bytes[side][k] }
-      }
-    }
-  }
-
-  var senders: Row = [0; block_size]
-  for side in 0..6 {
-    for k in 0..block_size {
-      touching[k] |= if @neighbor_masks[side][k] != 0 { u8(1) << side } else { 0 }
-      senders[k] |= if bytes[side][k] & @neighbor_masks[side][k] != 0 { u8(1) << side } else { 0 }
-    }
-  }
-
-  deaf = air[index / blocks_per_page].load_le64(index % blocks_per_page * 8)
+// A robot hears a message only if exactly one of its neighbors sent one, and it didn't itself.
+inline fn hear(senders: Row, own_sends: u64) -> Row {
+  var heard: Row = [0; block_size]
   for k in 0..block_size {
-    is_lost = (senders[k] & (senders[k] -% 1) != 0) | ((deaf >> k) & 1 != 0)
+    is_lost = (senders[k] & (senders[k] -% 1) != 0) | ((own_sends >> k) & 1 != 0)
     heard[k] = if is_lost { 0 } else { senders[k] }
   }
+
+  heard
 }
 
-fn Radio.sense_singly(self, index: Size) -> (Row, Row) {
+// Does what the links would, when there are too many seats for them. It leaves all the sides that
+// sent in `heard`.
+fn Radio.sense_singly(edit self) {
   hint.no_inline()
-  var touching: Row = [0; block_size], heard: Row = [0; block_size]
-  for seat in max(index * block_size, 1)..min((index + 1) * block_size, @listeners_end) {
-    (touched, side) = @sense(Seat(seat))
-    touching[seat % block_size] = touched
-    heard[seat % block_size] = side.map(hex.only) else 0
-  }
+  for seat in 1..@listeners_end {
+    edit block = @blocks[seat / block_size]
+    neighbors = seats_around(@seat_at, block.cells[seat % block_size], @row)
+    var touching: u8 = 0, senders: u8 = 0
+    for side in 0..6 {
+      touching |= u8(Int(neighbors[side] != vacant)) << side
+      senders |= u8(Int(is_sending(@now, neighbors[side]))) << side
+    }
 
-  (touching, heard)
+    (block.touching[seat % block_size], block.heard[seat % block_size]) = (touching, senders)
+  }
 }
 
-pub fn Radio.end_round(edit self) { swap(edit @now, edit @next) }
+pub inline fn Radio.end_round(edit self) { swap(edit @now, edit @next) }
 
-// Returns the sides that a listener touches, and the one that it hears. It hears a message only if
-// exactly one of its neighbors sent one, and it didn't itself.
-pub fn Radio.sense(self, seat: Seat) -> (Sides, Side?) {
-  var touching: Sides = 0, senders: Sides = 0
-  for side in hex.sides {
-    neighbor = @seat_at[@cell(seat) + @offsets[side]]
-    touching |= u8(Int(neighbor != vacant)) << side
-    senders |= u8(Int(is_sending(@now, neighbor))) << side
+// Returns the seat of a robot that needs its whole program, until there are no more.
+pub fn Radio.next_unusual(edit self, edit block_index: Size) -> Seat? {
+  while block_index * block_size < @listeners_end {
+    edit bits = @blocks[block_index].unusual
+    if bits != 0 {
+      seat = block_index * block_size + masks.first_set_bit(bits)
+      bits = masks.clear_first_set_bit(bits)
+      return Seat(seat)
+    }
+
+    block_index += 1
   }
 
-  is_clear = senders.is_power_of_two() and not is_sending(@now, seat)
-  (touching, if is_clear { Side(senders.trailing_zeros()) } else { none })
+  none
 }
 
-pub inline fn Radio.track(self, cell: Cell) -> Track {
+// Returns the sides that a listener touched in this round, and the one that it heard.
+pub fn Radio.senses(self, seat: Seat) -> (Sides, Side?) {
+  block = @blocks[seat / block_size]
+  heard = block.heard[seat % block_size]
+  (block.touching[seat % block_size], if heard == 0 { none } else { Side(heard.trailing_zeros()) })
+}
+
+// Says that a walker tries to step in this round.
+pub fn Radio.set_stepping(edit self, seat: Seat) {
+  set_bit(edit @blocks[seat / block_size].steps, seat, true)
+}
+
+// Calls `f` with the cell and the direction of each walker that tries to step in this round.
+pub inline fn Radio.each_step(self, f: fn(Cell, Side)) {
+  for block in @blocks[..(@listeners_end + block_size - 1) / block_size] {
+    var bits = block.steps
+    while bits != 0 {
+      k = masks.first_set_bit(bits)
+      f(block.cells[k], Side(block.lanes.get(k).track.ahead.trailing_zeros()))
+      bits = masks.clear_first_set_bit(bits)
+    }
+  }
+}
+
+pub fn Radio.track(self, cell: Cell) -> Track {
   seat = @seat_at[cell]
   @blocks[seat / block_size].lanes.get(seat % block_size).track
 }
 
-// These three are for listeners.
+// These two are for listeners.
 pub fn Radio.set_lane(edit self, cell: Cell, lane: Lane) {
   seat = @seat_at[cell]
   @blocks[seat / block_size].lanes.set(seat % block_size, lane)
-}
-
-pub fn Radio.set_track(edit self, cell: Cell, track: Track) {
-  seat = @seat_at[cell]
-  @blocks[seat / block_size].lanes.set_track(seat % block_size, track)
 }
 
 pub fn Radio.set_cues(edit self, cell: Cell, cues: Cues) {
@@ -246,36 +243,60 @@ pub inline fn Radio.move(edit self, from: Cell, to: Cell, track: Track, cues: Cu
   block.cells[seat % block_size] = to
   block.lanes.set_track(seat % block_size, track)
   block.lanes.set_cues(seat % block_size, cues)
-  for side in 0..6 {
-    neighbor = @seat_at[from + @offsets[side]]
-    @blocks[neighbor / block_size].neighbor_masks[(side + 3) % 6][neighbor % block_size] = 0
-  }
 
+  (before, after) = (@seats_around(from), @seats_around(to))
+  var all_bits = seat
+  for side in 0..6 { all_bits |= before[side] | after[side] }
+  if all_bits >= links.capacity { return @arrive_slowly(from, to) }
+
+  for side in 0..6 { @links.part(Side(side), before[side]) }
+  for side in 0..6 { @links.join(seat, Side(side), after[side]) }
+}
+
+// Finishes a move that ends beside a robot with no seat, or that the links can't hold.
+fn Radio.arrive_slowly(edit self, from: Cell, to: Cell) {
+  hint.no_inline()
   @seat_neighbors(to)
-  @link(to)
-}
-
-// Tells a robot and its neighbors where each other's seats are.
-inline fn Radio.link(edit self, cell: Cell) {
-  seat = @seat_at[cell]
-  for side in 0..6 {
-    neighbor = @seat_at[cell + @offsets[side]]
-    if neighbor < unseated_asleep {
-      @blocks[seat / block_size].set_neighbor(seat, side, neighbor)
-      @blocks[neighbor / block_size].set_neighbor(neighbor, (side + 3) % 6, seat)
-    }
+  if @are_seats_linked() {
+    for side, neighbor in @seats_around(from) { @links.part(Side(side), neighbor) }
+    @link(to)
   }
 }
 
-inline fn Block.set_neighbor(edit self, seat: Seat, side: Int, neighbor: Seat) {
-  @neighbor_bytes[side][seat % block_size] = u8(neighbor / 8 % (max_shuffled_pages * 64))
-  @neighbor_masks[side][seat % block_size] = u8(Int(neighbor != vacant)) << (neighbor % 8)
+fn Radio.are_seats_linked(self) -> Bool { @seats_end <= links.capacity }
+
+fn Radio.link(edit self, cell: Cell) {
+  if not @are_seats_linked() { return }
+
+  // Only a listener's links are read, and all its neighbors have seats.
+  neighbors = @seats_around(cell)
+  seat = links.Seat(@seat_at[cell])
+  for side in 0..6 {
+    neighbor = if neighbors[side] >= unseated_asleep { vacant } else { neighbors[side] }
+    @links.join(seat, Side(side), neighbor)
+  }
 }
 
-pub fn Radio.is_listening(self, cell: Cell) -> Bool { vacant < @seat_at[cell] < @listeners_end }
+inline fn Radio.seats_around(self, cell: Cell) -> [Seat; 6] { seats_around(@seat_at, cell, @row) }
+
+// These are the grid's offsets, written out so that one check covers them all.
+inline fn seats_around(seat_at: [Seat], cell: Int, row: RowLength) -> [Seat; 6] {
+  require row <= cell < seat_at.size - row
+
+  [
+    seat_at[cell + 1],
+    seat_at[cell + row],
+    seat_at[cell + row - 1],
+    seat_at[cell - 1],
+    seat_at[cell - row],
+    seat_at[cell - row + 1],
+  ]
+}
+
+fn Radio.is_listener(self, seat: Seat) -> Bool { (vacant < seat) & (seat < @listeners_end) }
 
 pub fn Radio.start_listening(edit self, cell: Cell) {
-  if @is_listening(cell) { return }
+  if @is_listener(@seat_at[cell]) { return }
 
   if @seat_at[cell] >= unseated_asleep { @add_seat(cell) }
   @swap_seats(@seat_at[cell], Seat(@listeners_end))
@@ -285,7 +306,7 @@ pub fn Radio.start_listening(edit self, cell: Cell) {
 }
 
 pub fn Radio.stop_listening(edit self, cell: Cell) {
-  if not @is_listening(cell) { return }
+  if not @is_listener(@seat_at[cell]) { return }
 
   @set_lane(cell, Lane {})
   @listeners_end -= 1
@@ -297,9 +318,8 @@ pub fn Radio.stop_listening(edit self, cell: Cell) {
 }
 
 fn Radio.seat_neighbors(edit self, cell: Cell) {
-  for side in hex.sides {
-    neighbor = Cell(cell + @offsets[side])
-    if @seat_at[neighbor] >= unseated_asleep { @add_seat(neighbor) }
+  for offset in [1, @row, @row - 1, -1, -@row, 1 - @row] {
+    if @seat_at[cell + offset] >= unseated_asleep { @add_seat(Cell(cell + offset)) }
   }
 }
 
@@ -324,21 +344,26 @@ fn Radio.add_seat(edit self, cell: Cell) {
 // Takes the seats away from the robots that no listener touches.
 fn Radio.thin(edit self) {
   @stopped_count = 0
+  were_linked = @are_seats_linked()
   for seat in reverse @listeners_end..@seats_end {
     cell = @cell(Seat(seat))
-    if @offsets.any(offset => @is_listening(Cell(cell + offset))) { continue }
+    if @seats_around(cell).any(neighbor => @is_listener(neighbor)) { continue }
 
-    @seats_end -= 1
-    last = Seat(@seats_end)
+    last = Seat(@seats_end - 1)
     @swap_seats(Seat(seat), last)
+    @seats_end -= 1
     @first_dice[cell] = @rolls.undo(@dice(cell))
     is_awake = has_bit(@blocks[last / block_size].awake, last)
     @seat_at[cell] = if is_awake { unseated_awake } else { unseated_asleep }
   }
+
+  if not were_linked {
+    for seat in 1..@listeners_end { @link(@cell(Seat(seat))) }
+  }
 }
 
 // All that goes with a robot from one seat to another.
-data Occupant { cell: Cell, dice: u32, is_awake: Bool, sends: Bool, lane: Lane }
+data Occupant { cell: Cell, dice: u32, is_awake: Bool, sends: Bool, steps: Bool, lane: Lane }
 
 fn Radio.swap_seats(edit self, a: Seat, b: Seat) {
   if a == b { return }
@@ -357,6 +382,7 @@ fn Radio.occupant(self, seat: Seat) -> Occupant {
     dice: block.dice[seat % block_size],
     is_awake: has_bit(block.awake, seat),
     sends: is_sending(@next, seat),
+    steps: has_bit(block.steps, seat),
     lane: block.lanes.get(seat % block_size),
   }
 }
@@ -366,6 +392,7 @@ fn Radio.place(edit self, occupant: Occupant, seat: Seat) {
   block.cells[seat % block_size] = occupant.cell
   block.dice[seat % block_size] = occupant.dice
   set_bit(edit block.awake, seat, occupant.is_awake)
+  set_bit(edit block.steps, seat, occupant.steps)
   set_sending(edit @next, seat, occupant.sends)
   block.lanes.set(seat % block_size, occupant.lane)
   @seat_at[occupant.cell] = seat

@@ -32,18 +32,30 @@ pub fn default_patience(layout: Layout) -> Rounds {
   patience_per_edge_cell * open_sides / 2
 }
 
-// Runs rounds until the shape is full, no robots are left, or none has settled for `patience`
-// rounds. It calls `watch` before each one.
-pub fn run<E>(edit swarm: Swarm, patience: Rounds, watch: fn(Swarm) fails E) -> Outcome {
-  claim if succeeds { is_fair(swarm, result) }
+// A run is over when the shape is full, no robots are left, or none has settled for `patience`
+// rounds.
+pub type Referee { goal: Int, patience: Rounds }
 
-  goal = min(swarm.robots.size, swarm.program.spot_count())
-  while swarm.settled_count < goal and swarm.round - swarm.last_settling < patience {
-    watch(swarm)
-    swarm.run_round()
+pub fn Referee.new(swarm: Swarm, patience: Rounds) -> Referee {
+  Referee { goal: min(swarm.robots.size, swarm.program.spot_count()), patience }
+}
+
+pub fn Referee.is_over(self, swarm: Swarm) -> Bool {
+  swarm.settled_count >= @goal or swarm.round - swarm.last_settling >= @patience
+}
+
+// Runs this many rounds, or fewer if the run ends first.
+pub fn Referee.run(self, edit swarm: Swarm, rounds: Rounds) {
+  var left: Int = rounds
+  while left > 0 and not @is_over(swarm) {
+    start = swarm.round
+    swarm.run_rounds(min(left, @patience - (swarm.round - swarm.last_settling)))
+    left -= swarm.round - start
   }
+}
 
-  judge(swarm)
+pub fn Referee.run_to_end(self, edit swarm: Swarm) {
+  while not @is_over(swarm) { @run(edit swarm, @patience) }
 }
 
 // The unfilled spots are just those with no settled robot, and it's finished only if there are
@@ -65,7 +77,7 @@ spec fn is_filled(swarm: Swarm, cell: Int, count: Int) -> Bool {
 }
 
 // This goes by where the robots really are, and not by their count.
-fn judge(swarm: Swarm) -> Outcome {
+pub fn judge(swarm: Swarm) -> Outcome {
   claim is_fair(swarm, result)
 
   var is_unfilled = copy swarm.program.shape

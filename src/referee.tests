@@ -12,8 +12,8 @@ fn outcome_of(
 ) -> (Outcome, Swarm) {
   layout = Layout.new(drawing.parse(text), robots)
   var swarm = Swarm.new(layout, chatter, random_seed)
-  outcome = run(edit swarm, default_patience(layout), _ => {})
-  (outcome, swarm)
+  Referee.new(swarm, default_patience(layout)).run_to_end(edit swarm)
+  (judge(swarm), swarm)
 }
 
 test "a run ends as soon as the shape is full or the robots are used up" (random_seed: Int) {

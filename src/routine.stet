@@ -70,7 +70,7 @@ pub inline fn Lanes.set_cues(edit self, k: masks.Lane64, cues: Cues) {
 // Each of these has a bit for each lane.
 pub data Decisions {
   sends: u64,
-  steps: u64,    // It steps, unless it sends.
+  steps: u64,
   unusual: u64,  // It needs the whole program. It has taken in what it heard, and rolled once.
 }
 
@@ -80,7 +80,7 @@ pub inline fn Lanes.run(
   touching: Row,
   heard: Row,
   edit all_dice: [u32; lane_count],
-  highest_sending: u32,
+  sending_limit: u32,
 ) -> Decisions {
   var is_unusual: Row = [0; lane_count], free: Row = [0; lane_count], blocked: Row = [0; lane_count]
   var walls: Row = [0; lane_count], ahead: Row = [0; lane_count], walkers: Row = [0; lane_count]
@@ -101,26 +101,41 @@ pub inline fn Lanes.run(
   }
 
   // A walker that's held up by another rolls for its impatience before it rolls to send.
-  var impatient: Row = [0; lane_count]
+  var once = [u32(0); lane_count], twice = [u32(0); lane_count]
   for k in 0..lane_count {
-    once = dice.roll(all_dice[k])
-    impatient[k] = if once <= highest_impatient { blocked[k] } else { 0 }
-    all_dice[k] = if blocked[k] != 0 { dice.roll_twice(all_dice[k]) } else { once }
+    (once[k], twice[k]) = (dice.roll(all_dice[k]), dice.roll_twice(all_dice[k]))
+  }
+
+  sends_at_once = at_most(once, sending_limit)
+  held_up = masks.bitmask_x64(k => blocked[k] != 0)
+  impatient = held_up & at_most(once, highest_impatient)
+  for k in 0..lane_count {
+    all_dice[k] = if (held_up >> k) & 1 != 0 { twice[k] } else { once[k] }
   }
 
   for k in 0..lane_count {
     held = walls[k] | clockwise_of[ahead[k] & all_sides]
     crossed = counterclockwise_of[first_counterclockwise(held, ahead[k]) & all_sides]
-    @walls[k] = if impatient[k] != 0 { held } else { walls[k] }
-    @ahead[k] = if impatient[k] != 0 { crossed } else { ahead[k] }
+    @walls[k] = if (impatient >> k) & 1 != 0 { held } else { walls[k] }
+    @ahead[k] = if (impatient >> k) & 1 != 0 { crossed } else { ahead[k] }
     @walkers[k] = walkers[k]
   }
 
   Decisions {
-    sends: masks.bitmask_x64(k => all_dice[k] <= highest_sending),
-    steps: masks.bitmask_x64(k => free[k] != 0),
+    sends: (sends_at_once & ~held_up) | (at_most(twice, sending_limit) & held_up),
+    steps: masks.bitmask_x64(k => free[k] != 0) & ~sends_at_once,
     unusual: masks.bitmask_x64(k => is_unusual[k] != 0),
   }
+}
+
+// Returns a bit for each of the dice that's no higher than `limit`.
+pub inline fn at_most(rolled: [u32; lane_count], limit: u32) -> u64 {
+  var bits: u64 = 0
+  for part in 0..4 {
+    bits |= u64(masks.bitmask_x16(k => rolled[16 * part + k] <= limit)) << (16 * part)
+  }
+
+  bits
 }
 
 const highest_impatient = dice.highest_to_come_up(robot.impatience) else 0

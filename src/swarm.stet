@@ -22,6 +22,8 @@ const nobody: RobotId = 0xffff  // A table's margin keeps real ids well below th
 // `is_news` is true if the robot has something else to say now.
 data Update { id: RobotId, robot: Robot, is_news: Bool }
 
+data Step { id: RobotId, from: Cell, to: Cell, side: Side }
+
 pub type Swarm {
   pub readonly program: Program,
   pub readonly robots: List<Robot>,  // Their dice are out of date, so see `memory`.
@@ -40,8 +42,7 @@ pub type Swarm {
 
   // What the robots have done in this round, and the steps that they're trying.
   updates: List<Update> = [],
-  steps: List<Cell> = [],
-  unusual: List<Seat> = [],
+  steps: List<Step> = [],
 }
   claim @robots.size == @cells.size
 
@@ -116,7 +117,8 @@ pub fn Swarm.memory(self, id: Int) -> Robot {
   robot
 }
 
-pub simd fn Swarm.run_round(edit self) {
+// Runs this many rounds, but stops after any in which a robot settles.
+pub simd fn Swarm.run_rounds(edit self, count: Int) {
   claim @program == old @program
 
   // A robot that has settled stays settled, in the same cell.
@@ -127,16 +129,19 @@ pub simd fn Swarm.run_round(edit self) {
     }
   }
 
-  @round += 1
-  @radio.begin_round(edit @steps, edit @unusual)
-  if not @unusual.is_empty() { @run_unusual_robots() }
-  @make_steps()
-  @radio.end_round()
+  for _ in 0..count {
+    @round += 1
+    if @radio.begin_round() { @run_unusual_robots() }
+    @make_steps()
+    @radio.end_round()
+    if @last_settling == @round { return }
+  }
 }
 
 fn Swarm.run_unusual_robots(edit self) {
   hint.no_inline()
-  while @unusual.pop() is some(seat) { @run_robot(seat) }
+  var block: Size = 0
+  while @radio.next_unusual(edit block) is some(seat) { @run_robot(seat) }
   for update in @updates {
     if not is_well_placed(update.robot, @cells[update.id], @program.shape) {
       panic("a robot knows where it is")
@@ -150,7 +155,7 @@ fn Swarm.run_unusual_robots(edit self) {
 
 fn Swarm.run_robot(edit self, seat: Seat) {
   cell = @radio.cell(seat)
-  (touching, heard_side) = @radio.sense(seat)
+  (touching, heard_side) = @radio.senses(seat)
   heard = heard_side.map(side => @message_from(cell, side))
 
   // The radio has already rolled its dice for this round.
@@ -160,7 +165,7 @@ fn Swarm.run_robot(edit self, seat: Seat) {
 
   action = robot.act(Senses { touching, heard }, @program)
   if robot.phase != :asleep { @radio.set_dice(seat, robot.dice) }
-  if action.step is not none and not action.sends { @steps.push(cell) }
+  if action.step is not none and not action.sends { @radio.set_stepping(seat) }
 
   if robot.phase.is_moving() {
     @radio.set_lane(cell, Lane { track: robot.track(), cues: @cues[cell] })
@@ -249,15 +254,14 @@ fn Swarm.review(edit self, cell: Cell, robot: Robot, lessons: Sides) {
 // A robot only steps toward a cell that was empty when the round began, so it always feels a gap
 // between one neighbor and the next. If several step toward one cell, the first robot gets it.
 inline fn Swarm.make_steps(edit self) {
-  for from in @steps {
-    to = @program.grid.neighbor(from, Side(@radio.track(from).ahead.trailing_zeros()))
-    @robot_at[to] = min(@robot_at[to], @robot_at[from])
-  }
+  @radio.each_step((from, side) => {
+    (id, to) = (@robot_at[from], @program.grid.neighbor(from, side))
+    @robot_at[to] = min(@robot_at[to], id)
+    @steps.push(Step { id, from, to, side })
+  })
 
-  while @steps.pop() is some(from) {
-    id = @robot_at[from]
-    side = Side(@radio.track(from).ahead.trailing_zeros())
-    to = @program.grid.neighbor(from, side)
+  while @steps.pop() is some(step) {
+    Step { id, from, to, side } = step
     if @robot_at[to] == id {
       @robot_at[from] = nobody
       @cells[id] = to

@@ -6,13 +6,15 @@ fn swarm_of(text: Str, chatter: Percent = 25, random_seed: Int = 1) -> Swarm {
   Swarm.new(Layout.new(drawing.parse(text), none), chatter, random_seed)
 }
 
-fn Swarm.run_rounds(edit self, count: Int) {
+fn Swarm.run_round(edit self) { @run_rounds(1) }
+
+fn Swarm.run_exactly(edit self, count: Int) {
   for _ in 0..count { @run_round() }
 }
 
 test "hop counts spread from the seed, around a hole" (random_seed: Int) {
   var swarm = swarm_of("o o o S\n o . o\n  o o", random_seed: random_seed)
-  swarm.run_rounds(500)
+  swarm.run_exactly(500)
 
   // A robot may leave before it has heard of the shortest way, but its count is never too low.
   for i, shortest in [0, 3, 2, 1, 3, 1, 3, 2] { expect swarm.robots[i].hops >= shortest }
@@ -29,7 +31,7 @@ test "news travels at most one cell in a round" {
 
 test "a robot whose two neighbors always send at once hears neither" {
   var swarm = swarm_of("o o\n o S\n", chatter: 100)
-  swarm.run_rounds(100)
+  swarm.run_exactly(100)
   expect swarm.robots.map(robot => robot.phase) == [:settled, :asleep, :waiting, :waiting]
 }
 
