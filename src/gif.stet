@@ -62,10 +62,12 @@ pub fn Canvas.finish(self, delay: u16, edit compressor: Compressor, edit out: Li
   out.extend([transparent, 0, 0x2c])
   for number in [0, @top, @width, @bottom - @top] { out.put_le16(number) }
   out.extend([0, color_bits])
-  for block in compressor.finish().chunks(max_block_bytes) {
-    out.push(u8(block.size))
-    out.extend(block)
-  }
+  compressor.finish(compressed => {
+    for block in compressed.chunks(max_block_bytes) {
+      out.push(u8(block.size))
+      out.extend(block)
+    }
+  })
 
   out.push(0)
 }

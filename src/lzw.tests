@@ -8,7 +8,9 @@ fn expect_same_as_plain(edit compressor: Compressor, runs: [(Pixel, Size)]) {
     pixels.grow_by(count, color)
   }
 
-  expect compressor.finish() == plain_film.compress(pixels)
+  var compressed = List<u8>()
+  compressor.finish(bytes => compressed.extend(bytes))
+  expect compressed == plain_film.compress(pixels)
 }
 
 test "runs compress just as their pixels do, one picture after another" (
@@ -28,4 +30,10 @@ test "the codes can run out within a run or between two" {
   var rng = random.new(1), compressor = Compressor.new()
   runs = List.filled_by(count, _ => (Pixel(rng.below(colors)), Size(1 + rng.below(longest))))
   expect_same_as_plain(edit compressor, runs)
+}
+
+test "one long run uses up the codes" {
+  set_time_limit(120s)
+  var compressor = Compressor.new()
+  expect_same_as_plain(edit compressor, [(1, 3), (0, 8_300_000), (1, 2)])
 }
