@@ -5,7 +5,7 @@ import ./grid { Cell }
 import ./lzw { Compressor }
 import ./palette { Color }
 import ./picture { Change, Picture, Shot }
-import ./referee { Outcome, Referee, Rounds }
+import ./referee { Referee, Rounds }
 import ./swarm { Swarm }
 
 // These are in hundredths of a second.
@@ -13,11 +13,33 @@ const frame_delay = 5
 const first_frame_delay = 100
 const last_frame_delay = 400
 
+// These make each reel take about as long to paint, which is a fraction of a millisecond.
+const changes_per_reel = 2500
+const changes_per_caption = 20
+
+// A part of the film, which any core can paint.
+pub type Reel { picture: Picture, shots: List<Shot>, is_first: Bool, is_last: Bool }
+
+// Returns this reel's part of the file.
+pub fn Reel.paint(self) -> List<u8> {
+  var compressor = Compressor.new(), out = List<u8>()
+  if @is_first {
+    out = gif.header(@picture.width, @picture.height, palette.all_rgb())
+  }
+
+  for shot in @shots { @picture.paint(shot, edit compressor, edit out) }
+  if @is_last { out.extend(gif.trailer) }
+  out
+}
+
+// A camera runs the swarm that it films.
 pub type Camera {
+  pub swarm: Swarm,
+  rules: Referee,
   picture: Picture,
-  compressor: Box<Compressor>,
   interval: Rounds?,
   spot_count: Int,
+  has_ended: Bool = false,
 
   // The round, the cells' colors and the caption in the latest frame.
   last_shown: Int? = none,
@@ -26,70 +48,63 @@ pub type Camera {
 }
 
 // With no `interval`, the camera picks the rounds itself.
-pub fn Camera.new(swarm: Swarm, interval: Rounds?) -> Camera {
-  Camera {
-    picture: Picture.new(swarm.program.grid),
-    compressor: Compressor.new(),
-    interval,
-    spot_count: swarm.program.spot_count(),
-    colors: List.filled(swarm.colors.size, u8(gif.transparent)),
+pub fn Camera.new(take swarm: Swarm, rules: Referee, interval: Rounds?) -> Camera {
+  picture = Picture.new(swarm.program.grid)
+  spot_count = swarm.program.spot_count()
+  colors = List.filled(swarm.colors.size, u8(gif.transparent))
+  Camera { swarm, rules, picture, interval, spot_count, colors }
+}
+
+// Runs the swarm for long enough to fill a reel. Returns none after the last.
+pub fn Camera.next_reel(edit self) -> Reel? {
+  if @has_ended { return none }
+
+  is_first = @caption is none
+  var shots = List<Shot>(), change_count = 0
+  while change_count < changes_per_reel and not @has_ended {
+    shot = @next_shot()
+    change_count += shot.changes.size + changes_per_caption
+    shots.push(shot)
   }
+
+  Reel { picture: @picture, shots, is_first, is_last: @has_ended }
 }
 
-pub fn Camera.header(self) -> List<u8> {
-  gif.header(@picture.width, @picture.height, palette.all_rgb())
-}
-
-// Runs the swarm up to the next round to show, and returns its frame, or none if the run has ended.
-pub fn Camera.next_frame(edit self, edit swarm: Swarm, referee: Referee) -> List<u8>? {
-  while not referee.is_over(swarm) {
-    wait = @rounds_to_wait(swarm)
+fn Camera.next_shot(edit self) -> Shot {
+  while not @rules.is_over(@swarm) {
+    wait = @rounds_to_wait()
     if wait <= 0 {
-      @last_shown = swarm.round
-      return @shoot(
-        swarm,
-        swarm.colors,
-        "",
-        if swarm.round == 0 { first_frame_delay } else { frame_delay },
-      )
+      @last_shown = @swarm.round
+      changes = take_changes(@swarm.colors, edit @colors)
+      return @shoot(changes, "", if @swarm.round == 0 { first_frame_delay } else { frame_delay })
     }
 
-    referee.run(edit swarm, wait)
+    @rules.run(edit @swarm, wait)
   }
 
-  none
-}
-
-// Returns the last frame, which has the verdict, and the end of the file.
-pub fn Camera.ending(edit self, swarm: Swarm, outcome: Outcome) -> List<u8> {
-  verdict = if outcome.verdict == :finished { "FINISHED" } else { "UNFINISHED" }
-  var colors = swarm.colors
+  @has_ended = true
+  outcome = referee.judge(@swarm)
+  var colors = copy @swarm.colors
   for cell in outcome.unfilled { colors[cell] = Color.unfilled.pixel() }
-  concat([@shoot(swarm, colors, verdict, last_frame_delay), gif.trailer])
+  verdict = if outcome.verdict == :finished { "FINISHED" } else { "UNFINISHED" }
+  @shoot(take_changes(colors, edit @colors), verdict, last_frame_delay)
 }
 
 // The film starts slowly, to show the hop counts spread, and speeds up until the whole run takes
 // about half a minute. It hurries through a jam, but that can end in any round.
-fn Camera.rounds_to_wait(self, swarm: Swarm) -> Int {
-  waited = swarm.round - (@last_shown else return 0)
+fn Camera.rounds_to_wait(self) -> Int {
+  waited = @swarm.round - (@last_shown else return 0)
   if @interval is some(interval) { return interval - waited }
 
-  cruising = 2 + min(@spot_count, swarm.robots.size) / 10
-  usual = min(2 + swarm.round / 40, cruising)
-  if waited < usual {
-    usual - waited
-  } else {
-    Int(waited < (swarm.round - swarm.last_settling) / 40)
-  }
+  cruising = 2 + min(@spot_count, @swarm.robots.size) / 10
+  usual = min(2 + @swarm.round / 40, cruising)
+  if waited < usual { return usual - waited }
+  if waited < (@swarm.round - @swarm.last_settling) / 40 { 1 } else { 0 }
 }
 
-fn Camera.shoot(edit self, swarm: Swarm, colors: [u8], verdict: Str, delay: u16) -> List<u8> {
-  caption = "{swarm.settled_count}/{@spot_count}  ROUND {swarm.round}  {verdict}"
-  old_caption = replace(edit @caption, caption)
-  var frame = List<u8>()
-  shot = Shot { changes: take_changes(colors, edit @colors), caption, old_caption, delay }
-  @picture.paint(shot, edit @compressor, edit frame)
-  frame
+fn Camera.shoot(edit self, take changes: List<Change>, verdict: Str, delay: u16) -> Shot {
+  caption = "{@swarm.settled_count}/{@spot_count}  ROUND {@swarm.round}  {verdict}"
+  Shot { changes, old_caption: replace(edit @caption, caption), caption, delay }
 }
 
 // Brings `shown` up to date, and returns what was different.

@@ -2,6 +2,8 @@
 //
 // Reads a drawing, runs a swarm on it, films it, and reports how it ended.
 import cli
+import cores
+import file_changes
 import io
 import ./animation { Camera }
 import ./dice { Percent }
@@ -43,22 +45,60 @@ fn would_overwrite_drawing(options: Options) -> Bool {
     and io.is_same_file(out.path(), path)
 }
 
-fn film(edit swarm: Swarm, rules: Referee, interval: Rounds?, path: Path) {
-  var camera = Camera.new(swarm, interval)
+fn set_up(options: Options, start: Layout) -> (Swarm, Referee) {
+  swarm = Swarm.new(start, options.chatter, options.random_seed)
+  rules = Referee.new(swarm, options.patience else referee.default_patience(start))
+  (swarm, rules)
+}
+
+fn set_up_camera(options: Options, start: Layout) -> Camera {
+  (swarm, rules) = set_up(options, start)
+  Camera.new(swarm, rules, options.interval)
+}
+
+// Returns the swarm as it ended. One core at a time runs it, while the others paint.
+fn film(options: Options, start: Layout, path: Path) -> Swarm {
+  var ended: Swarm? = none
+  file_changes.save_by_writer(path, (edit file) => {
+    (written, camera) = cores.fold_stream(
+      set_up_camera(options, start),
+      Camera.next_reel,
+      :in_order,
+      file.take(),
+      reel => reel.paint(),
+      (edit writer, take bytes) => writer.add(bytes),
+    )
+
+    file = written
+    ended = camera.swarm
+  }) catch io.Error { reason: :invalid, .. } {
+    return film_on_one_core(options, start, path)
+  }
+
+  ended else panic("a saved film has an ending")
+}
+
+// This can also save to /dev/null, which a Writer can't.
+fn film_on_one_core(options: Options, start: Layout, path: Path) -> Swarm {
+  var camera = set_up_camera(options, start)
   io.save_with(path, add => {
-    add(camera.header())
-    while camera.next_frame(edit swarm, rules) is some(frame) { add(frame) }
-    add(camera.ending(swarm, referee.judge(swarm)))
+    while camera.next_reel() is some(reel) { add(reel.paint()) }
   })
+
+  camera.swarm
+}
+
+fn run_unfilmed(options: Options, start: Layout) -> Swarm {
+  var (swarm, rules) = set_up(options, start)
+  rules.run_to_end(edit swarm)
+  swarm
 }
 
 fn run(options: Options, start: Layout) -> Outcome {
-  var swarm = Swarm.new(start, options.chatter, options.random_seed)
-  rules = Referee.new(swarm, options.patience else referee.default_patience(start))
-  if options.out is some(out) {
-    film(edit swarm, rules, options.interval, out.path())
+  swarm = if options.out is some(out) {
+    film(options, start, out.path())
   } else {
-    rules.run_to_end(edit swarm)
+    run_unfilmed(options, start)
   }
 
   outcome = referee.judge(swarm)

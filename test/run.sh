@@ -12,6 +12,9 @@ grep -q '^Finished' report
 test "$(head -c 6 heart.gif)" = GIF89a
 test "$(tail -c 1 heart.gif)" = ';'
 
+# A film can be thrown away.
+"$PROGRAM" "$shapes/heart.txt" -o /dev/null | cmp - report
+
 # A radio that's always busy jams the swarm.
 code=0
 "$PROGRAM" "$shapes/heart.txt" --chatter 100 > report || code=$?
