@@ -19,14 +19,22 @@ pub type Links {
   masks: [Column; 6] = [[0; capacity + lane_count]; 6],  // 0 if there's no neighbor
 }
 
+const mask_of = all_masks()
+
+fn all_masks() -> [u8; capacity] {
+  var masks = [u8(0); capacity]
+  for seat in 1..capacity { masks[seat] = u8(1) << (seat % 8) }
+  masks
+}
+
 pub fn Links.new() -> Box<Links> { Box.of(Links {}) }
 
 // Tells a seat and its neighbors of each other. Seat 0 stands for an empty cell.
 pub inline fn Links.join(edit self, seat: Seat, side: Side, neighbor: Seat) {
   @bytes[side][seat] = u8(neighbor / 8)
-  @masks[side][seat] = u8(Int(neighbor != 0)) << (neighbor % 8)
+  @masks[side][seat] = mask_of[neighbor]
   @bytes[hex.opposite(side)][neighbor] = u8(seat / 8)
-  @masks[hex.opposite(side)][neighbor] = u8(1) << (seat % 8)
+  @masks[hex.opposite(side)][neighbor] = mask_of[seat]
 }
 
 // Tells a neighbor that the cell whose `side` it's on is empty.
@@ -59,12 +67,8 @@ pub inline fn Links.sense(self, air: [Page], block: Size, edit touching: Row, ed
   for side in 0..6 {
     for k in 0..lane_count {
       mask = @masks[side][first + k]
-      touching[k] = if mask != 0 { touching[k] | (u8(1) << side) } else { touching[k] }
-      senders[k] = if bytes[side][k] & mask != 0 {
-        senders[k] | (u8(1) << side)
-      } else {
-        senders[k]
-      }
+      touching[k] |= if mask != 0 { u8(1) << side } else { 0 }
+      senders[k] |= if bytes[side][k] & mask != 0 { u8(1) << side } else { 0 }
     }
   }
 }

@@ -164,16 +164,24 @@ inline fn hear(senders: Row, own_sends: u64) -> Row {
 // sent in `heard`.
 fn Radio.sense_singly(edit self) {
   hint.no_inline()
-  for seat in 1..@listeners_end {
-    edit block = @blocks[seat / block_size]
-    neighbors = seats_around(@seat_at, block.cells[seat % block_size], @row)
-    var touching: u8 = 0, senders: u8 = 0
-    for side in 0..6 {
-      touching |= u8(Int(neighbors[side] != vacant)) << side
-      senders |= u8(Int(is_sending(@now, neighbors[side]))) << side
-    }
 
-    (block.touching[seat % block_size], block.heard[seat % block_size]) = (touching, senders)
+  // A cell's two flags are a byte apart, so that six cells' can be shifted into two sets of sides.
+  var flags = List.filled(@seat_at.size, u16(0))
+  for i, block in @blocks[..@seats_end.ceil_div(block_size)] {
+    sent = @now[i / blocks_per_page].load_le64(i % blocks_per_page * 8)
+    for k in Int(i == 0)..min(block_size, @seats_end - i * block_size) {
+      flags[block.cells[k]] = 1 | u16(((sent >> k) & 1) << 8)
+    }
+  }
+
+  row = @row
+  for i, edit block in @blocks[..@listeners_end.ceil_div(block_size)] {
+    for k in Int(i == 0)..min(block_size, @listeners_end - i * block_size) {
+      neighbors = around(flags, block.cells[k], row)
+      var sides = 0
+      for side in 0..6 { sides |= Int(neighbors[side]) << side }
+      (block.touching[k], block.heard[k]) = (u8(sides & 0xff), u8(sides >> 8))
+    }
   }
 }
 
@@ -277,20 +285,12 @@ fn Radio.link(edit self, cell: Cell) {
   }
 }
 
-inline fn Radio.seats_around(self, cell: Cell) -> [Seat; 6] { seats_around(@seat_at, cell, @row) }
+inline fn Radio.seats_around(self, cell: Cell) -> [Seat; 6] { around(@seat_at, cell, @row) }
 
 // These are the grid's offsets, written out so that one check covers them all.
-inline fn seats_around(seat_at: [Seat], cell: Int, row: RowLength) -> [Seat; 6] {
-  require row <= cell < seat_at.size - row
-
-  [
-    seat_at[cell + 1],
-    seat_at[cell + row],
-    seat_at[cell + row - 1],
-    seat_at[cell - 1],
-    seat_at[cell - row],
-    seat_at[cell - row + 1],
-  ]
+inline fn around(by_cell: [u16], cell: Cell, row: RowLength) -> [u16; 6] {
+  near = by_cell[cell - row..cell + row + 1]
+  [near[row + 1], near[2 * row], near[2 * row - 1], near[row - 1], near[0], near[1]]
 }
 
 fn Radio.is_listener(self, seat: Seat) -> Bool { (vacant < seat) & (seat < @listeners_end) }

@@ -23,7 +23,7 @@ pub type Phase =
   | parking  // It has found a place, and is making sure that no neighbor is settling too.
   | settled  // It's a part of the shape, for good.
 
-pub fn Phase.is_standing(self) -> Bool { self is :waiting | :settled }
+pub fn Phase.is_standing(self) -> Bool { (self == :waiting) | (self == :settled) }
 pub fn Phase.is_moving(self) -> Bool { self is :walking | :parking }
 
 pub data Message { phase: Phase, place: Cell, hops: u16 }
@@ -82,8 +82,8 @@ pub fn Robot.act(edit self, senses: Senses, program: Program) -> Action uses not
 
 // Returns whether a robot in the clump would change its memory if it heard this.
 pub fn Robot.would_learn(self, heard: Heard) -> Bool {
-  is_new_wall = @will_be_outlasted(heard) and not has(@walls, heard.side)
-  heard.message.phase.is_standing() and (@is_shorter_way(heard) or is_new_wall)
+  is_new_wall = @will_be_outlasted(heard) & (not has(@walls, heard.side))
+  heard.message.phase.is_standing() & (@is_shorter_way(heard) | is_new_wall)
 }
 
 // Returns whether a robot in the clump would leave it if it touched just these sides.
@@ -161,14 +161,14 @@ fn Robot.count_hops(edit self, heard: Heard, grid: Grid) {
 }
 
 fn Robot.is_shorter_way(self, heard: Heard) -> Bool {
-  @phase == :asleep or heard.message.hops + 1 < @hops
+  (@phase == :asleep) | (Int(heard.message.hops) + 1 < @hops)
 }
 
 // Of two neighbors in the clump, the one that's further from the seed leaves first. In a tie it's
 // the one to the north or west, so that the two always agree.
 fn Robot.will_be_outlasted(self, heard: Heard) -> Bool {
   sender = heard.message
-  sender.phase == :settled or sender.hops < @hops or (sender.hops == @hops and heard.side < 3)
+  (sender.phase == :settled) | (sender.hops < @hops) | ((sender.hops == @hops) & (heard.side < 3))
 }
 
 // Returns the step to take, if there's one.
