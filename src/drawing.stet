@@ -4,11 +4,12 @@
 // A drawing then has the same proportions on the table as it has in an editor, and a line of
 // characters that touch, even at their corners, is a line of cells that touch.
 import ./hex { Bounds, Point, max_cells }
+import ./patch { Patch }
 
 const byte_order_mark: [u8; 3] = [0xef, 0xbb, 0xbf]
 
 pub data Drawing {
-  spots: Set<Point>,  // The shape: the outline, the seed's cell and all that they enclose.
+  spots: List<Point>,  // The shape, row by row: the outline, the seed's cell and what they enclose.
   seed: Point?,
   robots: List<Point>,  // These are the others. They're outside the shape, and joined to the seed.
 }
@@ -56,16 +57,13 @@ pub fn parse(text: [u8]) -> Drawing {
   marks = read_marks(text)
   if marks.outline.is_empty() { fail Problem.no_outline }
 
-  spots = fill(marks.outline)
-  if hex.flood(spots.key_at(0), point => spots.has(point)).size < spots.size {
-    fail Problem.shape_in_pieces
-  }
-
+  spots = fill(marks.outline.keys())
   if not marks.robots.is_empty() {
     seed = marks.seed else fail Problem.no_seed
     clump = hex.flood(seed, point => marks.robots.has(point))
+    shape = Set.of(spots)
     for point, at in marks.robots {
-      if spots.has(point) { fail Problem.robot_in_shape(at) }
+      if shape.has(point) { fail Problem.robot_in_shape(at) }
       if not clump.has(point) { fail Problem.stray_robot(at) }
     }
   }
@@ -108,18 +106,17 @@ fn read_marks(text: [u8]) -> Marks {
 }
 
 // Returns the outline and all that it encloses, row by row.
-fn fill(outline: Set<Point>) -> Set<Point> {
-  bounds = Bounds.around(outline.keys(), 1)
+fn fill(outline: [Point]) -> List<Point> {
+  bounds = Bounds.around(outline, 1)
   if bounds.cell_count() > max_cells { fail Problem.too_large }
 
-  corner = Point { x: bounds.left, y: bounds.top }
-  outside = hex.flood(corner, point => bounds.has(point) and not outline.has(point))
-  var spots = Set<Point>()
-  for y in bounds.top..=bounds.bottom {
-    for x in bounds.left..=bounds.right {
-      if (x + y) % 2 == 0 and not outside.has(Point { x, y }) { spots.add(Point { x, y }) }
-    }
-  }
+  var shape = Patch.new(bounds, _ => true), spots = List<Point>(), joined = 0
+  for point in outline { shape.set(point, false) }
+  shape.drain(Point { x: bounds.left, y: bounds.top }, _ => {})
+  for point in outline { shape.set(point, true) }
+  bounds.each_point(point => if shape.has(point) { spots.push(point) })
 
+  shape.drain(spots[0], _ => { joined += 1 })
+  if joined < spots.size { fail Problem.shape_in_pieces }
   spots
 }

@@ -1,4 +1,4 @@
-fn points(pairs: [(Int, Int)]) -> Set<Point> { Set.of(pairs.map(((x, y)) => Point { x, y })) }
+fn points(pairs: [(Int, Int)]) -> List<Point> { pairs.map(((x, y)) => Point { x, y }) }
 
 test "a closed outline is filled" {
   expect parse("  # #\n #   #\n  # #").spots
@@ -25,7 +25,7 @@ test "a clump is read with its seed" {
   drawing = parse("o o S #\n o . #")
   expect drawing.seed == Point { x: 4, y: 0 }
   expect drawing.spots == points([(4, 0), (6, 0), (5, 1)])
-  expect Set.of(drawing.robots) == points([(0, 0), (2, 0), (1, 1)])
+  expect drawing.robots == points([(0, 0), (2, 0), (1, 1)])
 }
 
 test "a file from Windows reads the same" {

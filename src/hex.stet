@@ -96,4 +96,11 @@ pub fn Bounds.has(self, point: Point) -> Bool {
   @left <= point.x <= @right and @top <= point.y <= @bottom
 }
 
+// Visits the cells row by row.
+pub inline fn Bounds.each_point(self, visit: fn(Point)) {
+  for y in @top..=@bottom {
+    for x in @left + (@left + y).floor_mod(2)..=@right by 2 { visit(Point { x, y }) }
+  }
+}
+
 pub fn Bounds.cell_count(self) -> Int { ((@right - @left + 1) * (@bottom - @top + 1)).ceil_div(2) }

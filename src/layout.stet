@@ -1,7 +1,8 @@
 // Sets the table for a run: where the shape is, and where the robots start.
 import ./drawing { Drawing, Problem }
 import ./grid { Cell, Grid }
-import ./hex { Point }
+import ./hex { Bounds, Point }
+import ./patch { Patch }
 
 // A walker stays in touch with the shape or the clump, and senses one cell further.
 const margin = 2
@@ -19,10 +20,10 @@ pub data Layout {
 pub fn Layout.new(drawn: Drawing, robot_count: RobotCount?) -> Layout {
   if drawn.seed is some(seed) {
     if robot_count is not none { fail Problem.clump_given_twice }
-    return lay_out(drawn.spots.keys(), seed, drawn.robots)
+    return lay_out(drawn.spots, seed, drawn.robots)
   }
 
-  spots = drawn.spots.keys()
+  spots = drawn.spots
   seed = spots.min_by(spot => spot.x) else panic("a drawing has an outline")
   lay_out(spots, seed, pour(seed, (robot_count else spots.size) - 1))
 }
@@ -41,11 +42,12 @@ fn pour(seed: Point, count: Size) -> List<Point> {
   while 3 * radius * (radius + 1) + 1 < count { radius += 1 }
 
   corner = Point { x: seed.x - 2, y: seed.y }
-  hexagon = hex.flood(corner, point => {
-    across = (point.x - (corner.x - 2 * radius)).abs()
-    down = (point.y - corner.y).abs()
-    down <= radius and across + down <= 2 * radius
+  middle = Point { x: corner.x - 2 * radius, y: corner.y }
+  var hexagon = Patch.new(Bounds.around([middle], radius), point => {
+    (point.x - middle.x).abs() + (point.y - middle.y).abs() <= 2 * radius
   })
 
-  hexagon.keys().first_items(count)
+  var clump = List<Point>()
+  hexagon.drain(corner, point => if clump.size < count { clump.push(point) })
+  clump
 }
