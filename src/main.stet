@@ -17,6 +17,9 @@ const exit_unfinished: u8 = 1
 const exit_bad_input: u8 = 2
 const exit_output_lost: u8 = 3
 
+// A film usually keeps three cores busy, and each one that starts takes time and memory.
+const most_cores = 8
+
 // Simulates a swarm of robots that forms a drawn shape.
 data Options {
   drawing: cli.FileOrDash,  // a text file with an outline drawn in #, or - for standard input
@@ -58,6 +61,7 @@ fn set_up_camera(options: Options, start: Layout) -> Camera {
 
 // Returns the swarm as it ended. One core at a time runs it, while the others paint.
 fn film(options: Options, start: Layout, path: Path) -> Swarm {
+  cores.at_most(most_cores)
   var ended: Swarm? = none
   file_changes.save_by_writer(path, (edit file) => {
     (written, camera) = cores.fold_stream(
