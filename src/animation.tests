@@ -21,3 +21,37 @@ test "each cell shows what's on it" {
     }
   }
 }
+
+// Looks at every round, and returns the captions of those that are due to be shown.
+fn plain_captions(take swarm: Swarm, patience: Rounds, interval: Rounds?) -> List<Text> {
+  spot_count = swarm.program.spot_count()
+  goal = min(spot_count, swarm.robots.size)
+  var captions = List<Text>(), last_shown = 0
+  while swarm.settled_count < goal and swarm.round - swarm.last_settling < patience {
+    stalled = swarm.round - swarm.last_settling
+    due = interval else max(min(2 + swarm.round / 40, 2 + goal / 10), stalled / 40)
+    if swarm.round == 0 or swarm.round - last_shown >= due {
+      last_shown = swarm.round
+      captions.push("{swarm.settled_count}/{spot_count}  ROUND {swarm.round}  ")
+    }
+
+    swarm.run_rounds(1)
+  }
+
+  verdict = if swarm.settled_count == spot_count { "FINISHED" } else { "UNFINISHED" }
+  captions + ["{swarm.settled_count}/{spot_count}  ROUND {swarm.round}  {verdict}"]
+}
+
+test "the camera shows the rounds that a look at every one would, in a fast run or a slow one" {
+  set_time_limit(120s)
+  layout = Layout.new(drawing.parse("# # # # # #\n # # # # # #"), none)
+  swarm = Swarm.new(layout, each(25, 75, 100), 1)
+  (patience, interval) = (each(90, 700), each(none, Rounds.of(7)))
+  var camera = Camera.new(swarm, Referee.new(swarm, patience), interval), captions = List<Text>()
+  while camera.next_reel() is some(reel) {
+    expect reel.is_first == captions.is_empty() and reel.is_last == camera.has_ended
+    for shot in reel.shots { captions.push(shot.caption) }
+  }
+
+  expect captions == plain_captions(swarm, patience, interval)
+}

@@ -25,9 +25,7 @@ const unseated_asleep: Seat = 0xfffe
 const unseated_awake: Seat = 0xffff
 
 const southeast: Side = 1
-
 const block_size = routine.lane_count
-
 const blocks_per_page = 8
 
 // The seats that are worked on at once, with one in each lane of a vector.

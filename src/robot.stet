@@ -171,7 +171,7 @@ fn Robot.will_be_outlasted(self, heard: Heard) -> Bool {
   (sender.phase == :settled) | (sender.hops < @hops) | ((sender.hops == @hops) & (heard.side < 3))
 }
 
-// Returns the step to take, if there's one.
+// Returns the step to take, if there's one. routine.stet has a faster copy of most of this.
 fn Robot.walk(edit self, senses: Senses, program: Program) -> Side? {
   @walkers &= senses.touching
   if senses.heard is some(heard) { @note_neighbor(heard) }

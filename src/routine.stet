@@ -1,5 +1,6 @@
 // The part of a walker's program that it runs in nearly every round, written for 64 walkers at
-// once. For anything else, a robot is handed to `Robot.act`, which is the whole program.
+// once. For anything else, a robot is handed to `Robot.act`, which is the whole program. A change
+// to `Robot.walk` has to be made here too, and swarm.tests compares the two.
 import masks
 import ./dice
 import ./hex { Sides, all_sides }
@@ -113,6 +114,7 @@ pub inline fn Lanes.run(
     all_dice[k] = if (held_up >> k) & 1 != 0 { twice[k] } else { once[k] }
   }
 
+  // An impatient one crosses over to the next wall, if there's another.
   for k in 0..lane_count {
     held = walls[k] | clockwise_of[ahead[k] & all_sides]
     crossed = counterclockwise_of[first_counterclockwise(held, ahead[k]) & all_sides]

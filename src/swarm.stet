@@ -1,9 +1,9 @@
 // The table's physics. It runs the robots in lockstep, and decides what each one senses.
 //
-// Most robots have nothing to do in a round but roll their dice, which the radio sees to. So only
-// its listeners are run: the walkers, and those in the clump that could learn something or leave.
-// What they do is only applied once they've all acted, so no robot learns of anything in the round
-// in which it happens.
+// Most robots have nothing to do in a round but roll their dice, which the radio sees to. It also
+// takes each walker through its routine. So a robot's whole program is only run when it could do
+// something more. What it does is applied once they've all acted, so no robot learns of anything in
+// the round in which it happens.
 import hint
 import random
 import ./dice { Percent }
@@ -26,9 +26,11 @@ data Step { id: RobotId, from: Cell, to: Cell, side: Side }
 
 pub type Swarm {
   pub readonly program: Program,
-  pub readonly robots: List<Robot>,  // Their dice are out of date, so see `memory`.
-  pub readonly cells: List<Cell>,    // where each robot really is
-  pub readonly round: Int = 0,       // how many rounds have been run
+
+  // The radio has their dice, and what the walkers have heard, so see `memory` for those.
+  pub readonly robots: List<Robot>,
+  pub readonly cells: List<Cell>,  // where each robot really is
+  pub readonly round: Int = 0,     // how many rounds have been run
   pub readonly settled_count: Int = 1,
   pub readonly last_settling: Int = 0,  // the last round in which a robot settled
   pub readonly colors: List<u8>,        // how each cell looks from above
@@ -153,6 +155,8 @@ fn Swarm.run_unusual_robots(edit self) {
   while @updates.pop() is some(update) { @follow_up(update) }
 }
 
+// Runs a robot's whole program. What it changes is kept in `updates`, where no other can hear it
+// yet.
 fn Swarm.run_robot(edit self, seat: Seat) {
   cell = @radio.cell(seat)
   (touching, heard_side) = @radio.senses(seat)
@@ -168,13 +172,14 @@ fn Swarm.run_robot(edit self, seat: Seat) {
   if action.step is not none and not action.sends { @radio.set_stepping(seat) }
 
   if robot.phase.is_moving() {
-    @radio.set_lane(cell, Lane { track: robot.track(), cues: @cues[cell] })
+    // Until a neighbor settles or leaves, the next walker here would decide the same.
     if @cues[cell].ground == routine.possible_spot
         and robot.walls == @cues[cell].standing
         and robot.finds_spot_poor(@program) {
       @cues[cell].ground = routine.poor_spot
-      @radio.set_cues(cell, @cues[cell])
     }
+
+    @radio.set_lane(cell, Lane { track: robot.track(), cues: @cues[cell] })
   }
 
   is_news = robot.message() != @robots[id].message()
@@ -186,6 +191,7 @@ fn Swarm.message_from(self, cell: Cell, side: Side) -> Heard {
   Heard { side, message: @robots[@robot_at[@program.grid.neighbor(cell, side)]].message() }
 }
 
+// Decides whether a robot whose memory has changed goes on listening, and tells its neighbors.
 fn Swarm.follow_up(edit self, update: Update) {
   robot = update.robot
   cell = @cells[update.id]

@@ -158,10 +158,10 @@ test "any scribble is filled, with or without spare robots" (
 // own program is shared.
 type Model { robots: List<Robot>, points: List<Point>, sent: Map<Point, Message> = Map() }
 
-fn Model.senses(self, point: Point) -> Senses {
+fn Model.senses(self, point: Point, occupied: Set<Point>) -> Senses {
   var touching = 0, arriving = List<Heard>()
   for side, neighbor in neighbors(point) {
-    if @points.has(neighbor) { touching += 1 << side }
+    if occupied.has(neighbor) { touching += 1 << side }
     if @sent.get(neighbor) is some(message) { arriving.push(Heard { side: Side(side), message }) }
   }
 
@@ -171,9 +171,10 @@ fn Model.senses(self, point: Point) -> Senses {
 
 fn Model.run_round(edit self, program: Program) {
   before = copy self
+  occupied = Set.of(before.points)
   @sent.clear()
   for i, point in before.points {
-    action = @robots[i].act(before.senses(point), program)
+    action = @robots[i].act(before.senses(point, occupied), program)
     if action.sends {
       @sent[point] = @robots[i].message()
     } else if action.step is some(side) {
@@ -198,6 +199,14 @@ fn Model.memories(self, program: Program) -> List<Robot> {
 
 fn Swarm.memories(self) -> List<Robot> { List.filled_by(@robots.size, id => @memory(id)) }
 
+fn Swarm.expect_same_as(edit self, edit model: Model, rounds: Int) {
+  for _ in 0..rounds {
+    @run_round()
+    model.run_round(@program)
+    expect @memories() == model.memories(@program) and @points() == model.points
+  }
+}
+
 test "every robot's memory is the same as on a plain table" (
   strokes: Strokes,
   chatter: Percent,
@@ -206,11 +215,20 @@ test "every robot's memory is the same as on a plain table" (
   set_time_limit(120s)
   var swarm = swarm_of(scribble(strokes), chatter, random_seed)
   var model = Model { robots: swarm.robots, points: swarm.points() }
-  for _ in 0..600 {
-    swarm.run_round()
-    model.run_round(swarm.program)
-    expect swarm.memories() == model.memories(swarm.program) and swarm.points() == model.points
+  swarm.expect_same_as(edit model, 600)
+}
+
+test "it's the same with more listeners than one vector holds" {
+  set_time_limit(120s)
+  drawn = drawing.parse("# # # #\n # # # #\n# # # #")
+  var swarm = Swarm.new(Layout.new(drawn, 250), 40, 1), most_listeners = 0
+  var model = Model { robots: swarm.robots, points: swarm.points() }
+  for _ in 0..100 {
+    swarm.expect_same_as(edit model, 10)
+    most_listeners = max(most_listeners, swarm.radio.listeners_end)
   }
+
+  expect most_listeners > routine.lane_count and swarm.settled_count > 1
 }
 
 // Each item adds a cell beside an earlier one, to the clump or to the outline. So the clump may
@@ -238,4 +256,12 @@ test "the rules hold for any drawn clump, even one that jams" (growth: Growth, r
   drawn = drawing.parse(tangle(growth)) catch :robot_in_shape(_) { return }
   var swarm = Swarm.new(Layout.new(drawn, none), 25, random_seed)
   for _ in 0..600 { swarm.run_checked_round() }
+}
+
+test "a drawn clump does the same as on a plain table" (growth: Growth, random_seed: Int) {
+  set_time_limit(120s)
+  drawn = drawing.parse(tangle(growth)) catch :robot_in_shape(_) { return }
+  var swarm = Swarm.new(Layout.new(drawn, none), 25, random_seed)
+  var model = Model { robots: swarm.robots, points: swarm.points() }
+  swarm.expect_same_as(edit model, 600)
 }
