@@ -4,7 +4,6 @@
 //
 // Pixels arrive in runs of one color, and a run costs the same however long it is. For that, the
 // strings that differ only in the length of their last run are kept together, as a chain.
-import hint
 import cursor/low_bits
 
 pub const color_bits = 5
@@ -61,7 +60,6 @@ pub fn Compressor.new() -> Box<Compressor> {
 
 // Adds `count` pixels of one color.
 pub fn Compressor.add(edit self, color: Pixel, count: Size) {
-  hint.no_inline()
   if count == 0 { return }
 
   var chain = @chain, length = @length + count
@@ -175,7 +173,6 @@ inline fn Compressor.write_streak(edit self, color: Pixel, length: Size) -> Size
 // Packs the written codes and one more, and forgets all the strings. A reader gives out a code
 // after the last string too, before it sees that it was the last.
 fn Compressor.pack(edit self, closing: Code) {
-  hint.no_inline()
   end = @last_code + 2
   @written[end - 1] = closing
   var start = end_code

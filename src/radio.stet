@@ -6,7 +6,6 @@
 //
 // The robots read one flat array of who has sent, and write the other, and then the two are
 // swapped. So no robot hears a message in the round in which it's sent.
-import hint
 import masks
 import ./dice { Percent, Rolls }
 import ./grid { Cell, Grid }
@@ -161,8 +160,6 @@ inline fn hear(senders: Row, own_sends: u64) -> Row {
 // Does what the links would, when there are too many seats for them. It leaves all the sides that
 // sent in `heard`.
 fn Radio.sense_singly(edit self) {
-  hint.no_inline()
-
   // A cell's two flags are a byte apart, so that six cells' can be shifted into two sets of sides.
   var flags = List.filled(@seat_at.size, u16(0))
   for i, block in @blocks[..@seats_end.ceil_div(block_size)] {
@@ -261,7 +258,6 @@ pub inline fn Radio.move(edit self, from: Cell, to: Cell, track: Track, cues: Cu
 
 // Finishes a move that ends beside a robot with no seat, or that the links can't hold.
 fn Radio.arrive_slowly(edit self, from: Cell, to: Cell) {
-  hint.no_inline()
   @seat_neighbors(to)
   if @are_seats_linked() {
     for side, neighbor in @seats_around(from) { @links.part(Side(side), neighbor) }

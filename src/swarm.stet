@@ -4,7 +4,6 @@
 // takes each walker through its routine. So a robot's whole program is only run when it could do
 // something more. What it does is applied once they've all acted, so no robot learns of anything in
 // the round in which it happens.
-import hint
 import random
 import ./dice { Percent }
 import ./grid { Cell }
@@ -141,7 +140,6 @@ pub simd fn Swarm.run_rounds(edit self, count: Int) {
 }
 
 fn Swarm.run_unusual_robots(edit self) {
-  hint.no_inline()
   var block: Size = 0
   while @radio.next_unusual(edit block) is some(seat) { @run_robot(seat) }
   for update in @updates {
