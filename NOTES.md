@@ -7,6 +7,9 @@
   filled. A letter such as O needs a gap in its ring, as on a stencil.
 - **What can a robot's hardware tell it?** We assume that all robots face the same way, that a robot
   knows which of its six sides a message came from, and that it feels whether a step was made.
+- **What has to be double-buffered?** Who sends in a round is: robots read one flat array and write
+  the other. Steps and changes to a robot's message are few, so they're listed, and applied to one
+  set of flat arrays once every robot has acted.
 
 ## Rules that must always hold
 1. Two robots never share a cell.

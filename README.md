@@ -41,22 +41,36 @@ step. If two of its neighbors send at once, it hears neither.
 4. **Settle** inside the shape, at the end of the layer that's being built, unless you'd block a
    passage.
 
-A thousand robots run about 55,000 rounds a second, and fill the star in one second, or two with the
-GIF. Ten times as many take about a hundred times as long.
+## Speed
+A thousand robots run about six million rounds a second. They fill the star in 7 ms, or 14 ms with
+the GIF, and ten times as many take about 0.2 s. That's on four cores with AVX-512. With AVX2 alone,
+a run takes twice as long. It needs 2.5 MB, or 5 MB with the GIF.
+
+- Only the robots that a round could change are run, and the others' dice are caught up on when
+  they're needed (src/radio.stet).
+- A walker's routine runs for 64 walkers at once (src/routine.stet).
+- A frame paints only what has changed, and is compressed a run of pixels at a time, on another core
+  (src/picture.stet, src/lzw.stet).
 
 ## What's proved
-- No round ever puts two robots in one cell. That they start apart is checked on every run.
-- No robot settles outside the shape, and a settled robot never moves. Turning the drawing into a
-  shape is only tested.
-- Every robot that has woken up knows which cell it's really in.
 - The verdict is "finished" exactly when every spot has a settled robot, and the unfilled spots are
   exactly the others. Printing them is only tested.
+- A robot's program settles only where it believes that a spot is, and once it has, it stays settled
+  and asks for no step. That the table carries this out is only tested.
+
+## What's checked on every run
+- The robots start in different cells.
+- A robot is where it believes it is when it wakes, leaves the clump or settles, and it settles on a
+  spot. Turning the drawing into a shape is only tested.
 
 ## What's only tested
-- A robot's program is handed only its own memory, its senses and the shared shape. That it senses
-  the right touches and messages is tested against a plain version of the table.
+- No round puts two robots in one cell, a settled robot never moves, and a walker always knows which
+  cell it's in.
+- A robot acts only on its own memory, its senses and the shared shape. After each round, the robots
+  are compared with those on a plain table, which runs the whole program of every one.
 - The clump stays in one piece, and walkers keep to its edge.
 - Runs end, repeat exactly, and usually finish. A poured clump has filled every outline that was
   tried at the usual chatter. A ragged clump that's drawn against the outline jams in about one run
   in two hundred.
-- The GIF reads back with a separate decoder.
+- The GIF reads back with a separate decoder, and has the same bytes as one that's painted and
+  compressed a pixel at a time.
