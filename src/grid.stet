@@ -14,6 +14,21 @@ pub type Grid {
   pub readonly size: Size,
   pub readonly offsets: [i32; 6],  // what to add to a cell, for its neighbor on each side
 }
+  claim @width == @bounds.right - @bounds.left + 1 and @width == 2 * @offsets[1] - 1
+  claim (@bounds.left + @bounds.top) % 2 == 0
+  claim every side in 0..6 { @offsets[side] == offset(side, @offsets[1]) }
+
+// How far a cell's neighbor is from it in the arrays, if the one to its southeast is `row` away.
+pub spec fn offset(side: Int, row: Int) -> Int {
+  match side {
+    0 => 1
+    1 => row
+    2 => row - 1
+    3 => -1
+    4 => -row
+    else => 1 - row
+  }
+}
 
 // Returns a grid that covers the points and a margin, or none if that takes too many cells.
 pub fn Grid.around(points: [Point], margin: Int) -> Grid? {
@@ -32,8 +47,13 @@ pub fn Grid.around(points: [Point], margin: Int) -> Grid? {
   }
 }
 
+pub spec fn Grid.number(self, point: Point) -> Int {
+  ((point.y - @bounds.top) * @width + point.x - @bounds.left) / 2
+}
+
 pub fn Grid.cell(self, point: Point) -> Cell {
   require @bounds.has(point)
+  claim result == @number(point)
 
   Cell(((point.y - @bounds.top) * @width + point.x - @bounds.left) / 2)
 }
@@ -45,6 +65,17 @@ pub fn Grid.point(self, cell: Cell) -> Point {
 
 // The cell mustn't be at the grid's edge.
 pub fn Grid.neighbor(self, cell: Cell, side: Side) -> Cell { Cell(Int(cell) + @offsets[side]) }
+
+// The next cell in the arrays is the next on the table, as long as the table goes that far.
+pub proof fn neighbors_touch(grid: Grid, point: Point, side: Side) {
+  require grid.bounds.has(point), grid.bounds.has(point.neighbor(side))
+  claim grid.number(point.neighbor(side)) == grid.number(point) + grid.offsets[side]
+}
+
+pub proof fn cells_differ(grid: Grid, a: Point, b: Point) {
+  require grid.bounds.has(a), grid.bounds.has(b), a.is_cell(), b.is_cell()
+  claim a == b or grid.number(a) != grid.number(b)
+}
 
 test "cells and points agree about who is next to whom" {
   corner = Point { x: each(-1, 1, 3), y: 1 }

@@ -48,6 +48,8 @@ test is_one_arc {
 // half a cell from the last, so x + y is always even.
 pub data Point { x: Int, y: Int }
 
+pub spec fn Point.is_cell(self) -> Bool { (@x + @y) % 2 == 0 }
+
 const steps: [(Int, Int); 6] = [(2, 0), (1, 1), (-1, 1), (-2, 0), (-1, -1), (1, -1)]
 
 pub fn Point.neighbor(self, side: Side) -> Point {
