@@ -15,7 +15,7 @@ pub type Grid {
   pub readonly offsets: [i32; 6],  // what to add to a cell, for its neighbor on each side
 }
   claim @width == @bounds.right - @bounds.left + 1 and @width == 2 * @offsets[1] - 1
-  claim (@bounds.left + @bounds.top) % 2 == 0
+  claim (@bounds.left + @bounds.top) % 2 == 0 and @size <= hex.max_cells
   claim every side in 0..6 { @offsets[side] == offset(side, @offsets[1]) }
 
 // How far a cell's neighbor is from it in the arrays, if the one to its southeast is `row` away.

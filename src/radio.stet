@@ -65,11 +65,53 @@ pub type Radio {
   now: List<Page> = [[0; 64]],
   next: List<Page> = [[0; 64]],
 }
+  claim 1 <= @listeners_end <= @seats_end <= unseated_asleep
+  claim @seats_end <= @blocks.size * block_size and @seat_at.size <= hex.max_cells
+
+  // A seat and its cell lead to each other, so no two seats have the same cell.
+  claim every seat in 1..@seats_end {
+    @cell_of(seat) < @seat_at.size and @seat_at[@cell_of(seat)] == seat
+  }
+  claim every cell, seat in @seat_at {
+    if vacant < seat < unseated_asleep { seat < @seats_end and @cell_of(seat) == cell }
+  }
+
+  // However the seats are shuffled, the robots and the listeners stay in their cells.
+  claim every method { @row == old @row and @seat_at.size == old @seat_at.size }
+  claim every method except [move] {
+    every cell: Cell { @has_robot(cell) == (old self).has_robot(cell) }
+  }
+  claim every method except [move, start_listening, stop_listening, swap_seats] {
+    every cell: Cell { @is_listening(cell) == (old self).is_listening(cell) }
+  }
+
+spec fn Radio.cell_of(self, seat: Int) -> Cell {
+  require 0 <= seat < @blocks.size * block_size
+
+  @blocks[seat / block_size].cells[seat % block_size]
+}
+
+spec fn Radio.seat_of(self, cell: Int) -> Seat { @seat_at.get(cell) else vacant }
+
+pub spec fn Radio.has_robot(self, cell: Int) -> Bool { @seat_of(cell) != vacant }
+
+pub spec fn Radio.is_listening(self, cell: Int) -> Bool { vacant < @seat_of(cell) < @listeners_end }
 
 // The robots in `cells` all start asleep.
 pub fn Radio.new(grid: Grid, cells: [Cell], chatter: Percent) -> Radio {
+  claim every cell: Cell { result.has_robot(cell) == cells.has(cell) }
+  claim every cell: Cell { not result.is_listening(cell) }
+
   var seat_at = List.filled(grid.size, vacant)
-  for cell in cells { seat_at[cell] = unseated_asleep }
+  for done, cell in cells {
+    invariant every other: Cell {
+      (seat_at.get(other) else vacant)
+        == if cells[..done].has(other) { unseated_asleep } else { vacant }
+    }
+
+    seat_at[cell] = unseated_asleep
+  }
+
   Radio {
     row: grid.offsets[southeast],
     sending_limit: dice.highest_to_come_up(chatter) else 0,
@@ -240,6 +282,15 @@ pub fn Radio.set_cues(edit self, cell: Cell, cues: Cues) {
 
 // Moves a walker to an empty cell.
 pub inline fn Radio.move(edit self, from: Cell, to: Cell, track: Track, cues: Cues) {
+  require @is_listener(@seat_at[from]), @seat_at[to] == vacant
+  claim every cell: Cell {
+    @has_robot(cell) == (cell == to or (cell != from and (old self).has_robot(cell)))
+  }
+
+  claim every cell: Cell {
+    @is_listening(cell) == (cell == to or (cell != from and (old self).is_listening(cell)))
+  }
+
   seat = replace(edit @seat_at[from], vacant)
   @seat_at[to] = seat
   edit block = @blocks[seat / block_size]
@@ -290,6 +341,11 @@ inline fn around(by_cell: [u16], cell: Cell, row: RowLength) -> [u16; 6] {
 fn Radio.is_listener(self, seat: Seat) -> Bool { (vacant < seat) & (seat < @listeners_end) }
 
 pub fn Radio.start_listening(edit self, cell: Cell) {
+  require @seat_at[cell] != vacant
+  claim every other: Cell {
+    @is_listening(other) == (other == cell or (old self).is_listening(other))
+  }
+
   if @is_listener(@seat_at[cell]) { return }
 
   if @seat_at[cell] >= unseated_asleep { @add_seat(cell) }
@@ -300,6 +356,10 @@ pub fn Radio.start_listening(edit self, cell: Cell) {
 }
 
 pub fn Radio.stop_listening(edit self, cell: Cell) {
+  claim every other: Cell {
+    @is_listening(other) == (other != cell and (old self).is_listening(other))
+  }
+
   if not @is_listener(@seat_at[cell]) { return }
 
   @set_lane(cell, Lane {})
@@ -318,6 +378,10 @@ fn Radio.seat_neighbors(edit self, cell: Cell) {
 }
 
 fn Radio.add_seat(edit self, cell: Cell) {
+  require @seat_at[cell] >= unseated_asleep, @seats_end < unseated_asleep
+  claim @seat_at == (old @seat_at).with_item_at(cell, Seat(old @seats_end))
+  claim @seats_end == old @seats_end + 1 and @listeners_end == old @listeners_end
+
   seat = Seat(@seats_end)
   @seats_end += 1
   if @seats_end > @blocks.size * block_size { @blocks.push(Block {}) }
@@ -340,13 +404,15 @@ fn Radio.thin(edit self) {
   @stopped_count = 0
   were_linked = @are_seats_linked()
   for seat in reverse @listeners_end..@seats_end {
+    invariant seat <= @seats_end and @listeners_end == old @listeners_end
+
     cell = @cell(Seat(seat))
     if @seats_around(cell).any(neighbor => @is_listener(neighbor)) { continue }
 
     last = Seat(@seats_end - 1)
     @swap_seats(Seat(seat), last)
-    @seats_end -= 1
     @first_dice[cell] = @rolls.undo(@dice(cell))
+    @seats_end -= 1
     is_awake = has_bit(@blocks[last / block_size].awake, last)
     @seat_at[cell] = if is_awake { unseated_awake } else { unseated_asleep }
   }
@@ -360,11 +426,18 @@ fn Radio.thin(edit self) {
 data Occupant { cell: Cell, dice: u32, is_awake: Bool, sends: Bool, steps: Bool, lane: Lane }
 
 fn Radio.swap_seats(edit self, a: Seat, b: Seat) {
+  proved require vacant < a < @seats_end, vacant < b < @seats_end
+  claim @seat_at
+    == (old @seat_at).with_item_at((old self).cell_of(a), b).with_item_at((old self).cell_of(b), a)
+  claim @seats_end == old @seats_end and @listeners_end == old @listeners_end
+
   if a == b { return }
 
   (first, second) = (@occupant(a), @occupant(b))
-  @place(first, b)
-  @place(second, a)
+  place(first, b, edit @blocks, edit @next)
+  place(second, a, edit @blocks, edit @next)
+  @seat_at[first.cell] = b
+  @seat_at[second.cell] = a
   @link(first.cell)
   @link(second.cell)
 }
@@ -381,15 +454,14 @@ fn Radio.occupant(self, seat: Seat) -> Occupant {
   }
 }
 
-fn Radio.place(edit self, occupant: Occupant, seat: Seat) {
-  edit block = @blocks[seat / block_size]
+fn place(occupant: Occupant, seat: Seat, edit blocks: [Block], edit air: [Page]) {
+  edit block = blocks[seat / block_size]
   block.cells[seat % block_size] = occupant.cell
   block.dice[seat % block_size] = occupant.dice
   set_bit(edit block.awake, seat, occupant.is_awake)
   set_bit(edit block.steps, seat, occupant.steps)
-  set_sending(edit @next, seat, occupant.sends)
+  set_sending(edit air, seat, occupant.sends)
   block.lanes.set(seat % block_size, occupant.lane)
-  @seat_at[occupant.cell] = seat
 }
 
 fn is_sending(air: [Page], seat: Seat) -> Bool {
