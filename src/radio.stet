@@ -46,7 +46,7 @@ type Block {
 type RowLength = Int where 2 <= it <= hex.max_cells
 
 pub type Radio {
-  row: RowLength,
+  pub readonly row: RowLength,
   sending_limit: u32,  // A robot that's awake sends if its dice are no higher than this,
   is_silent: Bool,     // unless no robot ever sends.
   seat_at: List<Seat>,
@@ -91,7 +91,7 @@ spec fn Radio.cell_of(self, seat: Int) -> Cell {
   @blocks[seat / block_size].cells[seat % block_size]
 }
 
-spec fn Radio.seat_of(self, cell: Int) -> Seat { @seat_at.get(cell) else vacant }
+pub spec fn Radio.seat_of(self, cell: Int) -> Seat { @seat_at.get(cell) else vacant }
 
 pub spec fn Radio.has_robot(self, cell: Int) -> Bool { @seat_of(cell) != vacant }
 
@@ -99,6 +99,7 @@ pub spec fn Radio.is_listening(self, cell: Int) -> Bool { vacant < @seat_of(cell
 
 // The robots in `cells` all start asleep.
 pub fn Radio.new(grid: Grid, cells: [Cell], chatter: Percent) -> Radio {
+  claim result.row == grid.offsets[southeast]
   claim every cell: Cell { result.has_robot(cell) == cells.has(cell) }
   claim every cell: Cell { not result.is_listening(cell) }
 
@@ -128,7 +129,9 @@ pub fn Radio.wake_seed(edit self, cell: Cell, seed_dice: u32) {
   @set_dice(@seat_at[cell], seed_dice)
 }
 
-pub fn Radio.cell(self, seat: Seat) -> Cell { @blocks[seat / block_size].cells[seat % block_size] }
+pub fn Radio.seat(self, cell: Cell) -> Seat { @seat_at[cell] }
+
+fn Radio.cell(self, seat: Seat) -> Cell { @blocks[seat / block_size].cells[seat % block_size] }
 
 // Returns the dice of a robot that's awake.
 pub fn Radio.dice(self, cell: Cell) -> u32 {
@@ -224,17 +227,19 @@ fn Radio.sense_singly(edit self) {
 
 pub inline fn Radio.end_round(edit self) { swap(edit @now, edit @next) }
 
-// Returns the seat of a robot that needs its whole program, until there are no more.
-pub fn Radio.next_unusual(edit self, edit block_index: Size) -> Seat? {
-  while block_index * block_size < @listeners_end {
-    edit bits = @blocks[block_index].unusual
-    if bits != 0 {
-      seat = block_index * block_size + masks.first_set_bit(bits)
-      bits = masks.clear_first_set_bit(bits)
-      return Seat(seat)
-    }
+// Returns the cell of the first listener that needs its whole program, and moves `seat` past it.
+pub fn Radio.next_unusual(self, edit seat: Size) -> Cell? {
+  claim if result is some(cell) { @is_listening(cell) and old seat <= @seat_of(cell) < seat }
 
-    block_index += 1
+  while seat < @listeners_end {
+    bits = @blocks[seat / block_size].unusual >> (seat % block_size)
+    if bits == 0 {
+      seat += block_size - seat % block_size
+    } else {
+      found = Seat(seat + masks.first_set_bit(bits))
+      seat = Int(found) + 1
+      if @is_listener(found) { return @cell(found) }
+    }
   }
 
   none
@@ -252,14 +257,45 @@ pub fn Radio.set_stepping(edit self, seat: Seat) {
   set_bit(edit @blocks[seat / block_size].steps, seat, true)
 }
 
-// Calls `f` with the cell and the direction of each walker that tries to step in this round.
-pub inline fn Radio.each_step(self, f: fn(Cell, Side)) {
-  for block in @blocks[..(@listeners_end + block_size - 1) / block_size] {
+pub data Step { from: Cell, side: Side }
+
+pub spec fn are_by_different_robots(steps: [Step]) -> Bool {
+  every j in 0..steps.size {
+    every i in 0..j { steps[i].from != steps[j].from }
+  }
+}
+
+// Lists the steps that the listeners try in this round.
+pub inline fn Radio.list_steps(self, edit steps: List<Step>) {
+  claim are_by_different_robots(steps) and every step in steps { @is_listening(step.from) }
+
+  steps.clear()
+  for i, block in @blocks[..(@listeners_end + block_size - 1) / block_size] {
+    invariant are_by_different_robots(steps)
+    invariant every step in steps {
+      @is_listening(step.from) and @seat_of(step.from) < i * block_size
+    }
+
     var bits = block.steps
     while bits != 0 {
+      invariant are_by_different_robots(steps)
+      invariant every step in steps {
+        @is_listening(step.from)
+          and @seat_of(step.from) < i * block_size + masks.first_set_bit(bits)
+      }
+
       k = masks.first_set_bit(bits)
-      f(block.cells[k], Side(block.lanes.get(k).track.ahead.trailing_zeros()))
+      if @is_listener(Seat(i * block_size + k)) {
+        prove @seat_of(block.cells[k]) == i * block_size + k by {
+          prove block.cells[k] == @cell_of(i * block_size + k)
+        }
+
+        side = Side(block.lanes.get(k).track.ahead.trailing_zeros())
+        steps.push(Step { from: block.cells[k], side })
+      }
+
       bits = masks.clear_first_set_bit(bits)
+      prove masks.first_set_bit(bits) > k
     }
   }
 }
@@ -282,7 +318,7 @@ pub fn Radio.set_cues(edit self, cell: Cell, cues: Cues) {
 
 // Moves a walker to an empty cell.
 pub inline fn Radio.move(edit self, from: Cell, to: Cell, track: Track, cues: Cues) {
-  require @is_listener(@seat_at[from]), @seat_at[to] == vacant
+  proved require @is_listening(from), not @has_robot(to)
   claim every cell: Cell {
     @has_robot(cell) == (cell == to or (cell != from and (old self).has_robot(cell)))
   }
@@ -341,7 +377,7 @@ inline fn around(by_cell: [u16], cell: Cell, row: RowLength) -> [u16; 6] {
 fn Radio.is_listener(self, seat: Seat) -> Bool { (vacant < seat) & (seat < @listeners_end) }
 
 pub fn Radio.start_listening(edit self, cell: Cell) {
-  require @seat_at[cell] != vacant
+  proved require @has_robot(cell)
   claim every other: Cell {
     @is_listening(other) == (other == cell or (old self).is_listening(other))
   }

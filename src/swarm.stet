@@ -10,7 +10,7 @@ import ./grid { Cell }
 import ./hex { Side, Sides }
 import ./layout { Layout }
 import ./palette { Color }
-import ./radio { Radio, Seat }
+import ./radio { Radio, Step }
 import ./robot { Heard, Message, Program, Robot, Senses, Track }
 import ./routine { Cues, Lane }
 
@@ -20,8 +20,6 @@ const nobody: RobotId = 0xffff  // A table's margin keeps real ids well below th
 
 // `is_news` is true if the robot has something else to say now.
 data Update { id: RobotId, robot: Robot, is_news: Bool }
-
-data Step { id: RobotId, from: Cell, to: Cell, side: Side }
 
 pub type Swarm {
   pub readonly program: Program,
@@ -45,13 +43,34 @@ pub type Swarm {
   updates: List<Update> = [],
   steps: List<Step> = [],
 }
-  claim @robots.size == @cells.size
+  claim @robots.size == @cells.size <= nobody and @radio.row == @program.grid.offsets[1]
 
   // Two robots never share a cell.
-  tested claim are_apart(@cells)
+  claim are_apart(@cells)
 
   // A robot that's awake knows where it really is, so none settles outside the shape.
-  tested claim every i in 0..@cells.size { is_well_placed(@robots[i], @cells[i], @program.shape) }
+  claim every i in 0..@cells.size { is_well_placed(@robots[i], @cells[i], @program.shape) }
+
+  // The count that ends a run, and that's reported, is the real one.
+  claim @settled_count == @robots.count(robot => robot.phase == :settled)
+
+  // The table and the radio have robots in just the cells where they really are.
+  claim are_marked(@cells, @robot_at)
+  claim every cell, id in @robot_at { id == nobody or (id < @cells.size and @cells[id] == cell) }
+  claim every cell: Cell {
+    @radio.has_robot(cell) == ((@robot_at.get(cell) else nobody) != nobody)
+  }
+
+  // Only listeners are run or moved, and a robot that has settled isn't one.
+  claim every i in 0..@cells.size {
+    if @robots[i].phase == :settled { not @radio.is_listening(@cells[i]) }
+  }
+
+  // A robot that has settled stays settled, in the same cell.
+  claim every method {
+    @program == old @program and @robots.size == old @robots.size
+  }
+  claim every method { keeps_settled(old @robots, old @cells, @robots, @cells) }
 
 spec fn are_apart(cells: [Cell]) -> Bool {
   every i in 0..cells.size {
@@ -59,23 +78,48 @@ spec fn are_apart(cells: [Cell]) -> Bool {
   }
 }
 
-fn is_well_placed(robot: Robot, cell: Cell, shape: [Bool]) -> Bool {
+spec fn are_marked(cells: [Cell], robot_at: [RobotId]) -> Bool {
+  every id, cell in cells { cell < robot_at.size and robot_at[cell] == id }
+}
+
+spec fn keeps_settled(
+  robots: [Robot],
+  cells: [Cell],
+  later_robots: [Robot],
+  later_cells: [Cell],
+) -> Bool {
+  robots.size == cells.size == later_robots.size == later_cells.size and every i in 0..robots.size {
+    if robots[i].phase == :settled {
+      later_robots[i].phase == :settled and later_cells[i] == cells[i]
+    }
+  }
+}
+
+spec fn is_well_placed(robot: Robot, cell: Cell, shape: [Bool]) -> Bool {
   (robot.phase == :asleep or robot.place == cell)
     and (robot.phase != :settled or (cell < shape.size and shape[cell]))
 }
 
 pub fn Swarm.new(layout: Layout, chatter: Percent, random_seed: Int) -> Swarm {
-  require layout.shape[layout.seed]
+  require layout.shape[layout.seed], layout.clump.size < nobody
   claim result.program.shape == layout.shape
 
   var rng = random.new(random_seed)
   var robots: List<Robot> = [Robot.seed(layout.seed, u32.wrap(rng.next()))]
-  for _ in layout.clump { robots.push(Robot.new(u32.wrap(rng.next()))) }
+  for _ in layout.clump {
+    invariant every i in 1..robots.size { robots[i].phase == :asleep }
+    invariant robots.count(robot => robot.phase == :settled) == 1
+
+    robots.push(Robot.new(u32.wrap(rng.next())))
+  }
 
   cells = [layout.seed] + layout.clump
   var robot_at = List.filled(layout.grid.size, nobody)
   var colors = layout.shape.map(palette.floor_pixel)
   for id, cell in cells {
+    invariant are_marked(cells[..id], robot_at)
+    invariant every at, other in robot_at { other == nobody or (other < id and cells[other] == at) }
+
     if robot_at[cell] != nobody { panic("a layout gives each robot its own cell") }
     robot_at[cell] = RobotId(id)
     colors[cell] = palette.robot_pixel(robots[id])
@@ -120,43 +164,71 @@ pub fn Swarm.memory(self, id: Int) -> Robot {
 
 // Runs this many rounds, but stops after any in which a robot settles.
 pub simd fn Swarm.run_rounds(edit self, count: Int) {
-  claim @program == old @program
-
-  // A robot that has settled stays settled, in the same cell.
-  claim @robots.size == (old @robots).size
-  tested claim every i in 0..@robots.size {
-    if (old @robots)[i].phase == :settled {
-      @robots[i].phase == :settled and @cells[i] == (old @cells)[i]
-    }
-  }
-
   for _ in 0..count {
-    @round += 1
-    if @radio.begin_round() { @run_unusual_robots() }
-    @make_steps()
-    @radio.end_round()
+    @play_round()
     if @last_settling == @round { return }
   }
 }
 
-fn Swarm.run_unusual_robots(edit self) {
-  var block: Size = 0
-  while @radio.next_unusual(edit block) is some(seat) { @run_robot(seat) }
-  for update in @updates {
-    if not is_well_placed(update.robot, @cells[update.id], @program.shape) {
-      panic("a robot knows where it is")
-    }
+inline fn Swarm.play_round(edit self) {
+  claim every i in 0..@cells.size { (old self).can_reach(i, @cells[i]) }
 
-    @robots[update.id] = update.robot
-  }
-
-  while @updates.pop() is some(update) { @follow_up(update) }
+  @round += 1
+  if @radio.begin_round() { @run_unusual_robots() }
+  @make_steps()
+  @radio.end_round()
 }
 
-// Runs a robot's whole program. What it changes is kept in `updates`, where no other can hear it
-// yet.
-fn Swarm.run_robot(edit self, seat: Seat) {
-  cell = @radio.cell(seat)
+fn Swarm.run_unusual_robots(edit self) {
+  claim @cells == old @cells
+
+  @updates.clear()
+  var seat: Size = 0
+  while @radio.next_unusual(edit seat) is some(cell) {
+    invariant @cells == old @cells and @robots == old @robots
+    invariant are_for_different_robots(@updates)
+    invariant every update in @updates {
+      @can_apply(update) and @radio.seat_of(@cells[update.id]) < seat
+    }
+
+    update = @run_robot(cell)
+    if update.is_news or not update.robot.phase.is_moving() { @updates.push(update) }
+  }
+
+  for done, update in @updates {
+    invariant every i in done..@updates.size { @can_apply(@updates[i]) }
+
+    @robots[update.id] = update.robot
+    if update.robot.phase == :settled {
+      @settled_count += 1
+      @last_settling = @round
+      @radio.stop_listening(@cells[update.id])
+    }
+  }
+
+  while @updates.pop() is some(update) { @follow_up(update.id, update.is_news) }
+}
+
+spec fn are_for_different_robots(updates: [Update]) -> Bool {
+  every j in 0..updates.size {
+    every i in 0..j { updates[i].id != updates[j].id }
+  }
+}
+
+spec fn Swarm.can_apply(self, update: Update) -> Bool {
+  update.id < @robots.size == @cells.size
+    and @robots[update.id].phase != :settled
+    and is_well_placed(update.robot, @cells[update.id], @program.shape)
+}
+
+// Runs a robot's whole program. No other can hear what it changes until the update is applied.
+fn Swarm.run_robot(edit self, cell: Cell) -> Update {
+  proved require @radio.is_listening(cell)
+  claim @cells == old @cells and @robots == old @robots and @updates == old @updates
+  claim every other: Cell { @radio.seat_of(other) == (old @radio).seat_of(other) }
+  claim @can_apply(result) and @cells[result.id] == cell
+
+  seat = @radio.seat(cell)
   (touching, heard_side) = @radio.senses(seat)
   heard = heard_side.map(side => @message_from(cell, side))
 
@@ -180,24 +252,23 @@ fn Swarm.run_robot(edit self, seat: Seat) {
     @radio.set_lane(cell, Lane { track: robot.track(), cues: @cues[cell] })
   }
 
-  is_news = robot.message() != @robots[id].message()
-  if is_news or not robot.phase.is_moving() { @updates.push(Update { id, robot, is_news }) }
+  Update { id, robot, is_news: robot.message() != @robots[id].message() }
 }
 
 // Returns what the robot on this side of a cell says when it sends.
 fn Swarm.message_from(self, cell: Cell, side: Side) -> Heard {
+  // Messages are truthful.
+  claim result.message.phase == :asleep
+    or result.message.place == cell + @program.grid.offsets[side]
+
   Heard { side, message: @robots[@robot_at[@program.grid.neighbor(cell, side)]].message() }
 }
 
 // Decides whether a robot whose memory has changed goes on listening, and tells its neighbors.
-fn Swarm.follow_up(edit self, update: Update) {
-  robot = update.robot
-  cell = @cells[update.id]
-  if robot.phase == :settled {
-    @settled_count += 1
-    @last_settling = @round
-    @radio.stop_listening(cell)
-  } else if not robot.phase.is_moving() {
+fn Swarm.follow_up(edit self, id: RobotId, is_news: Bool) {
+  robot = @robots[id]
+  cell = @cells[id]
+  if robot.phase is :asleep | :waiting {
     var lessons: Sides = 0
     for side in hex.sides {
       if hex.has(@cues[cell].standing, side) and robot.would_learn(@message_from(cell, side)) {
@@ -208,7 +279,7 @@ fn Swarm.follow_up(edit self, update: Update) {
     @review(cell, robot, lessons)
   }
 
-  if update.is_news {
+  if is_news {
     @colors[cell] = palette.robot_pixel(robot)
     @announce(cell, robot.message())
   }
@@ -246,6 +317,8 @@ fn with_side(set: u8, side: Side, is_in: Bool) -> u8 {
 // A robot in the clump listens while it could learn from a neighbor, or leave once no walker
 // touches it.
 fn Swarm.review(edit self, cell: Cell, robot: Robot, lessons: Sides) {
+  proved require @robot_at.get(cell) is some(id) and id != nobody and @robots[id].phase != :settled
+
   @lessons[cell] = lessons
   could_leave = robot.would_leave(@cues[cell].standing)
   if lessons == 0 and not could_leave { return @radio.stop_listening(cell) }
@@ -258,14 +331,50 @@ fn Swarm.review(edit self, cell: Cell, robot: Robot, lessons: Sides) {
 // A robot only steps toward a cell that was empty when the round began, so it always feels a gap
 // between one neighbor and the next. If several step toward one cell, the first robot gets it.
 inline fn Swarm.make_steps(edit self) {
-  @radio.each_step((from, side) => {
-    (id, to) = (@robot_at[from], @program.grid.neighbor(from, side))
-    @robot_at[to] = min(@robot_at[to], id)
-    @steps.push(Step { id, from, to, side })
-  })
+  claim every i in 0..@cells.size { (old self).can_reach(i, @cells[i]) }
+
+  @radio.list_steps(edit @steps)
+  for done, step in @steps {
+    invariant are_marked(@cells, @robot_at) and @robot_at.size == old @robot_at.size
+    invariant every cell, id in @robot_at {
+      id == (old @robot_at)[cell] or (old self).may_reserve(id, cell, @steps[..done])
+    }
+
+    to = @program.grid.neighbor(step.from, step.side)
+    rival = @robot_at[to]
+    is_empty = rival == nobody or @cells[rival] != to
+    if is_empty { @robot_at[to] = min(rival, @robot_at[step.from]) }
+  }
 
   while @steps.pop() is some(step) {
-    Step { id, from, to, side } = step
+    invariant @cells.size == @robots.size == old @cells.size
+      and @robot_at.size == old @robot_at.size
+    invariant are_marked(@cells, @robot_at) and radio.are_by_different_robots(@steps)
+    invariant every other in @steps {
+      (old @radio).is_listening(other.from) and @cells[(old @robot_at)[other.from]] == other.from
+    }
+
+    invariant every cell, id in @robot_at {
+      id == nobody or @cells.get(id) == cell or (old self).may_reserve(id, cell, @steps)
+    }
+
+    invariant every cell: Cell {
+      @radio.has_robot(cell) == (cell < @robot_at.size and @cells.get(@robot_at[cell]) == cell)
+    }
+
+    invariant every i in 0..@cells.size {
+      @robots[i].phase == (old @robots)[i].phase
+        and is_well_placed(@robots[i], @cells[i], @program.shape)
+    }
+
+    invariant every i in 0..@cells.size {
+      @radio.is_listening(@cells[i]) == (old @radio).is_listening((old @cells)[i])
+    }
+
+    invariant every i in 0..@cells.size { (old self).can_reach(i, @cells[i]) }
+
+    Step { from, side } = step
+    (id, to) = (@robot_at[from], @program.grid.neighbor(from, side))
     if @robot_at[to] == id {
       @robot_at[from] = nobody
       @cells[id] = to
@@ -276,4 +385,21 @@ inline fn Swarm.make_steps(edit self) {
       @radio.move(from, to, track, @cues[to])
     }
   }
+}
+
+// While steps are being made, `robot_at` also says who will get each cell that's stepped toward.
+spec fn Swarm.may_reserve(self, id: RobotId, cell: Int, steps: [Step]) -> Bool {
+  @robot_at.get(cell) == nobody and any step in steps {
+    @robot_at.get(step.from) == id and step.from + @program.grid.offsets[step.side] == cell
+  }
+}
+
+// In one round, a robot stays where it is, or steps to a cell beside it that no robot is in.
+spec fn Swarm.can_reach(self, id: Int, to: Cell) -> Bool {
+  require 0 <= id < @cells.size
+
+  to == @cells[id]
+    or (@robots[id].phase != :settled
+      and not @cells.has(to)
+      and any side in 0..6 { to == @cells[id] + @program.grid.offsets[side] })
 }
