@@ -38,7 +38,7 @@ pub type Camera {
   rules: Referee,
   picture: Picture,
   interval: Rounds?,
-  spot_count: Int,
+  spot_count: Size,
   has_ended: Bool = false,
 
   // The round, the cells' colors and the caption in the latest frame.
@@ -57,11 +57,19 @@ pub fn Camera.new(take swarm: Swarm, rules: Referee, interval: Rounds?) -> Camer
 
 // Runs the swarm for long enough to fill a reel. Returns none after the last.
 pub fn Camera.next_reel(edit self) -> Reel? {
+  // Filming ends: each reel is the last, or shows a later round than the one before.
+  claim terminates
+  claim (result is none) == old @has_ended
+  claim @has_ended or @most_shots_left() < (old self).most_shots_left()
+
   if @has_ended { return none }
 
   is_first = @caption is none
   var shots = List<Shot>(), change_count = 0
   while change_count < changes_per_reel and not @has_ended {
+    invariant @has_ended
+      or @most_shots_left() <= (old self).most_shots_left() - Int(change_count > 0)
+
     shot = @next_shot()
     change_count += shot.changes.size + changes_per_caption
     shots.push(shot)
@@ -70,8 +78,18 @@ pub fn Camera.next_reel(edit self) -> Reel? {
   Reel { picture: @picture, shots, is_first, is_last: @has_ended }
 }
 
+// This counts the rounds that could still be shown before the last.
+spec fn Camera.most_shots_left(self) -> Int {
+  @rules.most_rounds_left(@swarm) + Int(@last_shown != @swarm.round)
+}
+
 fn Camera.next_shot(edit self) -> Shot {
+  claim @has_ended or @most_shots_left() < (old self).most_shots_left()
+
   while not @rules.is_over(@swarm) {
+    invariant @most_shots_left() <= (old self).most_shots_left()
+    decreases @rules.most_rounds_left(@swarm)
+
     wait = @rounds_to_wait()
     if wait <= 0 {
       @last_shown = @swarm.round

@@ -25,6 +25,23 @@ pub fn counterclockwise(side: Side) -> Side {
   if side == 0 { 5 } else { side - 1 }
 }
 
+// How many turns counterclockwise it takes to get from `start` to one of the set, or 6 if it's
+// empty.
+pub spec fn turns_to(set: Sides, start: Side) -> Int {
+  var side = start
+  for turns in 0..6 {
+    if has(set, side) { return turns }
+    side = counterclockwise(side)
+  }
+
+  6
+}
+
+pub proof fn turning_gets_nearer(set: Sides, start: Side) {
+  require set != 0, not has(set, start)
+  claim 0 <= turns_to(set, counterclockwise(start)) == turns_to(set, start) - 1 by bits
+}
+
 pub fn opposite(side: Side) -> Side {
   if side < 3 { side + 3 } else { side - 3 }
 }

@@ -44,10 +44,26 @@ pub fn Referee.is_over(self, swarm: Swarm) -> Bool {
   swarm.settled_count >= @goal or swarm.round - swarm.last_settling >= @patience
 }
 
+// The longest that a run can still take, if each robot settles only just in time.
+pub spec fn Referee.most_rounds_left(self, swarm: Swarm) -> Int {
+  max((@goal - swarm.settled_count) * @patience - (swarm.round - swarm.last_settling), 0)
+}
+
 // Runs this many rounds, or fewer if the run ends first.
 pub fn Referee.run(self, edit swarm: Swarm, rounds: Rounds) {
+  claim terminates
+  claim @is_over(old swarm) or swarm.round > old swarm.round
+  claim @is_over(swarm) or swarm.round == old swarm.round + rounds
+  claim swarm.round + @most_rounds_left(swarm) <= old swarm.round + @most_rounds_left(old swarm)
+
   var left: Int = rounds
   while left > 0 and not @is_over(swarm) {
+    invariant left >= 0 and swarm.round + left == old swarm.round + rounds
+    invariant swarm.round + @most_rounds_left(swarm)
+      <= old swarm.round + @most_rounds_left(old swarm)
+    invariant left < rounds or @is_over(swarm) == @is_over(old swarm)
+    decreases left
+
     start = swarm.round
     swarm.run_rounds(min(left, @patience - (swarm.round - swarm.last_settling)))
     left -= swarm.round - start
@@ -55,7 +71,17 @@ pub fn Referee.run(self, edit swarm: Swarm, rounds: Rounds) {
 }
 
 pub fn Referee.run_to_end(self, edit swarm: Swarm) {
-  while not @is_over(swarm) { @run(edit swarm, @patience) }
+  claim terminates
+  claim @is_over(swarm)
+  claim swarm.round - old swarm.round <= @most_rounds_left(old swarm)
+
+  while not @is_over(swarm) {
+    invariant swarm.round + @most_rounds_left(swarm)
+      <= old swarm.round + @most_rounds_left(old swarm)
+    decreases @most_rounds_left(swarm)
+
+    @run(edit swarm, @patience)
+  }
 }
 
 // The unfilled spots are just those with no settled robot, and it's finished only if there are

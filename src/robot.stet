@@ -177,7 +177,12 @@ fn Robot.walk(edit self, senses: Senses, program: Program) -> Side? {
   if senses.heard is some(heard) { @note_neighbor(heard) }
 
   // A wall that's straight ahead becomes the pivot, unless the robot has been walled in.
-  while @walls != hex.all_sides and has(@walls, @ahead()) { @pivot = @ahead() }
+  while @walls != hex.all_sides and has(@walls, @ahead()) {
+    decreases hex.turns_to(@walls ^ hex.all_sides, @ahead())
+
+    proof hex.turning_gets_nearer(@walls ^ hex.all_sides, @ahead())
+    @pivot = @ahead()
+  }
 
   if program.shape[@place] {
     // It can't judge a spot until it has heard from every robot that touches it.
@@ -250,7 +255,12 @@ fn Robot.park(edit self) {
 fn Robot.cross_over(edit self) {
   @walls |= only(@pivot)
   @pivot = @ahead()
-  while not has(@walls, @pivot) { @pivot = @ahead() }
+  while not has(@walls, @pivot) {
+    decreases hex.turns_to(@walls, @pivot)
+
+    proof hex.turning_gets_nearer(@walls, @pivot)
+    @pivot = @ahead()
+  }
 }
 
 fn Robot.chance(edit self, percent: Percent) -> Bool {

@@ -54,6 +54,8 @@ pub type Swarm {
   // The count that ends a run, and that's reported, is the real one.
   claim @settled_count == @robots.count(robot => robot.phase == :settled)
 
+  claim 0 <= @last_settling <= @round
+
   // The table and the radio have robots in just the cells where they really are.
   claim are_marked(@cells, @robot_at)
   claim every cell, id in @robot_at { id == nobody or (id < @cells.size and @cells[id] == cell) }
@@ -102,7 +104,7 @@ spec fn is_well_placed(robot: Robot, cell: Cell, shape: [Bool]) -> Bool {
 
 pub fn Swarm.new(layout: Layout, chatter: Percent, random_seed: Int) -> Swarm {
   require layout.shape[layout.seed], layout.clump.size < nobody
-  claim result.program.shape == layout.shape
+  claim result.program.shape == layout.shape and result.round == 0
 
   var rng = random.new(random_seed)
   var robots: List<Robot> = [Robot.seed(layout.seed, u32.wrap(rng.next()))]
@@ -164,13 +166,27 @@ pub fn Swarm.memory(self, id: Int) -> Robot {
 
 // Runs this many rounds, but stops after any in which a robot settles.
 pub simd fn Swarm.run_rounds(edit self, count: Int) {
-  for _ in 0..count {
+  claim terminates
+  claim min(count, 1) <= @round - old @round <= max(count, 0)
+  claim @has_timed_settling(old @settled_count, old @last_settling)
+
+  for done in 0..count {
+    invariant @round == old @round + done
+    invariant @settled_count == old @settled_count and @last_settling == old @last_settling
+
     @play_round()
     if @last_settling == @round { return }
   }
 }
 
+// The time of the last settling has moved on just if more robots have settled.
+spec fn Swarm.has_timed_settling(self, count_before: Int, time_before: Int) -> Bool {
+  @settled_count >= count_before
+    and @last_settling == if @settled_count > count_before { @round } else { time_before }
+}
+
 inline fn Swarm.play_round(edit self) {
+  claim @round == old @round + 1 and @has_timed_settling(old @settled_count, old @last_settling)
   claim every i in 0..@cells.size { (old self).can_reach(i, @cells[i]) }
 
   @round += 1
@@ -180,7 +196,7 @@ inline fn Swarm.play_round(edit self) {
 }
 
 fn Swarm.run_unusual_robots(edit self) {
-  claim @cells == old @cells
+  claim @cells == old @cells and @has_timed_settling(old @settled_count, old @last_settling)
 
   @updates.clear()
   var seat: Size = 0
@@ -197,6 +213,7 @@ fn Swarm.run_unusual_robots(edit self) {
 
   for done, update in @updates {
     invariant every i in done..@updates.size { @can_apply(@updates[i]) }
+    invariant @has_timed_settling(old @settled_count, old @last_settling)
 
     @robots[update.id] = update.robot
     if update.robot.phase == :settled {
