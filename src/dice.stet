@@ -10,14 +10,26 @@ expect multiplier *% inverse == 1
 pub type Percent = Int where 0 <= it <= 100
 
 pub fn roll(dice: u32) -> u32 { dice *% multiplier +% increment }
-pub fn roll_twice(dice: u32) -> u32 { dice *% (multiplier *% multiplier) +% roll(increment) }
+
+pub fn roll_twice(dice: u32) -> u32 {
+  claim result == roll(roll(dice))
+
+  dice *% (multiplier *% multiplier) +% roll(increment)
+}
+
 pub fn unroll(dice: u32) -> u32 { (dice -% increment) *% inverse }
 
 // Returns whether the last roll came up, if it had this chance.
 pub fn came_up(dice: u32, percent: Percent) -> Bool { Int(dice) * 100 < percent << 32 }
 
 // Returns the highest dice that have come up, if any have.
-pub fn highest_to_come_up(percent: Percent) -> u32? { u32.of((percent << 32).ceil_div(100) - 1) }
+pub fn highest_to_come_up(percent: Percent) -> u32? {
+  claim every dice: u32 {
+    came_up(dice, percent) == (result is some(highest) and dice <= highest)
+  }
+
+  u32.of((percent << 32).ceil_div(100) - 1)
+}
 
 // A number of rolls, which can be made or undone all at once.
 pub type Rolls { multiplier: u32 = 1, increment: u32 = 0, inverse: u32 = 1 }

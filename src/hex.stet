@@ -37,9 +37,23 @@ pub spec fn turns_to(set: Sides, start: Side) -> Int {
   6
 }
 
+// The side that those turns end at.
+pub spec fn first_in(set: Sides, start: Side) -> Side {
+  claim if set == 0 or has(set, start) { result == start } else { has(set, result) }
+
+  var side = start
+  for _ in 0..6 {
+    if has(set, side) { return side }
+    side = counterclockwise(side)
+  }
+
+  start
+}
+
 pub proof fn turning_gets_nearer(set: Sides, start: Side) {
   require set != 0, not has(set, start)
   claim 0 <= turns_to(set, counterclockwise(start)) == turns_to(set, start) - 1 by bits
+  claim first_in(set, counterclockwise(start)) == first_in(set, start) by bits
 }
 
 pub fn opposite(side: Side) -> Side {

@@ -1,5 +1,7 @@
 // The program that every robot runs. It's given the robot's memory, what the robot senses and the
 // read-only `Program`, and has no way to see the table or another robot.
+part proofs/robot
+
 import ./dice { Percent }
 import ./grid { Cell, Grid }
 import ./hex { Side, Sides, clockwise, counterclockwise, has, only }
@@ -97,6 +99,7 @@ pub fn Robot.message(self) -> Message { Message { phase: @phase, place: @place, 
 // Tells the robot that its step was made. If another robot got there first, it isn't called.
 pub fn Robot.stepped(edit self, side: Side, grid: Grid) {
   claim @phase == old @phase and @place == Int(old @place) + grid.offsets[side]
+  claim @settled == 0 and @lowest_hops == 0 and @highest_hops == 0
 
   @place = grid.neighbor(@place, side)
   @pivot = clockwise(@pivot)
@@ -173,17 +176,7 @@ fn Robot.will_be_outlasted(self, heard: Heard) -> Bool {
 
 // Returns the step to take, if there's one. routine.stet has a faster copy of most of this.
 fn Robot.walk(edit self, senses: Senses, program: Program) -> Side? {
-  @walkers &= senses.touching
-  if senses.heard is some(heard) { @note_neighbor(heard) }
-
-  // A wall that's straight ahead becomes the pivot, unless the robot has been walled in.
-  while @walls != hex.all_sides and has(@walls, @ahead()) {
-    decreases hex.turns_to(@walls ^ hex.all_sides, @ahead())
-
-    proof hex.turning_gets_nearer(@walls ^ hex.all_sides, @ahead())
-    @pivot = @ahead()
-  }
-
+  @take_in(senses)
   if program.shape[@place] {
     // It can't judge a spot until it has heard from every robot that touches it.
     if (@walls | @walkers) != senses.touching { return none }
@@ -197,6 +190,28 @@ fn Robot.walk(edit self, senses: Senses, program: Program) -> Side? {
   if not has(senses.touching, @ahead()) { return @ahead() }
   if has(@walkers, @ahead()) and @chance(impatience) { @cross_over() }
   none
+}
+
+fn Robot.take_in(edit self, senses: Senses) {
+  claim self == after_taking_in(old self, senses)
+
+  @walkers &= senses.touching
+  if senses.heard is some(heard) { @note_neighbor(heard) }
+  @turn_from_walls()
+}
+
+// A wall that's straight ahead becomes the pivot, unless the robot has been walled in.
+fn Robot.turn_from_walls(edit self) {
+  spec open = old @walls ^ hex.all_sides
+  claim self == Robot { ..old self, pivot: clockwise(hex.first_in(open, (old self).ahead())) }
+
+  while @walls != hex.all_sides and has(@walls, @ahead()) {
+    invariant hex.first_in(open, @ahead()) == hex.first_in(open, (old self).ahead())
+    decreases hex.turns_to(open, @ahead())
+
+    proof hex.turning_gets_nearer(open, @ahead())
+    @pivot = @ahead()
+  }
 }
 
 // The next cell around the pivot, which a walker keeps on its right.
@@ -253,9 +268,13 @@ fn Robot.park(edit self) {
 // Two walkers can't pass in a passage that's one cell wide. So one of them takes hold of the
 // opposite wall, which leads back out. Where there's no other wall, this changes nothing.
 fn Robot.cross_over(edit self) {
+  spec walls = old @walls | only(old @pivot)
+  claim self == Robot { ..old self, walls, pivot: hex.first_in(walls, (old self).ahead()) }
+
   @walls |= only(@pivot)
   @pivot = @ahead()
   while not has(@walls, @pivot) {
+    invariant hex.first_in(@walls, @pivot) == hex.first_in(@walls, (old self).ahead())
     decreases hex.turns_to(@walls, @pivot)
 
     proof hex.turning_gets_nearer(@walls, @pivot)

@@ -3,7 +3,7 @@
 // to `Robot.walk` has to be made here too, and swarm.tests compares the two.
 import masks
 import ./dice
-import ./hex { Sides, all_sides }
+import ./hex { Side, Sides, all_sides }
 import ./robot { Track }
 
 pub const lane_count = 64
@@ -68,6 +68,59 @@ pub inline fn Lanes.set_cues(edit self, k: masks.Lane64, cues: Cues) {
   (@standing[k], @alerts[k], @ground[k]) = (cues.standing, cues.alerts, cues.ground)
 }
 
+// What a walker makes of its senses. `free` and `blocked` have the side ahead of it, if that's
+// empty or has a walker.
+pub data View { track: Track, is_unusual: Bool, free: u8, blocked: u8 }
+
+pub inline fn Lane.look(self, touching: u8, heard: u8) -> View {
+  new_wall = heard & @cues.standing
+  walls = @track.walls | new_wall
+  walkers = ((@track.walkers & touching) | heard) & ~new_wall
+  open = walls ^ all_sides
+  ahead = if open == 0 { @track.ahead } else { first_counterclockwise(open, @track.ahead) }
+
+  unheard = if @cues.ground == bare { 0 } else { touching ^ (walls | walkers) }
+  may_settle = (unheard == 0) & (@cues.ground == possible_spot)
+  is_unusual = may_settle | (heard & @cues.alerts != 0) | (touching == @awaited)
+  way = if is_unusual | (unheard != 0) { 0 } else { ahead }
+  View {
+    track: Track { walls, walkers, ahead },
+    is_unusual,
+    free: way & ~touching,
+    blocked: way & walkers,
+  }
+}
+
+// An impatient walker crosses over to the next wall, if there's another.
+inline fn crossed_over(track: Track) -> Track {
+  claim every ahead: Side {
+    if track.walls <= all_sides and track.ahead == hex.only(ahead) {
+      result.walls == track.walls | hex.only(hex.clockwise(ahead))
+        and result.ahead == hex.only(hex.counterclockwise(hex.first_in(Sides(result.walls), ahead)))
+    }
+  }
+
+  walls = track.walls | clockwise_of[track.ahead & all_sides]
+  ahead = counterclockwise_of[first_counterclockwise(walls, track.ahead) & all_sides]
+  Track { ..track, walls, ahead }
+}
+
+// What the routine does for one robot in one round.
+pub data Turn { track: Track, dice: u32, sends: Bool, steps: Bool, is_unusual: Bool }
+
+pub spec fn Lane.turn(self, touching: u8, heard: u8, start: u32, sending_limit: u32) -> Turn {
+  view = @look(touching, heard)
+  is_impatient = view.blocked != 0 and dice.roll(start) <= highest_impatient
+  rolled = if view.blocked != 0 { dice.roll_twice(start) } else { dice.roll(start) }
+  Turn {
+    track: if is_impatient { crossed_over(view.track) } else { view.track },
+    dice: rolled,
+    sends: rolled <= sending_limit,
+    steps: view.free != 0 and dice.roll(start) > sending_limit,
+    is_unusual: view.is_unusual,
+  }
+}
+
 // Each of these has a bit for each lane.
 pub data Decisions {
   sends: u64,
@@ -83,22 +136,33 @@ pub inline fn Lanes.run(
   edit all_dice: [u32; lane_count],
   sending_limit: u32,
 ) -> Decisions {
+  // What a robot does depends on its own lane, senses and dice, and on no other's.
+  claim every k in 0..lane_count {
+    (old self).get(k).turn(touching[k], heard[k], (old all_dice)[k], sending_limit) == Turn {
+      track: @get(k).track,
+      dice: all_dice[k],
+      sends: has_bit(result.sends, k),
+      steps: has_bit(result.steps, k),
+      is_unusual: has_bit(result.unusual, k),
+    }
+  }
+
   var is_unusual: Row = [0; lane_count], free: Row = [0; lane_count], blocked: Row = [0; lane_count]
   var walls: Row = [0; lane_count], ahead: Row = [0; lane_count], walkers: Row = [0; lane_count]
   for k in 0..lane_count {
-    new_wall = heard[k] & @standing[k]
-    walls[k] = @walls[k] | new_wall
-    walkers[k] = ((@walkers[k] & touching[k]) | heard[k]) & ~new_wall
-    open = walls[k] ^ all_sides
-    ahead[k] = if open == 0 { @ahead[k] } else { first_counterclockwise(open, @ahead[k]) }
+    invariant every j in 0..k {
+      @get(j).look(touching[j], heard[j]) == View {
+        track: Track { walls: walls[j], walkers: walkers[j], ahead: ahead[j] },
+        is_unusual: is_unusual[j] != 0,
+        free: free[j],
+        blocked: blocked[j],
+      }
+    }
 
-    unheard = if @ground[k] == bare { 0 } else { touching[k] ^ (walls[k] | walkers[k]) }
-    may_settle = (unheard == 0) & (@ground[k] == possible_spot)
-    unusual = may_settle | (heard[k] & @alerts[k] != 0) | (touching[k] == @awaited[k])
-    way = if unusual | (unheard != 0) { 0 } else { ahead[k] }
-    is_unusual[k] = if unusual { 0xff } else { 0 }
-    free[k] = way & ~touching[k]
-    blocked[k] = way & walkers[k]
+    view = @get(k).look(touching[k], heard[k])
+    (walls[k], walkers[k], ahead[k]) = (view.track.walls, view.track.walkers, view.track.ahead)
+    is_unusual[k] = if view.is_unusual { 0xff } else { 0 }
+    (free[k], blocked[k]) = (view.free, view.blocked)
   }
 
   // A walker that's held up by another rolls for its impatience before it rolls to send.
@@ -114,12 +178,15 @@ pub inline fn Lanes.run(
     all_dice[k] = if (held_up >> k) & 1 != 0 { twice[k] } else { once[k] }
   }
 
-  // An impatient one crosses over to the next wall, if there's another.
   for k in 0..lane_count {
-    held = walls[k] | clockwise_of[ahead[k] & all_sides]
-    crossed = counterclockwise_of[first_counterclockwise(held, ahead[k]) & all_sides]
-    @walls[k] = if (impatient >> k) & 1 != 0 { held } else { walls[k] }
-    @ahead[k] = if (impatient >> k) & 1 != 0 { crossed } else { ahead[k] }
+    invariant every j in 0..k {
+      track = Track { walls: walls[j], walkers: walkers[j], ahead: ahead[j] }
+      @get(j).track == if has_bit(impatient, j) { crossed_over(track) } else { track }
+    }
+
+    crossed = crossed_over(Track { walls: walls[k], walkers: walkers[k], ahead: ahead[k] })
+    @walls[k] = if (impatient >> k) & 1 != 0 { crossed.walls } else { walls[k] }
+    @ahead[k] = if (impatient >> k) & 1 != 0 { crossed.ahead } else { ahead[k] }
     @walkers[k] = walkers[k]
   }
 
@@ -132,6 +199,8 @@ pub inline fn Lanes.run(
 
 // Returns a bit for each of the dice that's no higher than `limit`.
 pub inline fn at_most(rolled: [u32; lane_count], limit: u32) -> u64 {
+  claim every k in 0..lane_count { has_bit(result, k) == (rolled[k] <= limit) }
+
   var bits: u64 = 0
   for part in 0..4 {
     bits |= u64(masks.bitmask_x16(k => rolled[16 * part + k] <= limit)) << (16 * part)
@@ -145,8 +214,31 @@ const highest_impatient = dice.highest_to_come_up(robot.impatience) else 0
 // Returns the first of the sides that's met in turning counterclockwise from `start`, which is a
 // set of one side, and may itself be the answer.
 inline fn first_counterclockwise(sides: u8, start: u8) -> u8 {
+  claim every side: Side {
+    if 0 < sides <= all_sides and start == hex.only(side) {
+      result == hex.only(hex.first_in(Sides(sides), side))
+    }
+  } by {
+    if 0 < sides <= all_sides { highest_is_first(Sides(sides), side) }
+  }
+
   before_wrapping = sides & (start +% start -% 1)
   highest_of[(if before_wrapping == 0 { sides } else { before_wrapping }) & all_sides]
+}
+
+proof fn highest_is_first(sides: Sides, side: Side) {
+  require sides != 0
+
+  spec before_wrapping = sides & (hex.only(side) +% hex.only(side) -% 1)
+  spec set = (if before_wrapping == 0 { sides } else { before_wrapping }) & all_sides
+  claim highest_of[set] == hex.only(hex.first_in(sides, side))
+
+  highest_is_first_from_northeast(Sides(set))
+  prove hex.first_in(Sides(set), 5) == hex.first_in(sides, side) by bits
+}
+
+proof fn highest_is_first_from_northeast(set: Sides) {
+  claim set == 0 or highest_of[set] == hex.only(hex.first_in(set, 5)) by { cases set }
 }
 
 // These tables are indexed by a set of sides, and are small enough to be read by shuffles.

@@ -1,0 +1,182 @@
+// Proves that the swarm's shortcuts for a walker do just what its whole program would.
+part of robot
+
+import ../routine { Cues, Lane, Turn }
+
+data Acted { robot: Robot, action: Action }
+
+fn acted(robot: Robot, senses: Senses, program: Program) -> Acted {
+  var after = robot
+  action = after.act(senses, program)
+  Acted { robot: after, action }
+}
+
+fn after_noting(robot: Robot, senses: Senses) -> Robot {
+  var after = Robot { ..robot, walkers: robot.walkers & senses.touching }
+  if senses.heard is some(heard) { after.note_neighbor(heard) }
+  after
+}
+
+spec fn after_taking_in(robot: Robot, senses: Senses) -> Robot {
+  opaque
+
+  noted = after_noting(robot, senses)
+  Robot { ..noted, pivot: clockwise(hex.first_in(noted.walls ^ hex.all_sides, noted.ahead())) }
+}
+
+// The cues say what the walker stands on, and what kind of neighbor it has heard.
+spec fn are_true(cues: Cues, walker: Robot, senses: Senses, program: Program) -> Bool {
+  walker.phase.is_moving()
+    and cues.ground <= routine.possible_spot
+    and program.shape.get(walker.place) == (cues.ground != routine.bare)
+    and (walker.phase == :walking or cues.ground == routine.possible_spot)
+    and if senses.heard is some(heard) {
+      has(senses.touching, heard.side)
+        and heard.message.phase != :asleep
+        and (cues.standing & only(heard.side) != 0) == heard.message.phase.is_standing()
+        and (cues.alerts & only(heard.side) != 0) == (heard.message.phase == :parking)
+    }
+}
+
+spec fn heard_set(senses: Senses) -> u8 {
+  if senses.heard is some(heard) { only(heard.side) } else { 0 }
+}
+
+spec fn routine_view(walker: Robot, senses: Senses, cues: Cues) -> routine.View {
+  Lane { track: walker.track(), cues }.look(senses.touching, heard_set(senses))
+}
+
+proof fn both_take_in_the_same(walker: Robot, senses: Senses, program: Program, cues: Cues) {
+  require are_true(cues, walker, senses, program)
+
+  spec whole = after_taking_in(walker, senses)
+  spec track = routine_view(walker, senses, cues).track
+  claim whole.walls == track.walls
+  claim only(whole.ahead()) == track.ahead
+  claim whole.dice == walker.dice and whole.place == walker.place and whole.hops == walker.hops
+  claim if heard_set(senses) & cues.alerts == 0 {
+    whole.walkers == track.walkers and whole.phase == walker.phase
+  }
+
+  claim whole.walkers & ~senses.touching == 0
+}
+
+spec fn routine_turn(walker: Robot, senses: Senses, cues: Cues, sending_limit: u32) -> Turn {
+  Lane { track: walker.track(), cues }.turn(
+    senses.touching,
+    heard_set(senses),
+    walker.dice,
+    sending_limit,
+  )
+}
+
+// In a round that the routine doesn't hand on, a walker remembers, sends and steps just as its
+// whole program would have it.
+// - That the swarm keeps the cues true, and only calls a spot poor if it is, is only tested.
+pub proof fn routine_is_faithful(
+  walker: Robot,
+  senses: Senses,
+  program: Program,
+  cues: Cues,
+  sending_limit: u32,
+) {
+  require are_true(cues, walker, senses, program)
+  require dice.highest_to_come_up(program.chatter) == sending_limit
+
+  spec turn = routine_turn(walker, senses, cues, sending_limit)
+  claim if acted(walker, senses, program) returns whole
+      and not turn.is_unusual
+      and (cues.ground != routine.poor_spot or whole.robot.phase == :walking) {
+    whole.robot.message() == walker.message()
+      and whole.robot.track() == turn.track
+      and whole.robot.dice == turn.dice
+      and whole.action.sends == turn.sends
+      and turn.steps == (whole.action.step is not none and not whole.action.sends)
+      and if whole.action.step is some(side) { only(side) == turn.track.ahead }
+  }
+
+  both_take_in_the_same(walker, senses, program, cues)
+  spec taken = after_taking_in(walker, senses)
+  spec view = routine_view(walker, senses, cues)
+  if acted(walker, senses, program) returns whole
+      and not turn.is_unusual
+      and (cues.ground != routine.poor_spot or whole.robot.phase == :walking) {
+    spec waits = program.shape[walker.place] and (taken.walls | taken.walkers) != senses.touching
+    spec is_free = not waits and not has(senses.touching, taken.ahead())
+    spec is_blocked = not waits and has(taken.walkers, taken.ahead())
+    prove taken.track() == view.track
+    prove (view.free != 0) == is_free
+    prove (view.blocked != 0) == is_blocked
+    prove not (is_free and is_blocked)
+    prove waits or cues.ground != routine.possible_spot
+    prove whole.robot.message() == walker.message()
+    prove whole.action.step == if is_free { taken.ahead() } else { none }
+    prove whole.robot.dice == turn.dice
+    prove whole.action.sends == turn.sends
+    prove whole.robot.track() == turn.track
+  }
+}
+
+// In a round that it does hand on, what the routine has already done makes no difference.
+pub proof fn handing_on_is_harmless(
+  walker: Robot,
+  senses: Senses,
+  program: Program,
+  cues: Cues,
+  sending_limit: u32,
+  handed: Robot,
+) {
+  require are_true(cues, walker, senses, program)
+
+  spec turn = routine_turn(walker, senses, cues, sending_limit)
+
+  require turn.is_unusual, handed.track() == turn.track, handed.dice == dice.unroll(turn.dice)
+  require walker == Robot {
+    ..handed,
+    walls: walker.walls,
+    walkers: walker.walkers,
+    pivot: walker.pivot,
+    dice: walker.dice,
+  }
+
+  claim if acted(walker, senses, program) returns whole
+      and acted(handed, senses, program) returns resumed {
+    whole == resumed
+  }
+
+  both_take_in_the_same(walker, senses, program, cues)
+  prove handed.dice == walker.dice
+  prove after_noting(handed, senses).walls == after_noting(walker, senses).walls
+  spec kept = senses.touching & ~heard_set(senses)
+  prove handed.walkers & kept == walker.walkers & kept
+  noting_replaces_one_side(handed, walker, senses)
+  prove handed.pivot == after_taking_in(walker, senses).pivot
+  prove after_taking_in(handed, senses).pivot == handed.pivot
+  prove after_taking_in(handed, senses) == after_taking_in(walker, senses)
+}
+
+proof fn noting_replaces_one_side(a: Robot, b: Robot, senses: Senses) {
+  spec kept = senses.touching & ~heard_set(senses)
+
+  require a.walkers & kept == b.walkers & kept
+
+  claim after_noting(a, senses).walkers == after_noting(b, senses).walkers
+}
+
+// Off the shape, it makes no difference what a walker knows of its settled neighbors, so the swarm
+// needn't keep that. It's forgotten in the step that leads onto the shape.
+pub proof fn settled_walls_only_matter_on_a_spot(
+  a: Robot,
+  b: Robot,
+  senses: Senses,
+  program: Program,
+) {
+  require a.phase.is_moving(), program.shape.get(a.place) == false, are_alike(a, b)
+  claim if acted(a, senses, program) returns first and acted(b, senses, program) returns second {
+    first.action == second.action and are_alike(first.robot, second.robot)
+  }
+}
+
+spec fn are_alike(a: Robot, b: Robot) -> Bool {
+  a == Robot { ..b, settled: a.settled, lowest_hops: a.lowest_hops, highest_hops: a.highest_hops }
+}
