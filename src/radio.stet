@@ -6,6 +6,7 @@
 //
 // The robots read one flat array of who has sent, and write the other, and then the two are
 // swapped. So no robot hears a message in the round in which it's sent.
+import arrays
 import masks
 import ./dice { Percent, Rolls }
 import ./grid { Cell, Grid }
@@ -85,6 +86,37 @@ pub type Radio {
     every cell: Cell { @is_listening(cell) == (old self).is_listening(cell) }
   }
 
+  // Between calls, the links agree with the cells.
+  claim every pub method {
+    if (old self).is_wired() { @is_wired() }
+  }
+
+pub spec fn Radio.is_wired(self) -> Bool {
+  every cell: Cell {
+    every side: Side {
+      if @is_listening(cell) { @can_sense(cell, side) }
+    }
+  }
+}
+
+// The robot in this cell has a seat, and so does any on this side, which is where its link leads.
+spec fn Radio.can_sense(self, cell: Cell, side: Side) -> Bool {
+  neighbor = @seat_of(@beside(cell, side))
+  vacant < @seat_of(cell) < unseated_asleep
+    and neighbor < unseated_asleep
+    and (@seats_end > links.capacity or @links.neighbor(@seat_of(cell), side) == neighbor)
+}
+
+spec fn Radio.keeps_links(self, before: Radio) -> Bool {
+  every cell: Cell {
+    every side: Side {
+      if before.can_sense(cell, side) { @can_sense(cell, side) }
+    }
+  }
+}
+
+spec fn Radio.beside(self, cell: Cell, side: Side) -> Int { cell + grid.offset(side, @row) }
+
 spec fn Radio.cell_of(self, seat: Int) -> Cell {
   require 0 <= seat < @blocks.size * block_size
 
@@ -99,7 +131,7 @@ pub spec fn Radio.is_listening(self, cell: Int) -> Bool { vacant < @seat_of(cell
 
 // The robots in `cells` all start asleep.
 pub fn Radio.new(grid: Grid, cells: [Cell], chatter: Percent) -> Radio {
-  claim result.row == grid.offsets[southeast]
+  claim result.row == grid.offsets[southeast] and result.is_wired()
   claim every cell: Cell { result.has_robot(cell) == cells.has(cell) }
   claim every cell: Cell { not result.is_listening(cell) }
 
@@ -339,15 +371,20 @@ pub inline fn Radio.move(edit self, from: Cell, to: Cell, track: Track, cues: Cu
   for side in 0..6 { all_bits |= before[side] | after[side] }
   if all_bits >= links.capacity { return @arrive_slowly(from, to) }
 
-  for side in 0..6 { @links.part(Side(side), before[side]) }
-  for side in 0..6 { @links.join(seat, Side(side), after[side]) }
+  prove every side in 0..6 { after[side] < links.capacity }
+  @unlink(from, before)
+  @join(to, after)
 }
 
 // Finishes a move that ends beside a robot with no seat, or that the links can't hold.
 fn Radio.arrive_slowly(edit self, from: Cell, to: Cell) {
+  proved require not @has_robot(from), @is_listening(to)
+  claim @keeps_links(old self) and @is_sensed(from) and @is_sensed(to)
+  claim every side: Side { @can_sense(to, side) }
+
   @seat_neighbors(to)
   if @are_seats_linked() {
-    for side, neighbor in @seats_around(from) { @links.part(Side(side), neighbor) }
+    @unlink(from, @seats_around(from))
     @link(to)
   }
 }
@@ -355,14 +392,54 @@ fn Radio.arrive_slowly(edit self, from: Cell, to: Cell) {
 fn Radio.are_seats_linked(self) -> Bool { @seats_end <= links.capacity }
 
 fn Radio.link(edit self, cell: Cell) {
+  proved require vacant < @seat_of(cell) < unseated_asleep
+  claim @keeps_links(old self) and @is_joined(cell)
+
   if not @are_seats_linked() { return }
 
   // Only a listener's links are read, and all its neighbors have seats.
-  neighbors = @seats_around(cell)
-  seat = links.Seat(@seat_at[cell])
-  for side in 0..6 {
-    neighbor = if neighbors[side] >= unseated_asleep { vacant } else { neighbors[side] }
-    @links.join(seat, Side(side), neighbor)
+  @join(cell, arrays.map(@seats_around(cell), seat => if seat >= unseated_asleep {
+    vacant
+  } else {
+    seat
+  }))
+}
+
+inline fn Radio.join(edit self, cell: Cell, neighbors: [Seat; 6]) {
+  proved require vacant < @seat_of(cell) < unseated_asleep
+  proved require every side: Side {
+    seat = @seat_of(@beside(cell, side))
+    neighbors[side] == if seat >= unseated_asleep { vacant } else { seat }
+  }
+
+  claim @keeps_links(old self) and @is_joined(cell)
+
+  @links.join(@seat_at[cell], neighbors)
+}
+
+inline fn Radio.unlink(edit self, cell: Cell, neighbors: [Seat; 6]) {
+  proved require not @has_robot(cell)
+  proved require every side: Side { neighbors[side] == @seat_of(@beside(cell, side)) }
+  claim @keeps_links(old self) and @is_sensed(cell)
+
+  @links.part(neighbors)
+}
+
+// Each robot that has a seat beside this cell can sense it.
+spec fn Radio.is_sensed(self, cell: Cell) -> Bool {
+  every other: Cell {
+    every side: Side {
+      if vacant < @seat_of(other) < unseated_asleep and @beside(other, side) == cell {
+        @can_sense(other, side)
+      }
+    }
+  }
+}
+
+// The robot in it can sense them too.
+spec fn Radio.is_joined(self, cell: Cell) -> Bool {
+  @is_sensed(cell) and every side: Side {
+    if @seat_of(@beside(cell, side)) < unseated_asleep { @can_sense(cell, side) }
   }
 }
 
@@ -370,6 +447,8 @@ inline fn Radio.seats_around(self, cell: Cell) -> [Seat; 6] { around(@seat_at, c
 
 // These are the grid's offsets, written out so that one check covers them all.
 inline fn around(by_cell: [u16], cell: Cell, row: RowLength) -> [u16; 6] {
+  claim every side: Side { by_cell.get(cell + grid.offset(side, row)) == result[side] }
+
   near = by_cell[cell - row..cell + row + 1]
   [near[row + 1], near[2 * row], near[2 * row - 1], near[row - 1], near[0], near[1]]
 }
@@ -408,7 +487,15 @@ pub fn Radio.stop_listening(edit self, cell: Cell) {
 }
 
 fn Radio.seat_neighbors(edit self, cell: Cell) {
-  for offset in [1, @row, @row - 1, -1, -@row, 1 - @row] {
+  claim @keeps_links(old self)
+    and every side: Side { @seat_of(@beside(cell, side)) < unseated_asleep }
+
+  for done, offset in [1, @row, @row - 1, -1, -@row, 1 - @row] {
+    invariant @keeps_links(old self)
+    invariant every side: Side {
+      side >= done or @seat_of(@beside(cell, side)) < unseated_asleep
+    }
+
     if @seat_at[cell + offset] >= unseated_asleep { @add_seat(Cell(cell + offset)) }
   }
 }
@@ -416,6 +503,7 @@ fn Radio.seat_neighbors(edit self, cell: Cell) {
 fn Radio.add_seat(edit self, cell: Cell) {
   require @seat_at[cell] >= unseated_asleep, @seats_end < unseated_asleep
   claim @seat_at == (old @seat_at).with_item_at(cell, Seat(old @seats_end))
+  claim @keeps_links(old self)
   claim @seats_end == old @seats_end + 1 and @listeners_end == old @listeners_end
 
   seat = Seat(@seats_end)
@@ -437,10 +525,15 @@ fn Radio.add_seat(edit self, cell: Cell) {
 
 // Takes the seats away from the robots that no listener touches.
 fn Radio.thin(edit self) {
+  claim if (old self).is_wired() { @is_wired() }
+
   @stopped_count = 0
   were_linked = @are_seats_linked()
   for seat in reverse @listeners_end..@seats_end {
-    invariant seat <= @seats_end and @listeners_end == old @listeners_end
+    invariant seat <= @seats_end <= old @seats_end and @listeners_end == old @listeners_end
+    invariant if (old self).is_wired() {
+      @are_neighbors_seated() and (@is_wired() or not were_linked)
+    }
 
     cell = @cell(Seat(seat))
     if @seats_around(cell).any(neighbor => @is_listener(neighbor)) { continue }
@@ -454,7 +547,25 @@ fn Radio.thin(edit self) {
   }
 
   if not were_linked {
-    for seat in 1..@listeners_end { @link(@cell(Seat(seat))) }
+    for seat in 1..@listeners_end {
+      invariant if (old self).is_wired() {
+        every cell: Cell {
+          every side: Side {
+            if vacant < @seat_of(cell) < seat { @can_sense(cell, side) }
+          }
+        }
+      }
+
+      @link(@cell(Seat(seat)))
+    }
+  }
+}
+
+spec fn Radio.are_neighbors_seated(self) -> Bool {
+  every cell: Cell {
+    every side: Side {
+      if @is_listening(cell) { @seat_of(@beside(cell, side)) < unseated_asleep }
+    }
   }
 }
 
@@ -465,6 +576,7 @@ fn Radio.swap_seats(edit self, a: Seat, b: Seat) {
   proved require vacant < a < @seats_end, vacant < b < @seats_end
   claim @seat_at
     == (old @seat_at).with_item_at((old self).cell_of(a), b).with_item_at((old self).cell_of(b), a)
+  claim @keeps_links(old self)
   claim @seats_end == old @seats_end and @listeners_end == old @listeners_end
 
   if a == b { return }

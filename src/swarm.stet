@@ -63,6 +63,9 @@ pub type Swarm {
     @radio.has_robot(cell) == ((@robot_at.get(cell) else nobody) != nobody)
   }
 
+  // The radio's links lead to each listener's real neighbors.
+  claim @radio.is_wired()
+
   // Only listeners are run or moved, and a robot that has settled isn't one.
   claim every i in 0..@cells.size {
     if @robots[i].phase == :settled { not @radio.is_listening(@cells[i]) }
