@@ -128,33 +128,147 @@ pub inline fn Links.part(edit self, neighbors: [u16; 6]) {
   }
 }
 
+pub spec fn has_sent(air: [Page], seat: Int) -> Bool {
+  0 < seat < 512 * air.size and has_bit(air[seat / 512][seat / 8 % 64], seat % 8)
+}
+
+// The two sets are right about this side of the seat, if its link there leads into the air.
+spec fn Links.is_read(self, air: [Page], seat: Int, side: Side, touching: u8, senders: u8) -> Bool {
+  neighbor = @neighbor(seat, side)
+  if 0 <= neighbor < 512 * air.size {
+    has_bit(touching, side) == (neighbor != 0) and has_bit(senders, side) == has_sent(air, neighbor)
+  }
+}
+
 // Finds the sides that each seat of a block touches, and those that sent.
 pub inline fn Links.sense(self, air: [Page], block: Size, edit touching: Row, edit senders: Row) {
   require block < capacity / lane_count, 1 <= air.size <= 4
-
-  first = block * lane_count
-  var bytes: [Row; 6] = [[0; lane_count]; 6]
-  first_page = air[0]
-  for side in 0..6 {
-    for k in 0..lane_count { bytes[side][k] = first_page[@bytes[side][first + k] & 63] }
-  }
-
-  for number in 1..air.size {
-    page = air[number]
-    start = u8(number * 64)
-    for side in 0..6 {
-      for k in 0..lane_count {
-        at = @bytes[side][first + k]
-        bytes[side][k] = if at >= start { page[at & 63] } else { bytes[side][k] }
-      }
+  proved require every k in 0..lane_count { touching[k] == 0 and senders[k] == 0 }
+  claim every k in 0..lane_count { touching[k] <= hex.all_sides and senders[k] <= hex.all_sides }
+  claim every k in 0..lane_count {
+    every side: Side {
+      @is_read(air, block * lane_count + k, side, touching[k], senders[k])
     }
   }
 
+  first = block * lane_count
+  var bytes: [Row; 6] = [[0; lane_count]; 6]
+  @fetch(air, first, edit bytes)
   for side in 0..6 {
+    invariant every k in 0..lane_count { touching[k] < 1 << side and senders[k] < 1 << side }
+    invariant every k in 0..lane_count {
+      every done in 0..side {
+        mask = @masks[done][first + k]
+        has_bit(touching[k], done) == (mask != 0)
+          and has_bit(senders[k], done) == (bytes[done][k] & mask != 0)
+      }
+    }
+
+    spec touched = touching
+    spec sent = senders
     for k in 0..lane_count {
+      invariant every j in k..lane_count { touching[j] == touched[j] and senders[j] == sent[j] }
+      invariant every j in 0..k {
+        mask = @masks[side][first + j]
+        is_extended(touched[j], side, mask != 0, touching[j])
+          and is_extended(sent[j], side, bytes[side][j] & mask != 0, senders[j])
+      }
+
       mask = @masks[side][first + k]
-      touching[k] |= if mask != 0 { u8(1) << side } else { 0 }
-      senders[k] |= if bytes[side][k] & mask != 0 { u8(1) << side } else { 0 }
+      touching[k] = extend(touching[k], Side(side), mask != 0)
+      senders[k] = extend(senders[k], Side(side), bytes[side][k] & mask != 0)
+    }
+  }
+
+  prove every k in 0..lane_count {
+    every side: Side { @is_read(air, first + k, side, touching[k], senders[k]) }
+  } by {
+    mask_picks_bit(bytes[side][k], @masks[side][first + k], @neighbor(first + k, side) % 8)
+  }
+}
+
+proof fn mask_picks_bit(byte: u8, mask: u8, bit: Int) {
+  claim if 0 <= bit < 8 and mask == 1 << bit { (byte & mask != 0) == has_bit(byte, bit) }
+}
+
+// Adds the next side to a set of the earlier ones, or leaves it out.
+inline fn extend(set: u8, side: Side, is_in: Bool) -> u8 {
+  claim if set < 1 << side { is_extended(set, side, is_in, result) }
+
+  set | if is_in { u8(1) << side } else { 0 }
+}
+
+spec fn is_extended(set: u8, side: Int, is_in: Bool, larger: u8) -> Bool {
+  0 <= side < 6
+    and larger < 1 << (side + 1)
+    and has_bit(larger, side) == is_in
+    and every earlier in 0..side { has_bit(larger, earlier) == has_bit(set, earlier) }
+}
+
+// The byte has come from where its link says, if that's in one of these first pages.
+spec fn is_fetched(byte: u8, at: u8, air: [Page], page_count: Int) -> Bool {
+  if at / 64 < min(page_count, air.size) { byte == air[at / 64][at % 64] }
+}
+
+// Finds the byte of the air that each of a block's links leads to.
+inline fn Links.fetch(self, air: [Page], first: Size, edit bytes: [Row; 6]) {
+  require first <= capacity - lane_count, 1 <= air.size <= 4
+  claim every side in 0..6 {
+    every k in 0..lane_count {
+      is_fetched(bytes[side][k], @bytes[side][first + k], air, air.size)
+    }
+  }
+
+  first_page = air[0]
+  for side in 0..6 {
+    invariant every done in 0..side {
+      every k in 0..lane_count { is_fetched(bytes[done][k], @bytes[done][first + k], air, 1) }
+    }
+
+    for k in 0..lane_count {
+      invariant every any_side in 0..6 {
+        every j in 0..lane_count {
+          is_done = any_side < side or (any_side == side and j < k)
+          is_fetched(bytes[any_side][j], @bytes[any_side][first + j], air, Int(is_done))
+        }
+      }
+
+      bytes[side][k] = first_page[@bytes[side][first + k] & 63]
+    }
+  }
+
+  for number in 1..air.size {
+    invariant every side in 0..6 {
+      every k in 0..lane_count {
+        is_fetched(bytes[side][k], @bytes[side][first + k], air, number)
+      }
+    }
+
+    page = air[number]
+    start = u8(number * 64)
+    for side in 0..6 {
+      invariant every any_side in 0..6 {
+        every k in 0..lane_count {
+          is_fetched(
+            bytes[any_side][k],
+            @bytes[any_side][first + k],
+            air,
+            number + Int(any_side < side),
+          )
+        }
+      }
+
+      for k in 0..lane_count {
+        invariant every any_side in 0..6 {
+          every j in 0..lane_count {
+            is_done = any_side < side or (any_side == side and j < k)
+            is_fetched(bytes[any_side][j], @bytes[any_side][first + j], air, number + Int(is_done))
+          }
+        }
+
+        at = @bytes[side][first + k]
+        bytes[side][k] = if at >= start { page[at & 63] } else { bytes[side][k] }
+      }
     }
   }
 }

@@ -183,6 +183,14 @@ pub fn Radio.set_dice(edit self, seat: Seat, rolled: u32) {
 // Runs the routine for each listener, and rolls the dice of all the others. Returns whether any
 // robot needs its whole program.
 pub inline fn Radio.begin_round(edit self) -> Bool {
+  proved require @is_wired()
+
+  // Each listener feels just the robots beside it. It hears one if that one sent in the last round,
+  // and neither it nor any other neighbor did.
+  claim every seat in 1..@listeners_end {
+    (old self).are_true_senses(seat, @touching_of(seat), @heard_of(seat))
+  }
+
   is_linked = @are_seats_linked()
   if not is_linked { @sense_singly() }
 
@@ -191,7 +199,14 @@ pub inline fn Radio.begin_round(edit self) -> Bool {
   used_blocks = (@seats_end + block_size - 1) / block_size
   used_pages = (used_blocks + blocks_per_page - 1) / blocks_per_page
   var unusual: u64 = 0
+  spec before = self
   for i in 0..listening_blocks {
+    invariant every seat in 1..min(@listeners_end, i * block_size) {
+      (old self).are_true_senses(seat, @touching_of(seat), @heard_of(seat))
+    }
+
+    invariant every j in i..@blocks.size { @blocks[j] == before.blocks[j] }
+
     edit block = @blocks[i]
     var touching: Row = [0; block_size], senders: Row = [0; block_size]
     if is_linked {
@@ -200,7 +215,19 @@ pub inline fn Radio.begin_round(edit self) -> Bool {
       (touching, senders) = (copy block.touching, copy block.heard)
     }
 
-    heard = hear(senders, @now[i / blocks_per_page].load_le64(i % blocks_per_page * 8))
+    prove every k in 0..block_size {
+      if 0 < i * block_size + k < @listeners_end {
+        (old self).are_true_sides(i * block_size + k, touching[k], senders[k])
+      }
+    }
+
+    heard = hear(senders, sends_of_block(@now, i))
+    prove every k in 0..block_size {
+      if 0 < i * block_size + k < @listeners_end {
+        (old self).are_true_senses(i * block_size + k, touching[k], heard[k])
+      }
+    }
+
     (block.touching, block.heard) = (touching, heard)
     decisions = block.lanes.run(touching, heard, edit block.dice, @sending_limit)
     sends = decisions.sends & block.awake & can_send
@@ -223,12 +250,96 @@ pub inline fn Radio.begin_round(edit self) -> Bool {
   unusual != 0
 }
 
+spec fn Radio.touching_of(self, seat: Int) -> u8 {
+  require 0 <= seat < @blocks.size * block_size
+
+  @blocks[seat / block_size].touching[seat % block_size]
+}
+
+spec fn Radio.heard_of(self, seat: Int) -> u8 {
+  require 0 <= seat < @blocks.size * block_size
+
+  @blocks[seat / block_size].heard[seat % block_size]
+}
+
+spec fn Radio.has_sent(self, cell: Int) -> Bool { links.has_sent(@now, @seat_of(cell)) }
+
+spec fn Radio.are_true_senses(self, seat: Int, touching: u8, heard: u8) -> Bool {
+  require 0 <= seat < @blocks.size * block_size
+
+  cell = @cell_of(seat)
+  touching <= hex.all_sides and heard <= hex.all_sides and every side: Side {
+    is_clear = not @has_sent(cell)
+      and every other: Side { other == side or not @has_sent(@beside(cell, other)) }
+    has_bit(touching, side) == @has_robot(@beside(cell, side))
+      and has_bit(heard, side) == (is_clear and @has_sent(@beside(cell, side)))
+  }
+}
+
+// The same, before the messages that collide are dropped.
+spec fn Radio.are_true_sides(self, seat: Int, touching: u8, senders: u8) -> Bool {
+  require 0 <= seat < @blocks.size * block_size
+
+  touching <= hex.all_sides and senders <= hex.all_sides and every side: Side {
+    neighbor = @beside(@cell_of(seat), side)
+    has_bit(touching, side) == @has_robot(neighbor)
+      and has_bit(senders, side) == @has_sent(neighbor)
+  }
+}
+
+inline fn sends_of_block(air: [Page], block: Size) -> u64 {
+  claim every k in 0..block_size {
+    block * block_size + k == vacant
+      or has_bit(result, k) == links.has_sent(air, block * block_size + k)
+  } by {
+    spec seat = block * block_size + k
+    prove seat / 512 == block / 8 and seat / 8 % 64 == block % 8 * 8 + k / 8 and seat % 8 == k % 8
+    bit_of_word(air[block / 8], block % 8 * 8, k)
+  }
+
+  air[block / blocks_per_page].load_le64(block % blocks_per_page * 8)
+}
+
+proof fn bit_of_word(page: Page, at: Int, k: Int) {
+  require 0 <= at <= 56, 0 <= k < 64
+  claim has_bit(page.load_le64(at), k) == has_bit(page[at + k / 8], k % 8)
+
+  prove (page.load_le64(at) >> (k / 8 * 8)) & 0xff == page[at + k / 8] by { cases k / 8 }
+
+  bit_of_byte(page.load_le64(at), k)
+}
+
+proof fn bit_of_byte(word: u64, k: Int) {
+  require 0 <= k < 64
+  claim has_bit(word, k) == has_bit((word >> (k / 8 * 8)) & 0xff, k % 8)
+}
+
+spec fn is_only_sender(senders: u8, own_sends: Bool, heard: u8) -> Bool {
+  if senders <= hex.all_sides {
+    heard <= hex.all_sides and every side: Side {
+      is_clear = not own_sends
+        and every other: Side { other == side or not has_bit(senders, other) }
+      has_bit(heard, side) == (is_clear and has_bit(senders, side))
+    }
+  }
+}
+
+inline fn without_collision(senders: u8, own_sends: Bool) -> u8 {
+  claim is_only_sender(senders, own_sends, result)
+
+  is_lost = (senders & (senders -% 1) != 0) | own_sends
+  if is_lost { 0 } else { senders }
+}
+
 // A robot hears a message only if exactly one of its neighbors sent one, and it didn't itself.
 inline fn hear(senders: Row, own_sends: u64) -> Row {
+  claim every k in 0..block_size { is_only_sender(senders[k], has_bit(own_sends, k), result[k]) }
+
   var heard: Row = [0; block_size]
   for k in 0..block_size {
-    is_lost = (senders[k] & (senders[k] -% 1) != 0) | ((own_sends >> k) & 1 != 0)
-    heard[k] = if is_lost { 0 } else { senders[k] }
+    invariant every j in 0..k { is_only_sender(senders[j], has_bit(own_sends, j), heard[j]) }
+
+    heard[k] = without_collision(senders[k], (own_sends >> k) & 1 != 0)
   }
 
   heard
@@ -237,24 +348,87 @@ inline fn hear(senders: Row, own_sends: u64) -> Row {
 // Does what the links would, when there are too many seats for them. It leaves all the sides that
 // sent in `heard`.
 fn Radio.sense_singly(edit self) {
-  // A cell's two flags are a byte apart, so that six cells' can be shifted into two sets of sides.
+  proved require @is_wired()
+  claim @seat_at == old @seat_at and @blocks.size == old @blocks.size
+  claim every seat in 1..@listeners_end {
+    (old self).are_true_sides(seat, @touching_of(seat), @heard_of(seat))
+  }
+
+  flags = @flags()
+  row = @row
+  for i in 0..@listeners_end.ceil_div(block_size) {
+    invariant every seat in 1..min(@listeners_end, i * block_size) {
+      (old self).are_true_sides(seat, @touching_of(seat), @heard_of(seat))
+    }
+
+    invariant every j in 0..@blocks.size { @blocks[j].cells == (old @blocks)[j].cells }
+
+    edit block = @blocks[i]
+    for k in Int(i == 0)..min(block_size, @listeners_end - i * block_size) {
+      invariant every j in Int(i == 0)..k {
+        (old self).are_true_sides(i * block_size + j, block.touching[j], block.heard[j])
+      }
+
+      prove block.cells[k] == (old self).cell_of(i * block_size + k)
+      prove every side: Side { (old self).can_sense(block.cells[k], side) }
+      (block.touching[k], block.heard[k]) = read_flags(around(flags, block.cells[k], row))
+    }
+  }
+}
+
+// A cell's two flags are a byte apart, so that six cells' can be shifted into two sets of sides.
+spec fn flags_for(has_robot: Bool, has_sent: Bool) -> Int { Int(has_robot) + 256 * Int(has_sent) }
+
+// Returns the flags for each cell, but leaves out the robots that have no seat.
+fn Radio.flags(self) -> List<u16> {
+  claim every cell, flag in result {
+    flag == if vacant < @seat_of(cell) < @seats_end { flags_for(true, @has_sent(cell)) } else { 0 }
+  }
+
   var flags = List.filled(@seat_at.size, u16(0))
   for i, block in @blocks[..@seats_end.ceil_div(block_size)] {
-    sent = @now[i / blocks_per_page].load_le64(i % blocks_per_page * 8)
+    invariant every cell, flag in flags {
+      flag
+        == if vacant < @seat_of(cell) < min(@seats_end, i * block_size) {
+          flags_for(true, @has_sent(cell))
+        } else {
+          0
+        }
+    }
+
+    sent = sends_of_block(@now, i)
     for k in Int(i == 0)..min(block_size, @seats_end - i * block_size) {
+      invariant every cell, flag in flags {
+        flag
+          == if vacant < @seat_of(cell) < i * block_size + k {
+            flags_for(true, @has_sent(cell))
+          } else {
+            0
+          }
+      }
+
+      prove block.cells[k] == @cell_of(i * block_size + k)
+      prove @seat_of(block.cells[k]) == i * block_size + k
+      prove 1 | u16(((sent >> k) & 1) << 8) == flags_for(true, has_bit(sent, k))
       flags[block.cells[k]] = 1 | u16(((sent >> k) & 1) << 8)
     }
   }
 
-  row = @row
-  for i, edit block in @blocks[..@listeners_end.ceil_div(block_size)] {
-    for k in Int(i == 0)..min(block_size, @listeners_end - i * block_size) {
-      neighbors = around(flags, block.cells[k], row)
-      var sides = 0
-      for side in 0..6 { sides |= Int(neighbors[side]) << side }
-      (block.touching[k], block.heard[k]) = (u8(sides & 0xff), u8(sides >> 8))
-    }
+  flags
+}
+
+// Returns the sides that have a robot, and those that sent.
+inline fn read_flags(neighbors: [u16; 6]) -> (u8, u8) {
+  proved require every side: Side { neighbors[side] is 0 | 1 | 257 }
+  claim result.0 <= hex.all_sides and result.1 <= hex.all_sides
+  claim every side in 0..6 {
+    has_bit(result.0, side) == (neighbors[side] != 0)
+      and has_bit(result.1, side) == (neighbors[side] == 257)
   }
+
+  var sides = 0
+  for side in 0..6 { sides |= Int(neighbors[side]) << side }
+  (u8(sides & 0xff), u8(sides >> 8))
 }
 
 pub inline fn Radio.end_round(edit self) { swap(edit @now, edit @next) }
@@ -542,7 +716,7 @@ fn Radio.thin(edit self) {
     @swap_seats(Seat(seat), last)
     @first_dice[cell] = @rolls.undo(@dice(cell))
     @seats_end -= 1
-    is_awake = has_bit(@blocks[last / block_size].awake, last)
+    is_awake = get_bit(@blocks[last / block_size].awake, last)
     @seat_at[cell] = if is_awake { unseated_awake } else { unseated_asleep }
   }
 
@@ -595,9 +769,9 @@ fn Radio.occupant(self, seat: Seat) -> Occupant {
   Occupant {
     cell: block.cells[seat % block_size],
     dice: block.dice[seat % block_size],
-    is_awake: has_bit(block.awake, seat),
+    is_awake: get_bit(block.awake, seat),
     sends: is_sending(@next, seat),
-    steps: has_bit(block.steps, seat),
+    steps: get_bit(block.steps, seat),
     lane: block.lanes.get(seat % block_size),
   }
 }
@@ -621,7 +795,7 @@ fn set_sending(edit air: [Page], seat: Seat, sends: Bool) {
   byte = (byte & ~(u8(1) << (seat % 8))) | (u8(Int(sends)) << (seat % 8))
 }
 
-fn has_bit(word: u64, seat: Seat) -> Bool { (word >> (seat % block_size)) & 1 == 1 }
+fn get_bit(word: u64, seat: Seat) -> Bool { (word >> (seat % block_size)) & 1 == 1 }
 
 fn set_bit(edit word: u64, seat: Seat, is_set: Bool) {
   lane = Int(seat % block_size)
