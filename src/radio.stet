@@ -6,6 +6,8 @@
 //
 // The robots read one flat array of who has sent, and write the other, and then the two are
 // swapped. So no robot hears a message in the round in which it's sent.
+part proofs/radio
+
 import arrays
 import masks
 import ./dice { Percent, Rolls }
@@ -105,14 +107,6 @@ spec fn Radio.can_sense(self, cell: Cell, side: Side) -> Bool {
   vacant < @seat_of(cell) < unseated_asleep
     and neighbor < unseated_asleep
     and (@seats_end > links.capacity or @links.neighbor(@seat_of(cell), side) == neighbor)
-}
-
-spec fn Radio.keeps_links(self, before: Radio) -> Bool {
-  every cell: Cell {
-    every side: Side {
-      if before.can_sense(cell, side) { @can_sense(cell, side) }
-    }
-  }
 }
 
 spec fn Radio.beside(self, cell: Cell, side: Side) -> Int { cell + grid.offset(side, @row) }
@@ -276,17 +270,6 @@ spec fn Radio.are_true_senses(self, seat: Int, touching: u8, heard: u8) -> Bool 
   }
 }
 
-// The same, before the messages that collide are dropped.
-spec fn Radio.are_true_sides(self, seat: Int, touching: u8, senders: u8) -> Bool {
-  require 0 <= seat < @blocks.size * block_size
-
-  touching <= hex.all_sides and senders <= hex.all_sides and every side: Side {
-    neighbor = @beside(@cell_of(seat), side)
-    has_bit(touching, side) == @has_robot(neighbor)
-      and has_bit(senders, side) == @has_sent(neighbor)
-  }
-}
-
 inline fn sends_of_block(air: [Page], block: Size) -> u64 {
   claim every k in 0..block_size {
     block * block_size + k == vacant
@@ -298,30 +281,6 @@ inline fn sends_of_block(air: [Page], block: Size) -> u64 {
   }
 
   air[block / blocks_per_page].load_le64(block % blocks_per_page * 8)
-}
-
-proof fn bit_of_word(page: Page, at: Int, k: Int) {
-  require 0 <= at <= 56, 0 <= k < 64
-  claim has_bit(page.load_le64(at), k) == has_bit(page[at + k / 8], k % 8)
-
-  prove (page.load_le64(at) >> (k / 8 * 8)) & 0xff == page[at + k / 8] by { cases k / 8 }
-
-  bit_of_byte(page.load_le64(at), k)
-}
-
-proof fn bit_of_byte(word: u64, k: Int) {
-  require 0 <= k < 64
-  claim has_bit(word, k) == has_bit((word >> (k / 8 * 8)) & 0xff, k % 8)
-}
-
-spec fn is_only_sender(senders: u8, own_sends: Bool, heard: u8) -> Bool {
-  if senders <= hex.all_sides {
-    heard <= hex.all_sides and every side: Side {
-      is_clear = not own_sends
-        and every other: Side { other == side or not has_bit(senders, other) }
-      has_bit(heard, side) == (is_clear and has_bit(senders, side))
-    }
-  }
 }
 
 inline fn without_collision(senders: u8, own_sends: Bool) -> u8 {
@@ -375,9 +334,6 @@ fn Radio.sense_singly(edit self) {
     }
   }
 }
-
-// A cell's two flags are a byte apart, so that six cells' can be shifted into two sets of sides.
-spec fn flags_for(has_robot: Bool, has_sent: Bool) -> Int { Int(has_robot) + 256 * Int(has_sent) }
 
 // Returns the flags for each cell, but leaves out the robots that have no seat.
 fn Radio.flags(self) -> List<u16> {
@@ -599,24 +555,6 @@ inline fn Radio.unlink(edit self, cell: Cell, neighbors: [Seat; 6]) {
   @links.part(neighbors)
 }
 
-// Each robot that has a seat beside this cell can sense it.
-spec fn Radio.is_sensed(self, cell: Cell) -> Bool {
-  every other: Cell {
-    every side: Side {
-      if vacant < @seat_of(other) < unseated_asleep and @beside(other, side) == cell {
-        @can_sense(other, side)
-      }
-    }
-  }
-}
-
-// The robot in it can sense them too.
-spec fn Radio.is_joined(self, cell: Cell) -> Bool {
-  @is_sensed(cell) and every side: Side {
-    if @seat_of(@beside(cell, side)) < unseated_asleep { @can_sense(cell, side) }
-  }
-}
-
 inline fn Radio.seats_around(self, cell: Cell) -> [Seat; 6] { around(@seat_at, cell, @row) }
 
 // These are the grid's offsets, written out so that one check covers them all.
@@ -731,14 +669,6 @@ fn Radio.thin(edit self) {
       }
 
       @link(@cell(Seat(seat)))
-    }
-  }
-}
-
-spec fn Radio.are_neighbors_seated(self) -> Bool {
-  every cell: Cell {
-    every side: Side {
-      if @is_listening(cell) { @seat_of(@beside(cell, side)) < unseated_asleep }
     }
   }
 }

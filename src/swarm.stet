@@ -4,6 +4,8 @@
 // takes each walker through its routine. So a robot's whole program is only run when it could do
 // something more. What it does is applied once they've all acted, so no robot learns of anything in
 // the round in which it happens.
+part proofs/swarm
+
 import random
 import ./dice { Percent }
 import ./grid { Cell }
@@ -229,18 +231,6 @@ fn Swarm.run_unusual_robots(edit self) {
   while @updates.pop() is some(update) { @follow_up(update.id, update.is_news) }
 }
 
-spec fn are_for_different_robots(updates: [Update]) -> Bool {
-  every j in 0..updates.size {
-    every i in 0..j { updates[i].id != updates[j].id }
-  }
-}
-
-spec fn Swarm.can_apply(self, update: Update) -> Bool {
-  update.id < @robots.size == @cells.size
-    and @robots[update.id].phase != :settled
-    and is_well_placed(update.robot, @cells[update.id], @program.shape)
-}
-
 // Runs a robot's whole program. No other can hear what it changes until the update is applied.
 fn Swarm.run_robot(edit self, cell: Cell) -> Update {
   proved require @radio.is_listening(cell)
@@ -404,13 +394,6 @@ inline fn Swarm.make_steps(edit self) {
       track = Track { walls: 0, walkers: 0, ahead: hex.only(hex.clockwise(side)) }
       @radio.move(from, to, track, @cues[to])
     }
-  }
-}
-
-// While steps are being made, `robot_at` also says who will get each cell that's stepped toward.
-spec fn Swarm.may_reserve(self, id: RobotId, cell: Int, steps: [Step]) -> Bool {
-  @robot_at.get(cell) == nobody and any step in steps {
-    @robot_at.get(step.from) == id and step.from + @program.grid.offsets[step.side] == cell
   }
 }
 
