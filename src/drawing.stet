@@ -8,11 +8,17 @@ import ./patch { Patch }
 
 const byte_order_mark: [u8; 3] = [0xef, 0xbb, 0xbf]
 
-pub data Drawing {
-  spots: List<Point>,  // The shape, row by row: the outline, the seed's cell and what they enclose.
-  seed: Point?,
-  robots: List<Point>,  // These are the others. They're outside the shape, and joined to the seed.
+pub type Drawing {
+  // The shape, row by row: the outline, the seed's cell and what they enclose.
+  pub readonly spots: List<Point>,
+  pub readonly seed: Point?,
+
+  // These are the others. They're outside the shape, and joined to the seed.
+  pub readonly robots: List<Point>,
 }
+  claim every spot in @spots { spot.is_cell() }
+  claim hex.are_different_cells(@robots)
+  claim if @seed is some(seed) { seed.is_cell() and not @robots.has(seed) }
 
 // A place in the text. Both numbers start at 1.
 pub data Position { line: Int, column: Int }
@@ -63,7 +69,7 @@ pub fn parse(text: [u8]) -> Drawing {
     clump = hex.flood(seed, point => marks.robots.has(point))
     shape = Set.of(spots)
     for point, at in marks.robots {
-      if shape.has(point) { fail Problem.robot_in_shape(at) }
+      if point == seed or shape.has(point) { fail Problem.robot_in_shape(at) }
       if not clump.has(point) { fail Problem.stray_robot(at) }
     }
   }
@@ -77,6 +83,8 @@ type Marks {
   seed: Point? = none,
   robots: Map<Point, Position> = Map(),
 }
+  claim if @seed is some(seed) { seed.is_cell() }
+  claim every point, _ in @robots { point.is_cell() }
 
 fn read_marks(text: [u8]) -> Marks {
   var marks = Marks {}, y = 0
@@ -107,16 +115,23 @@ fn read_marks(text: [u8]) -> Marks {
 
 // Returns the outline and all that it encloses, row by row.
 fn fill(outline: [Point]) -> List<Point> {
+  claim if succeeds {
+    every spot in result { spot.is_cell() }
+  }
+
   bounds = Bounds.around(outline, 1)
   if bounds.cell_count() > max_cells { fail Problem.too_large }
 
-  var shape = Patch.new(bounds, _ => true), spots = List<Point>(), joined = 0
+  var shape = Patch.new(bounds, _ => true), spots = List<Point>()
   for point in outline { shape.set(point, false) }
-  shape.drain(Point { x: bounds.left, y: bounds.top }, _ => {})
+  shape.drain(Point { x: bounds.left, y: bounds.top })
   for point in outline { shape.set(point, true) }
-  bounds.each_point(point => if shape.has(point) { spots.push(point) })
+  bounds.each_point(point => {
+    invariant every spot in spots { spot.is_cell() }
 
-  shape.drain(spots[0], _ => { joined += 1 })
-  if joined < spots.size { fail Problem.shape_in_pieces }
+    if shape.has(point) { spots.push(point) }
+  })
+
+  if shape.drain(spots[0]).size < spots.size { fail Problem.shape_in_pieces }
   spots
 }

@@ -7,6 +7,12 @@ import ./hex { Bounds, Point, Side }
 
 pub type Cell = u16
 
+pub spec fn are_apart(cells: [Cell]) -> Bool {
+  every i in 0..cells.size {
+    every j in 0..cells.size { i == j or cells[i] != cells[j] }
+  }
+}
+
 pub type Grid {
   pub readonly bounds: Bounds,
   pub readonly width: Int,  // in half cells

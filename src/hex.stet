@@ -81,9 +81,17 @@ pub data Point { x: Int, y: Int }
 
 pub spec fn Point.is_cell(self) -> Bool { (@x + @y) % 2 == 0 }
 
+pub spec fn are_different_cells(points: [Point]) -> Bool {
+  every j in 0..points.size {
+    points[j].is_cell() and every i in 0..j { points[i] != points[j] }
+  }
+}
+
 const steps: [(Int, Int); 6] = [(2, 0), (1, 1), (-1, 1), (-2, 0), (-1, -1), (1, -1)]
 
 pub fn Point.neighbor(self, side: Side) -> Point {
+  claim result.is_cell() == @is_cell()
+
   (right, down) = steps[side]
   Point { x: @x + right, y: @y + down }
 }

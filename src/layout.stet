@@ -1,6 +1,6 @@
 // Sets the table for a run: where the shape is, and where the robots start.
 import ./drawing { Drawing, Problem }
-import ./grid { Cell, Grid }
+import ./grid { Cell, Grid, are_apart, cells_differ }
 import ./hex { Bounds, Point }
 import ./patch { Patch }
 
@@ -9,12 +9,14 @@ const margin = 2
 
 pub type RobotCount = Int where 1 <= it <= hex.max_cells
 
-pub data Layout {
-  grid: Grid,
-  shape: List<Bool>,  // for each cell, whether it's one of the shape's spots
-  seed: Cell,
-  clump: List<Cell>,  // the other robots
+pub type Layout {
+  pub readonly grid: Grid,
+  pub readonly shape: List<Bool>,  // for each cell, whether it's one of the shape's spots
+  pub readonly seed: Cell,
+  pub readonly clump: List<Cell>,  // the other robots
 }
+  // The robots start in different cells.
+  claim are_apart([@seed] + @clump)
 
 // If the drawing has no robots, this pours `robot_count` of them, or one for each spot.
 pub fn Layout.new(drawn: Drawing, robot_count: RobotCount?) -> Layout {
@@ -29,25 +31,40 @@ pub fn Layout.new(drawn: Drawing, robot_count: RobotCount?) -> Layout {
 }
 
 fn lay_out(spots: [Point], seed: Point, clump: [Point]) -> Layout {
+  proved require hex.are_different_cells(clump), seed.is_cell(), not clump.has(seed)
+  claim if succeeds { result.clump.size == clump.size }
+
   grid = Grid.around(spots + clump, margin) else fail Problem.too_large
   var shape = List.filled(grid.size, false)
   for spot in spots { shape[grid.cell(spot)] = true }
-  Layout { grid, shape, seed: grid.cell(seed), clump: clump.map(point => grid.cell(point)) }
+  (seed_cell, cells) = (grid.cell(seed), clump.map(point => grid.cell(point)))
+  prove every point in clump { grid.number(point) != grid.number(seed) } by {
+    cells_differ(grid, point, seed)
+  }
+
+  prove every j in 0..clump.size {
+    every i in 0..j { grid.number(clump[i]) != grid.number(clump[j]) }
+  } by {
+    cells_differ(grid, clump[i], clump[j])
+  }
+
+  Layout { grid, shape, seed: seed_cell, clump: cells }
 }
 
 // Returns a hexagon of robots whose east corner touches the seed. The seed is the shape's westmost
 // spot, so they touch no other. If the count leaves the hexagon short, the gap is at its far end.
 fn pour(seed: Point, count: Size) -> List<Point> {
+  claim result.size == count
+  claim if seed.is_cell() { hex.are_different_cells(result) and not result.has(seed) }
+
   var radius = 0
   while 3 * radius * (radius + 1) + 1 < count { radius += 1 }
 
-  corner = Point { x: seed.x - 2, y: seed.y }
-  middle = Point { x: corner.x - 2 * radius, y: corner.y }
-  var hexagon = Patch.new(Bounds.around([middle], radius), point => {
+  middle = Point { x: seed.x - 2 * (radius + 1), y: seed.y }
+  bounds = Bounds { ..Bounds.around([middle], radius), right: seed.x }
+  var hexagon = Patch.new(bounds, point => {
     (point.x - middle.x).abs() + (point.y - middle.y).abs() <= 2 * radius
   })
 
-  var clump = List<Point>()
-  hexagon.drain(corner, point => if clump.size < count { clump.push(point) })
-  clump
+  copy hexagon.drain(seed)[1..=count]
 }

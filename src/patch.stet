@@ -21,21 +21,38 @@ pub fn Patch.new(bounds: Bounds, is_in: fn(Point) -> Bool) -> Patch {
 pub fn Patch.has(self, point: Point) -> Bool { @is_in[@index(point)] }
 pub fn Patch.set(edit self, point: Point, is_in: Bool) { @is_in[@index(point)] = is_in }
 
-// Removes all the points that are joined to `start`, and passes them to `visit` in the order that
-// `hex.flood` finds them.
-pub inline fn Patch.drain(edit self, start: Point, visit: fn(Point)) {
-  var queue = Deque<Point>()
-  queue.push_back(start)
+// Removes all the points that are joined to `start`, and returns them in the order that `hex.flood`
+// finds them.
+pub fn Patch.drain(edit self, start: Point) -> ignorable List<Point> {
+  claim result.first() == start
+  claim if start.is_cell() { hex.are_different_cells(result) }
+
+  var found: List<Point> = [start], next = 0
   @set(start, false)
-  while queue.pop_front() is some(point) {
-    visit(point)
+  while next < found.size {
+    invariant @has_drained(found, start)
+
+    point = found[next]
     for side in hex.sides {
-      if @has(point.neighbor(side)) {
-        @set(point.neighbor(side), false)
-        queue.push_back(point.neighbor(side))
+      invariant @has_drained(found, start)
+
+      neighbor = point.neighbor(side)
+      if @has(neighbor) {
+        @set(neighbor, false)
+        found.push(neighbor)
       }
     }
+
+    next += 1
   }
+
+  found
+}
+
+spec fn Patch.has_drained(self, found: [Point], start: Point) -> Bool {
+  (every point in found {
+    @is_in.get((point.y - @top) * @width + point.x - @left) == false
+  }) and if start.is_cell() { hex.are_different_cells(found) }
 }
 
 fn Patch.index(self, point: Point) -> Int { (point.y - @top) * @width + point.x - @left }

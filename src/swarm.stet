@@ -8,7 +8,7 @@ part proofs/swarm
 
 import random
 import ./dice { Percent }
-import ./grid { Cell }
+import ./grid { Cell, are_apart }
 import ./hex { Side, Sides }
 import ./layout { Layout }
 import ./palette { Color }
@@ -79,12 +79,6 @@ pub type Swarm {
   }
   claim every method { keeps_settled(old @robots, old @cells, @robots, @cells) }
 
-spec fn are_apart(cells: [Cell]) -> Bool {
-  every i in 0..cells.size {
-    every j in 0..cells.size { i == j or cells[i] != cells[j] }
-  }
-}
-
 spec fn are_marked(cells: [Cell], robot_at: [RobotId]) -> Bool {
   every id, cell in cells { cell < robot_at.size and robot_at[cell] == id }
 }
@@ -127,7 +121,6 @@ pub fn Swarm.new(layout: Layout, chatter: Percent, random_seed: Int) -> Swarm {
     invariant are_marked(cells[..id], robot_at)
     invariant every at, other in robot_at { other == nobody or (other < id and cells[other] == at) }
 
-    if robot_at[cell] != nobody { panic("a layout gives each robot its own cell") }
     robot_at[cell] = RobotId(id)
     colors[cell] = palette.robot_pixel(robots[id])
   }
