@@ -1,4 +1,5 @@
-// Proves that the swarm's shortcuts for a walker do just what its whole program would.
+// Proves that the swarm's shortcuts for a walker do just what its whole program would, and that
+// its memory and its messages are as small as README.md says.
 part of robot
 
 import ../routine { Cues, Lane, Turn }
@@ -179,4 +180,26 @@ pub proof fn settled_walls_only_matter_on_a_spot(
 
 spec fn are_alike(a: Robot, b: Robot) -> Bool {
   a == Robot { ..b, settled: a.settled, lowest_hops: a.lowest_hops, highest_hops: a.highest_hops }
+}
+
+spec fn Message.as_bytes(self) -> [u8] {
+  [u8(Int(@phase))] + big_endian_bytes(@place, 2) + big_endian_bytes(@hops, 2)
+}
+
+spec fn Robot.as_bytes(self) -> [u8] {
+  @message().as_bytes()
+    + [@walls, @settled, @walkers, @pivot]
+    + big_endian_bytes(@lowest_hops, 2)
+    + big_endian_bytes(@highest_hops, 2)
+    + big_endian_bytes(@dice, 4)
+}
+
+// Five bytes hold all of a message, so a new or wider field breaks this.
+pub proof fn message_fits(a: Message, b: Message) {
+  claim a.as_bytes().size == 5 and if a.as_bytes() == b.as_bytes() { a == b }
+}
+
+// Seventeen hold all of a robot's memory.
+pub proof fn memory_fits(a: Robot, b: Robot) {
+  claim a.as_bytes().size == 17 and if a.as_bytes() == b.as_bytes() { a == b }
 }
