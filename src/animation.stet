@@ -21,7 +21,7 @@ const changes_per_caption = 20
 pub type Reel { picture: Picture, shots: List<Shot>, is_first: Bool, is_last: Bool }
 
 // Returns this reel's part of the file.
-pub fn Reel.paint(self) -> List<u8> {
+pub fn Reel.paint(self) -> List<u8> uses nothing {
   var compressor = Compressor.new(), out = List<u8>()
   if @is_first {
     out = gif.header(@picture.width, @picture.height, palette.all_rgb())
@@ -56,7 +56,7 @@ pub fn Camera.new(take swarm: Swarm, rules: Referee, interval: Rounds?) -> Camer
 }
 
 // Runs the swarm for long enough to fill a reel. Returns none after the last.
-pub fn Camera.next_reel(edit self) -> Reel? {
+pub fn Camera.next_reel(edit self) -> Reel? uses nothing {
   // Filming ends: each reel is the last, or shows a later round than the one before.
   claim terminates
   claim (result is none) == old @has_ended

@@ -59,7 +59,7 @@ Problem is Shown {
   }
 }
 
-pub fn parse(text: [u8]) -> Drawing {
+pub fn parse(text: [u8]) -> Drawing uses nothing {
   marks = read_marks(text)
   if marks.outline.is_empty() { fail Problem.no_outline }
 

@@ -19,7 +19,7 @@ pub type Layout {
   claim are_apart([@seed] + @clump)
 
 // If the drawing has no robots, this pours `robot_count` of them, or one for each spot.
-pub fn Layout.new(drawn: Drawing, robot_count: RobotCount?) -> Layout {
+pub fn Layout.new(drawn: Drawing, robot_count: RobotCount?) -> Layout uses nothing {
   if drawn.seed is some(seed) {
     if robot_count is not none { fail Problem.clump_given_twice }
     return lay_out(drawn.spots, seed, drawn.robots)

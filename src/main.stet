@@ -54,7 +54,7 @@ fn set_up(options: Options, start: Layout) -> (Swarm, Referee) {
   (swarm, rules)
 }
 
-fn set_up_camera(options: Options, start: Layout) -> Camera {
+fn set_up_camera(options: Options, start: Layout) -> Camera uses nothing {
   (swarm, rules) = set_up(options, start)
   Camera.new(swarm, rules, options.interval)
 }
@@ -92,13 +92,19 @@ fn film_on_one_core(options: Options, start: Layout, path: Path) -> Swarm {
   camera.swarm
 }
 
-fn run_unfilmed(options: Options, start: Layout) -> Swarm {
+fn run_unfilmed(options: Options, start: Layout) -> Swarm uses nothing {
   var (swarm, rules) = set_up(options, start)
   rules.run_to_end(edit swarm)
   swarm
 }
 
 fn run(options: Options, start: Layout) -> Outcome {
+  claim if succeeds {
+    any referee.judge(_) returned judged { judged == result }
+  }
+
+  claim if succeeds { (result.verdict == :finished) == result.unfilled.is_empty() }
+
   swarm = if options.out is some(out) {
     film(options, start, out.path())
   } else {
@@ -111,6 +117,10 @@ fn run(options: Options, start: Layout) -> Outcome {
 }
 
 fn main() -> u8 {
+  claim every run(_, _) returned outcome {
+    result == if outcome.unfilled.is_empty() { 0 } else { 1 }
+  }
+
   options = cli.read<Options>("swarm") catch e { return cli.report(e) }
   start = read_layout(options) catch e { return io.report(exit_bad_input, "swarm: {e}") }
   outcome = run(options, start) catch e { return io.report(exit_output_lost, "swarm: {e}") }

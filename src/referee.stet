@@ -106,6 +106,10 @@ spec fn is_filled(swarm: Swarm, cell: Int, count: Int) -> Bool {
 pub fn judge(swarm: Swarm) -> Outcome {
   claim is_fair(swarm, result)
 
+  // An unfinished swarm is called jammed just if it has robots left.
+  claim (result.verdict == :jammed)
+    == (result.unfilled.size > 0 and swarm.settled_count < swarm.robots.size)
+
   var is_unfilled = copy swarm.program.shape
   for i, robot in swarm.robots {
     invariant every cell in 0..is_unfilled.size {

@@ -5,7 +5,7 @@ import ./hex { Bounds }
 import ./referee { Outcome }
 import ./swarm { Swarm }
 
-pub fn describe(swarm: Swarm, outcome: Outcome) -> Text {
+pub fn describe(swarm: Swarm, outcome: Outcome) -> Text uses nothing {
   unfilled = list_spots(outcome.unfilled, swarm.program.grid)
   "{map(swarm, outcome)}\n{summary(swarm, outcome)}{unfilled}"
 }
