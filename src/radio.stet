@@ -519,7 +519,7 @@ fn Radio.arrive_slowly(edit self, from: Cell, to: Cell) {
   }
 }
 
-fn Radio.are_seats_linked(self) -> Bool { @seats_end <= links.capacity }
+pub fn Radio.are_seats_linked(self) -> Bool { @seats_end <= links.capacity }
 
 fn Radio.link(edit self, cell: Cell) {
   proved require vacant < @seat_of(cell) < unseated_asleep

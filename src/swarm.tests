@@ -1,6 +1,6 @@
 import ./drawing
 import ./hex { Point }
-import ./robot { Message }
+import ./robot { Message, Phase }
 
 fn swarm_of(text: Str, chatter: Percent = 25, random_seed: Int = 1) -> Swarm {
   Swarm.new(Layout.new(drawing.parse(text), none), chatter, random_seed)
@@ -64,10 +64,29 @@ fn Swarm.run_checked_round(edit self) {
   expect @colors == colors
   expect @settled_count == @robots.count(robot => robot.phase == :settled)
 
+  @expect_true_cues()
+
   // Those that stand are in one piece, and the others keep to its edge.
   expect hex.flood(after[0], point => standing.has(point)).size == standing.size
   for point in after[1..] {
     expect neighbors(point).any(neighbor => standing.has(neighbor))
+  }
+}
+
+// The proof that the routine does what a walker's program would takes these for granted.
+fn Swarm.expect_true_cues(self) {
+  for i, robot in @robots {
+    if not robot.phase.is_moving() { continue }
+
+    cell = @cells[i]
+    cues = @cues[cell]
+    expect (cues.ground != routine.bare) == @program.shape[cell]
+    expect robot.phase == :walking or cues.ground == routine.possible_spot
+    for side in hex.sides {
+      phase = @robots.get(@robot_at[@program.grid.neighbor(cell, side)])?.phase
+      expect hex.has(cues.standing, side) == (phase == Phase.waiting or phase == Phase.settled)
+      expect hex.has(cues.alerts, side) == (phase == Phase.parking)
+    }
   }
 }
 
@@ -188,6 +207,7 @@ fn Model.run_round(edit self, program: Program) {
 }
 
 // Off the shape, a walker has no use for which of its walls are settled, and the swarm doesn't say.
+// `settled_walls_only_matter_on_a_spot` proves that, so it's left out here.
 fn Model.memories(self, program: Program) -> List<Robot> {
   var robots = @robots
   for edit robot in robots {
@@ -264,4 +284,69 @@ test "a drawn clump does the same as on a plain table" (growth: Growth, random_s
   var swarm = Swarm.new(Layout.new(drawn, none), 25, random_seed)
   var model = Model { robots: swarm.robots, points: swarm.points() }
   swarm.expect_same_as(edit model, 600)
+}
+
+test "a drawn clump does the same at any chatter" (
+  growth: Growth,
+  chatter: Percent,
+  random_seed: Int,
+) {
+  set_time_limit(120s)
+  drawn = drawing.parse(tangle(growth)) catch :robot_in_shape(_) { return }
+  var swarm = Swarm.new(Layout.new(drawn, none), chatter, random_seed)
+  var model = Model { robots: swarm.robots, points: swarm.points() }
+  swarm.expect_same_as(edit model, 600)
+}
+
+test "it's the same until the last spot is filled" (
+  strokes: Strokes,
+  spare: SpareCount,
+  random_seed: Int,
+) {
+  set_time_limit(120s)
+  drawn = drawing.parse(scribble(strokes))
+  var swarm = Swarm.new(Layout.new(drawn, drawn.spots.size + spare), 25, random_seed)
+  var model = Model { robots: swarm.robots, points: swarm.points() }
+  while swarm.settled_count < drawn.spots.size and swarm.round < 20_000 {
+    swarm.expect_same_as(edit model, 1)
+  }
+
+  expect swarm.settled_count == drawn.spots.size
+}
+
+// A clump with holes all through it, around a small shape. Robots leave it at every hole, so many
+// more of them listen at once than in a poured one.
+fn sponge(radius: Int) -> Text {
+  var rng = random.new(1)
+  seed = Point { x: 2 * radius + radius % 2, y: radius }
+  bounds = hex.Bounds { left: 0, top: 0, right: 4 * radius, bottom: 2 * radius }
+  var lines = List.filled(bounds.bottom + 1, List.filled(bounds.right + 1, u8(' ')))
+  var solid = Set<Point>()
+  bounds.each_point(point => {
+    if (point.y - seed.y).abs() <= point.x - seed.x <= 5 {
+      lines[point.y][point.x] = '#'
+    } else if rng.below(4) > 0 {
+      solid.add(point)
+    }
+  })
+
+  for point in hex.flood(seed, point => solid.has(point)) { lines[point.y][point.x] = 'o' }
+  lines[seed.y][seed.x] = 'S'
+  lines.map(line => line.utf8_lossy()).join("\n")
+}
+
+test "it's the same as the seats outgrow the links, and fit in them again" {
+  set_time_limit(120s)
+  var swarm = swarm_of(sponge(32))
+  var model = Model { robots: swarm.robots, points: swarm.points() }
+  for should_be_linked in [false, true] {
+    while swarm.radio.are_seats_linked() != should_be_linked and swarm.round < 500 {
+      swarm.expect_same_as(edit model, 1)
+    }
+
+    expect swarm.radio.are_seats_linked() == should_be_linked
+    swarm.expect_same_as(edit model, 150)
+  }
+
+  expect swarm.settled_count > 1
 }
