@@ -409,6 +409,9 @@ pub fn Radio.next_unusual(self, edit seat: Size) -> Cell? {
 
 // Returns the sides that a listener touched in this round, and the one that it heard.
 pub fn Radio.senses(self, seat: Seat) -> (Sides, Side?) {
+  claim result.0 == @touching_of(seat)
+  claim if result.1 is some(side) { has_bit(@heard_of(seat), side) } else { @heard_of(seat) == 0 }
+
   block = @blocks[seat / block_size]
   heard = block.heard[seat % block_size]
   (block.touching[seat % block_size], if heard == 0 { none } else { Side(heard.trailing_zeros()) })
@@ -447,7 +450,7 @@ pub inline fn Radio.list_steps(self, edit steps: List<Step>) {
       }
 
       k = masks.first_set_bit(bits)
-      if @is_listener(Seat(i * block_size + k)) {
+      if vacant < i * block_size + k < @listeners_end {
         prove @seat_of(block.cells[k]) == i * block_size + k by {
           prove block.cells[k] == @cell_of(i * block_size + k)
         }

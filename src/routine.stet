@@ -1,6 +1,6 @@
 // The part of a walker's program that it runs in nearly every round, written for 64 walkers at
 // once. For anything else, a robot is handed to `Robot.act`, which is the whole program. A change
-// to `Robot.walk` has to be made here too, and swarm.tests compares the two.
+// to `Robot.walk` has to be made here too, or proofs/robot.stet fails.
 import masks
 import ./dice
 import ./hex { Side, Sides, all_sides }

@@ -82,12 +82,25 @@ fn Swarm.expect_true_cues(self) {
     cues = @cues[cell]
     expect (cues.ground != routine.bare) == @program.shape[cell]
     expect robot.phase == :walking or cues.ground == routine.possible_spot
+    pivot = hex.clockwise(Side(@radio.track(cell).ahead.trailing_zeros()))
+    expect hex.has(cues.standing, pivot)
     for side in hex.sides {
       phase = @robots.get(@robot_at[@program.grid.neighbor(cell, side)])?.phase
       expect hex.has(cues.standing, side) == (phase == Phase.waiting or phase == Phase.settled)
       expect hex.has(cues.alerts, side) == (phase == Phase.parking)
     }
   }
+}
+
+test "a poor spot is judged afresh when a neighbor leaves or settles" {
+  (before, after) = each((Phase.waiting, Phase.walking), (Phase.walking, Phase.settled))
+  var swarm = swarm_of("S #\n o")
+  cell = swarm.cells[1]
+  spot = swarm.cells[0] + 1
+  swarm.announce(cell, Message { phase: before, place: cell, hops: 1 })
+  swarm.cues[spot].ground = routine.poor_spot
+  swarm.announce(cell, Message { phase: after, place: cell, hops: 1 })
+  expect swarm.cues[spot].ground == routine.possible_spot
 }
 
 test "a lone walker circles the seed clockwise" {

@@ -9,7 +9,7 @@ spec fn Radio.keeps_links(self, before: Radio) -> Bool {
   }
 }
 
-// The same, before the messages that collide are dropped.
+// These are the sides that have a robot and those that sent, before any collision.
 spec fn Radio.are_true_sides(self, seat: Int, touching: u8, senders: u8) -> Bool {
   require 0 <= seat < @blocks.size * block_size
 

@@ -1,5 +1,5 @@
-// Proves that the swarm's shortcuts for a walker do just what its whole program would, and that
-// its memory and its messages are as small as README.md says.
+// Proves that the swarm's shortcuts do just what a robot's whole program would, and that its memory
+// and its messages are as small as README.md says.
 part of robot
 
 import ../routine { Cues, Lane, Turn }
@@ -74,6 +74,7 @@ spec fn routine_turn(walker: Robot, senses: Senses, cues: Cues, sending_limit: u
 // In a round that the routine doesn't hand on, a walker remembers, sends and steps just as its
 // whole program would have it.
 // - That the swarm keeps the cues true, and only calls a spot poor if it is, is only tested.
+// - So is a chatter of 0, at which no robot ever wakes.
 pub proof fn routine_is_faithful(
   walker: Robot,
   senses: Senses,
@@ -180,6 +181,39 @@ pub proof fn settled_walls_only_matter_on_a_spot(
 
 spec fn are_alike(a: Robot, b: Robot) -> Bool {
   a == Robot { ..b, settled: a.settled, lowest_hops: a.lowest_hops, highest_hops: a.highest_hops }
+}
+
+// A spot that one walker finds poor is poor for any other that has heard from the same walls.
+pub proof fn poor_spot_is_poor_for_all(first: Robot, next: Robot, program: Program) {
+  require has(first.walls, first.pivot)
+  require has(next.walls, next.pivot), not has(next.walls, next.ahead())
+  require next.place == first.place, next.walls == first.walls, next.settled == first.settled
+  require next.lowest_hops == first.lowest_hops, next.highest_hops == first.highest_hops
+  claim if first.finds_spot_poor(program) returns true { not next.is_good_spot(program) }
+
+  arc_has_one_end(first.walls, first.pivot, next.pivot)
+}
+
+proof fn arc_has_one_end(set: Sides, a: Side, b: Side) {
+  require has(set, a), has(set, b), not has(set, counterclockwise(b))
+  claim if hex.is_one_arc(set) and not has(set, counterclockwise(a)) { a == b }
+}
+
+// A robot that has settled, or is in the clump and would neither learn nor leave, only rolls its
+// dice. So the swarm needn't run it.
+pub proof fn idle_robot_only_rolls(robot: Robot, senses: Senses, program: Program) {
+  spec learns = senses.heard is some(heard) and robot.would_learn(heard)
+
+  require not robot.phase.is_moving()
+  require robot.phase == :settled or not (learns or robot.would_leave(senses.touching))
+
+  spec is_awake = robot.phase != :asleep
+  spec rolled = if is_awake { dice.roll(robot.dice) } else { robot.dice }
+  claim if acted(robot, senses, program) returns whole {
+    whole.robot == Robot { ..robot, dice: rolled }
+      and whole.action.sends == (is_awake and dice.came_up(rolled, program.chatter))
+      and whole.action.step is none
+  }
 }
 
 spec fn Message.as_bytes(self) -> [u8] {
