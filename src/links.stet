@@ -147,16 +147,7 @@ pub inline fn Links.sense(self, air: [Page], block: Size, edit touching: Row, ed
       }
     }
 
-    spec touched = touching
-    spec sent = senders
     for k in 0..lane_count {
-      invariant every j in k..lane_count { touching[j] == touched[j] and senders[j] == sent[j] }
-      invariant every j in 0..k {
-        mask = @masks[side][first + j]
-        is_extended(touched[j], side, mask != 0, touching[j])
-          and is_extended(sent[j], side, bytes[side][j] & mask != 0, senders[j])
-      }
-
       mask = @masks[side][first + k]
       touching[k] = extend(touching[k], Side(side), mask != 0)
       senders[k] = extend(senders[k], Side(side), bytes[side][k] & mask != 0)
@@ -188,10 +179,6 @@ inline fn Links.fetch(self, air: [Page], first: Size, edit bytes: [Row; 6]) {
 
   first_page = air[0]
   for side in 0..6 {
-    invariant every done in 0..side {
-      every k in 0..lane_count { is_fetched(bytes[done][k], @bytes[done][first + k], air, 1) }
-    }
-
     for k in 0..lane_count {
       invariant every any_side in 0..6 {
         every j in 0..lane_count {
@@ -205,12 +192,6 @@ inline fn Links.fetch(self, air: [Page], first: Size, edit bytes: [Row; 6]) {
   }
 
   for number in 1..air.size {
-    invariant every side in 0..6 {
-      every k in 0..lane_count {
-        is_fetched(bytes[side][k], @bytes[side][first + k], air, number)
-      }
-    }
-
     page = air[number]
     start = u8(number * 64)
     for side in 0..6 {

@@ -34,8 +34,6 @@ pub fn Patch.drain(edit self, start: Point) -> ignorable List<Point> {
 
     point = found[next]
     for side in hex.sides {
-      invariant @has_drained(found, start)
-
       neighbor = point.neighbor(side)
       if @has(neighbor) {
         @set(neighbor, false)

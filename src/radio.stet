@@ -193,13 +193,10 @@ pub inline fn Radio.begin_round(edit self) -> Bool {
   used_blocks = (@seats_end + block_size - 1) / block_size
   used_pages = (used_blocks + blocks_per_page - 1) / blocks_per_page
   var unusual: u64 = 0
-  spec before = self
   for i in 0..listening_blocks {
     invariant every seat in 1..min(@listeners_end, i * block_size) {
       (old self).are_true_senses(seat, @touching_of(seat), @heard_of(seat))
     }
-
-    invariant every j in i..@blocks.size { @blocks[j] == before.blocks[j] }
 
     edit block = @blocks[i]
     var touching: Row = [0; block_size], senders: Row = [0; block_size]
@@ -296,8 +293,6 @@ inline fn hear(senders: Row, own_sends: u64) -> Row {
 
   var heard: Row = [0; block_size]
   for k in 0..block_size {
-    invariant every j in 0..k { is_only_sender(senders[j], has_bit(own_sends, j), heard[j]) }
-
     heard[k] = without_collision(senders[k], (own_sends >> k) & 1 != 0)
   }
 
@@ -320,16 +315,12 @@ fn Radio.sense_singly(edit self) {
       (old self).are_true_sides(seat, @touching_of(seat), @heard_of(seat))
     }
 
-    invariant every j in 0..@blocks.size { @blocks[j].cells == (old @blocks)[j].cells }
-
     edit block = @blocks[i]
     for k in Int(i == 0)..min(block_size, @listeners_end - i * block_size) {
       invariant every j in Int(i == 0)..k {
         (old self).are_true_sides(i * block_size + j, block.touching[j], block.heard[j])
       }
 
-      prove block.cells[k] == (old self).cell_of(i * block_size + k)
-      prove every side: Side { (old self).can_sense(block.cells[k], side) }
       (block.touching[k], block.heard[k]) = read_flags(around(flags, block.cells[k], row))
     }
   }
@@ -364,8 +355,6 @@ fn Radio.flags(self) -> List<u16> {
       }
 
       prove block.cells[k] == @cell_of(i * block_size + k)
-      prove @seat_of(block.cells[k]) == i * block_size + k
-      prove 1 | u16(((sent >> k) & 1) << 8) == flags_for(true, has_bit(sent, k))
       flags[block.cells[k]] = 1 | u16(((sent >> k) & 1) << 8)
     }
   }
@@ -436,11 +425,6 @@ pub inline fn Radio.list_steps(self, edit steps: List<Step>) {
 
   steps.clear()
   for i, block in @blocks[..(@listeners_end + block_size - 1) / block_size] {
-    invariant are_by_different_robots(steps)
-    invariant every step in steps {
-      @is_listening(step.from) and @seat_of(step.from) < i * block_size
-    }
-
     var bits = block.steps
     while bits != 0 {
       invariant are_by_different_robots(steps)
@@ -460,7 +444,6 @@ pub inline fn Radio.list_steps(self, edit steps: List<Step>) {
       }
 
       bits = masks.clear_first_set_bit(bits)
-      prove masks.first_set_bit(bits) > k
     }
   }
 }
@@ -605,12 +588,7 @@ fn Radio.seat_neighbors(edit self, cell: Cell) {
   claim @keeps_links(old self)
     and every side: Side { @seat_of(@beside(cell, side)) < unseated_asleep }
 
-  for done, offset in [1, @row, @row - 1, -1, -@row, 1 - @row] {
-    invariant @keeps_links(old self)
-    invariant every side: Side {
-      side >= done or @seat_of(@beside(cell, side)) < unseated_asleep
-    }
-
+  for offset in [1, @row, @row - 1, -1, -@row, 1 - @row] {
     if @seat_at[cell + offset] >= unseated_asleep { @add_seat(Cell(cell + offset)) }
   }
 }

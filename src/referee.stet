@@ -59,9 +59,6 @@ pub fn Referee.run(self, edit swarm: Swarm, rounds: Rounds) {
   var left: Int = rounds
   while left > 0 and not @is_over(swarm) {
     invariant left >= 0 and swarm.round + left == old swarm.round + rounds
-    invariant swarm.round + @most_rounds_left(swarm)
-      <= old swarm.round + @most_rounds_left(old swarm)
-    invariant left < rounds or @is_over(swarm) == @is_over(old swarm)
     decreases left
 
     start = swarm.round

@@ -206,7 +206,6 @@ fn Robot.turn_from_walls(edit self) {
   claim self == Robot { ..old self, pivot: clockwise(hex.first_in(open, (old self).ahead())) }
 
   while @walls != hex.all_sides and has(@walls, @ahead()) {
-    invariant hex.first_in(open, @ahead()) == hex.first_in(open, (old self).ahead())
     decreases hex.turns_to(open, @ahead())
 
     proof hex.turning_gets_nearer(open, @ahead())
@@ -274,7 +273,6 @@ fn Robot.cross_over(edit self) {
   @walls |= only(@pivot)
   @pivot = @ahead()
   while not has(@walls, @pivot) {
-    invariant hex.first_in(@walls, @pivot) == hex.first_in(@walls, (old self).ahead())
     decreases hex.turns_to(@walls, @pivot)
 
     proof hex.turning_gets_nearer(@walls, @pivot)

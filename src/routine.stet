@@ -150,15 +150,6 @@ pub inline fn Lanes.run(
   var is_unusual: Row = [0; lane_count], free: Row = [0; lane_count], blocked: Row = [0; lane_count]
   var walls: Row = [0; lane_count], ahead: Row = [0; lane_count], walkers: Row = [0; lane_count]
   for k in 0..lane_count {
-    invariant every j in 0..k {
-      @get(j).look(touching[j], heard[j]) == View {
-        track: Track { walls: walls[j], walkers: walkers[j], ahead: ahead[j] },
-        is_unusual: is_unusual[j] != 0,
-        free: free[j],
-        blocked: blocked[j],
-      }
-    }
-
     view = @get(k).look(touching[k], heard[k])
     (walls[k], walkers[k], ahead[k]) = (view.track.walls, view.track.walkers, view.track.ahead)
     is_unusual[k] = if view.is_unusual { 0xff } else { 0 }
@@ -232,13 +223,6 @@ proof fn highest_is_first(sides: Sides, side: Side) {
   spec before_wrapping = sides & (hex.only(side) +% hex.only(side) -% 1)
   spec set = (if before_wrapping == 0 { sides } else { before_wrapping }) & all_sides
   claim highest_of[set] == hex.only(hex.first_in(sides, side))
-
-  highest_is_first_from_northeast(Sides(set))
-  prove hex.first_in(Sides(set), 5) == hex.first_in(sides, side) by bits
-}
-
-proof fn highest_is_first_from_northeast(set: Sides) {
-  claim set == 0 or highest_of[set] == hex.only(hex.first_in(set, 5)) by { cases set }
 }
 
 // These tables are indexed by a set of sides, and are small enough to be read by shuffles.

@@ -199,6 +199,7 @@ fn Swarm.run_unusual_robots(edit self) {
   @updates.clear()
   var seat: Size = 0
   while @radio.next_unusual(edit seat) is some(cell) {
+    // No robot's message changes until all of them have acted.
     invariant @cells == old @cells and @robots == old @robots
     invariant are_for_different_robots(@updates)
     invariant every update in @updates {
@@ -211,7 +212,6 @@ fn Swarm.run_unusual_robots(edit self) {
 
   for done, update in @updates {
     invariant every i in done..@updates.size { @can_apply(@updates[i]) }
-    invariant @has_timed_settling(old @settled_count, old @last_settling)
 
     @robots[update.id] = update.robot
     if update.robot.phase == :settled {

@@ -24,14 +24,7 @@ proof fn bit_of_word(page: Page, at: Int, k: Int) {
   require 0 <= at <= 56, 0 <= k < 64
   claim has_bit(page.load_le64(at), k) == has_bit(page[at + k / 8], k % 8)
 
-  prove (page.load_le64(at) >> (k / 8 * 8)) & 0xff == page[at + k / 8] by { cases k / 8 }
-
-  bit_of_byte(page.load_le64(at), k)
-}
-
-proof fn bit_of_byte(word: u64, k: Int) {
-  require 0 <= k < 64
-  claim has_bit(word, k) == has_bit((word >> (k / 8 * 8)) & 0xff, k % 8)
+  prove (page.load_le64(at) >> (k / 8 * 8)) & 0xff == page[at + k / 8]
 }
 
 spec fn is_only_sender(senders: u8, own_sends: Bool, heard: u8) -> Bool {

@@ -153,7 +153,6 @@ pub proof fn handing_on_is_harmless(
   prove handed.walkers & kept == walker.walkers & kept
   noting_replaces_one_side(handed, walker, senses)
   prove handed.pivot == after_taking_in(walker, senses).pivot
-  prove after_taking_in(handed, senses).pivot == handed.pivot
   prove after_taking_in(handed, senses) == after_taking_in(walker, senses)
 }
 
