@@ -19,6 +19,7 @@
 5. A swarm is called finished only if a settled robot stands on every spot. Any other run ends, is
    called unfinished, and lists each spot that's unfilled.
 6. The same drawing and options always give the same run.
+7. A robot moves at most one cell in a round, into a cell that was empty when the round began.
 
 ## Other rules that a user would notice
 - The table is just large enough for the shape and the clump, with a margin. It can have at most

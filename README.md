@@ -53,24 +53,52 @@ a run takes twice as long. It needs 2.5 MB, or 5 MB with the GIF.
   (src/picture.stet, src/lzw.stet).
 
 ## What's proved
-- The verdict is "finished" exactly when every spot has a settled robot, and the unfilled spots are
-  exactly the others. Printing them is only tested.
-- A robot's program settles only where it believes that a spot is, and once it has, it stays settled
-  and asks for no step. That the table carries this out is only tested.
+These hold for the tuned code that really runs. They don't rule out a panic: indexes and sums are
+checked as it runs, and one that's out of range would stop it with no report.
+
+- **Two robots never share a cell,** from the start, whether the clump is drawn or poured.
+- **No robot settles outside the shape, and a settled robot never moves.** Every robot that has woken
+  knows which cell it's really in. Turning the drawing into a shape is only tested.
+- **A robot moves at most one cell in a round,** into one that was empty. Cells are numbered row by
+  row, so a step off the table's side would wrap around. That no robot gets there is only tested.
+- **A listening robot feels just the robots beside it,** and hears a side exactly when the robot
+  there is marked as having sent, and neither it nor another neighbor is. That goes for a swarm of any
+  size. Keeping those marks from one round to the next, and handing over the sender's phase and hop
+  count, are only tested.
+- **A robot's program can't see the table.** It's given its own memory, its senses and the shared
+  program, and each of the 64 walkers in a vector depends only on its own lane.
+- **The shortcuts do what the whole program would,** for one robot in one round:
+  - The routine remembers, sends and steps the same, if it's told truly what the walker stands on and
+    what kind of neighbor it heard. A round that it hands on to the whole program loses nothing.
+  - Off the shape, it makes no difference which of a walker's walls have settled.
+  - A spot that one walker passes would be passed by another that had heard from the same walls.
+  - A robot that has nothing to learn and can't leave only rolls its dice.
+
+  That the swarm takes each shortcut only where it applies is only tested.
+- **A robot's memory fits in 17 bytes, and a message in 5.** The simulator doesn't pack them so tightly.
+- **Every run ends,** within `--patience` rounds for each robot that it's waiting for. Each reel of a
+  film ends too, and brings the run nearer its end. The loop that saves the reels is only tested, and
+  so is that a run isn't called off too soon.
+- **The verdict is "finished" exactly when every spot has a settled robot,** and the unfilled spots
+  are exactly the others. An unfinished swarm is "jammed" if it has robots left. The count of settled
+  robots is the real one, and after a report the exit code is 0 if no spot is unfilled, and
+  otherwise 1. Printing the report is only tested.
+
+The compiler also checks that parsing, running, painting and wording the report use no clock, file
+or outside random numbers, so a run repeats exactly.
 
 ## What's checked on every run
-- The robots start in different cells.
-- A robot is where it believes it is when it wakes, leaves the clump or settles, and it settles on a
-  spot. Turning the drawing into a shape is only tested.
+- The seed is on one of the shape's spots.
+- There are few enough robots to number in 16 bits.
 
 ## What's only tested
-- No round puts two robots in one cell, a settled robot never moves, and a walker always knows which
-  cell it's in.
-- A robot acts only on its own memory, its senses and the shared shape. After each round, the robots
-  are compared with those on a plain table, which runs the whole program of every one.
+- A whole swarm does what it would on a plain table, which runs every robot's whole program. Their
+  memories are compared after each round: on small drawings until they're filled, on tangled clumps at
+  any chatter, and on 3,100 robots that outgrow the radio's links and then fit again. Larger runs are
+  compared with the untuned program's reports and films.
 - The clump stays in one piece, and walkers keep to its edge.
-- Runs end, repeat exactly, and usually finish. A poured clump has filled every outline that was
-  tried at the usual chatter. A ragged clump that's drawn against the outline jams in about one run
-  in two hundred.
+- Runs usually finish. A poured clump has filled every outline that was tried at the usual chatter. A
+  ragged clump that's drawn against the outline jams in about one run in two hundred, and one that
+  surrounds the shape can jam too.
 - The GIF reads back with a separate decoder, and has the same bytes as one that's painted and
   compressed a pixel at a time.
