@@ -8,7 +8,6 @@
 // swapped. So no robot hears a message in the round in which it's sent.
 part proofs/radio
 
-import arrays
 import masks
 import ./dice { Percent, Rolls }
 import ./grid { Cell, Grid }
@@ -514,11 +513,12 @@ fn Radio.link(edit self, cell: Cell) {
   if not @are_seats_linked() { return }
 
   // Only a listener's links are read, and all its neighbors have seats.
-  @join(cell, arrays.map(@seats_around(cell), seat => if seat >= unseated_asleep {
-    vacant
-  } else {
-    seat
-  }))
+  var neighbors = @seats_around(cell)
+  for side in 0..6 {
+    if neighbors[side] >= unseated_asleep { neighbors[side] = vacant }
+  }
+
+  @join(cell, neighbors)
 }
 
 inline fn Radio.join(edit self, cell: Cell, neighbors: [Seat; 6]) {
