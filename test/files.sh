@@ -4,8 +4,38 @@ set -eu
 
 printf '  # #\n #   #\n  # #\n' > original
 cp original ring
+ln ring hard_link
+ln -s ring soft_link
+ln -s . here
+names="ring ./ring here/ring hard_link soft_link"
 
-code=0
-"$PROGRAM" - -o ring < ring > report 2> errors || code=$?
-cmp ring original
-test "$code" = 2
+# These are the ways to hand over a drawing. Each films $1 into $2.
+by_name() { "$PROGRAM" "$1" -o "$2"; }
+by_dash() { "$PROGRAM" - -o "$2" < "$1"; }
+by_device() { "$PROGRAM" /dev/stdin -o "$2" < "$1"; }
+
+expect_code() {
+  expected=$1
+  shift
+  code=0
+  "$@" > report 2> errors || code=$?
+  if [ "$code" != "$expected" ] || ! cmp ring original; then
+    echo "$*: expected $expected and an unchanged drawing, and it exited with $code"
+    exit 1
+  fi
+}
+
+for way in by_name by_dash by_device; do
+  # The drawing is never replaced, whatever it's called on either side.
+  for drawing in $names; do
+    for out in $names; do
+      expect_code 2 $way $drawing $out
+      grep -q 'is the drawing itself' errors
+    done
+  done
+
+  # Any other file is, even one with the same bytes.
+  cp original twin
+  expect_code 0 $way ring twin
+  test "$(head -c 6 twin)" = GIF89a
+done
