@@ -36,5 +36,5 @@
   swarm that's merely very slow may be called jammed.
 - If two robots step toward one cell, the one that was drawn or poured first gets it.
 - A spot that has only a walker on it counts as unfilled.
-- `--out` replaces its file, but never the drawing that's named beside it. If the GIF can't be saved,
-  no report is printed.
+- `--out` replaces its file, but never the drawing, whether that's named or comes by `<`. It can't
+  tell where a pipe's drawing came from. If the GIF can't be saved, no report is printed.

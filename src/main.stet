@@ -44,8 +44,15 @@ fn read_layout(options: Options) -> Layout {
 
 fn would_overwrite_drawing(options: Options) -> Bool {
   options.out is some(out)
-    and options.drawing.path() is some(path)
-    and io.is_same_file(out.path(), path)
+    and stat_drawing(options.drawing) is some(source)
+    and io.stat(out.path()) is some(replaced)
+    and source.is_same_file(replaced)
+}
+
+// Standard input may be redirected from a file.
+fn stat_drawing(source: cli.FileOrDash) -> io.Stat? {
+  if source.path() is some(path) { return io.stat(path) }
+  if Stdin.stat_file() is :ok(stat) { stat } else { none }
 }
 
 fn set_up(options: Options, start: Layout) -> (Swarm, Referee) {
