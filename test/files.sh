@@ -39,3 +39,6 @@ for way in by_name by_dash by_device; do
   expect_code 0 $way ring twin
   test "$(head -c 6 twin)" = GIF89a
 done
+
+ln -s loop loop
+expect_code 3 by_name ring loop
