@@ -10,6 +10,7 @@ ln -s . here
 names="ring ./ring here/ring hard_link soft_link"
 
 # These are the ways to hand over a drawing. Each films $1 into $2.
+ways="by_name by_dash by_device"
 by_name() { "$PROGRAM" "$1" -o "$2"; }
 by_dash() { "$PROGRAM" - -o "$2" < "$1"; }
 by_device() { "$PROGRAM" /dev/stdin -o "$2" < "$1"; }
@@ -25,7 +26,7 @@ expect_code() {
   fi
 }
 
-for way in by_name by_dash by_device; do
+for way in $ways; do
   # The drawing is never replaced, whatever it's called on either side.
   for drawing in $names; do
     for out in $names; do
@@ -40,5 +41,9 @@ for way in by_name by_dash by_device; do
   test "$(head -c 6 twin)" = GIF89a
 done
 
+# Whatever is wrong with a path, the exit code says whether it was the drawing's or the film's.
 ln -s loop loop
-expect_code 3 by_name ring loop
+for bad in missing/file ring/file . loop loop/file "$(printf '%0300d' 0)"; do
+  expect_code 2 by_name "$bad" film.gif
+  for way in $ways; do expect_code 3 $way ring "$bad"; done
+done
