@@ -35,25 +35,23 @@ Options is cli.Cli {
   drawing as "DRAWING", out as "-o --out", interval as "--every"
 }
 
-fn read_layout(options: Options) -> Layout {
-  if would_overwrite_drawing(options) { fail cli.invalid("swarm", "--out is the drawing itself") }
+// `replaced` is the file that the film would be saved over.
+fn read_layout(options: Options, replaced: io.Stat?) -> Layout {
+  if replaced is some(out) and stat_drawing(options) is some(source) and source.is_same_file(out) {
+    fail cli.invalid("swarm", "--out is the drawing itself")
+  }
 
   text = io.reader_or_stdin(options.drawing.path()).read_all()
   Layout.new(drawing.parse(text), options.robots)
 }
 
-fn would_overwrite_drawing(options: Options) -> Bool {
-  options.out is some(out)
-    and stat_drawing(options.drawing) is some(source)
-    and io.stat(out.path()) is some(replaced)
-    and source.is_same_file(replaced)
-}
-
 // Standard input may be redirected from a file.
-fn stat_drawing(source: cli.FileOrDash) -> io.Stat? {
-  if source.path() is some(path) { return io.stat(path) }
+fn stat_drawing(options: Options) -> io.Stat? {
+  if options.drawing.path() is some(path) { return io.stat(path) }
   if Stdin.stat_file() is :ok(stat) { stat } else { none }
 }
+
+fn stat_out(options: Options) -> io.Stat? { io.stat((try options.out).path()) }
 
 fn set_up(options: Options, start: Layout) -> (Swarm, Referee) {
   swarm = Swarm.new(start, options.chatter, options.random_seed)
@@ -129,7 +127,8 @@ fn main() -> u8 {
   }
 
   options = cli.read<Options>("swarm") catch e { return cli.report(e) }
-  start = read_layout(options) catch e { return io.report(exit_bad_input, "swarm: {e}") }
+  replaced = stat_out(options) catch e { return io.report(exit_output_lost, "swarm: {e}") }
+  start = read_layout(options, replaced) catch e { return io.report(exit_bad_input, "swarm: {e}") }
   outcome = run(options, start) catch e { return io.report(exit_output_lost, "swarm: {e}") }
   if outcome.verdict == :finished { 0 } else { exit_unfinished }
 }
