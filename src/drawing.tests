@@ -42,3 +42,14 @@ test "each mistake is refused" {
   expect parse("# . #") fails :shape_in_pieces
   expect parse("#" + "\n".repeat(400) + " ".repeat(400) + "#") fails :too_large
 }
+
+fn complaint(text: Str) -> Text? {
+  _ = parse(text) catch e { return "{e}" }
+  none
+}
+
+test "a robot that's drawn right against the outline isn't said to be inside it" {
+  expect complaint(" oS###") is none
+  expect complaint("oS###")
+    == "line 1, column 1: a cell is two characters wide, so put a space between o and the outline"
+}
