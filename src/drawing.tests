@@ -1,3 +1,5 @@
+import random
+
 fn points(pairs: [(Int, Int)]) -> List<Point> { pairs.map(((x, y)) => Point { x, y }) }
 
 test "a closed outline is filled" {
@@ -52,4 +54,81 @@ test "a robot that's drawn right against the outline isn't said to be inside it"
   expect complaint(" oS###") is none
   expect complaint("oS###")
     == "line 1, column 1: a cell is two characters wide, so put a space between o and the outline"
+}
+
+// A drawing that pays no heed to where the cells are.
+fn freehand(random_seed: Int) -> Text {
+  var rng = random.new(random_seed)
+  ink = "#".repeat(1 + rng.below(30)) + "o".repeat(rng.below(4)) + " .".repeat(rng.below(12))
+  (width, height) = (1 + rng.below(10), 1 + rng.below(6))
+  var lines = List.filled_by(height, _ => List.filled_by(width, _ => ink[rng.below(ink.size)]))
+  if rng.below(4) > 0 { lines[rng.below(height)][rng.below(width)] = 'S' }
+  lines.map(line => line.utf8_lossy()).join("\n")
+}
+
+// A slow reading of README.md's rules, which goes by cells and not by characters. The sheet is
+// larger than any freehand drawing.
+const sheet = Bounds { left: -4, top: -2, right: 14, bottom: 8 }
+
+fn marks_in(lines: [Str], cell: Point, symbols: Str) -> List<Position> {
+  [cell.x, cell.x + 1]
+    .filter(x => lines.get(cell.y) is some(line) and line.get(x) is some(c) and symbols.has(c))
+    .map(x => Position { line: cell.y + 1, column: x + 1 })
+}
+
+fn cells_where(is_wanted: fn(Point) -> Bool) -> List<Point> {
+  var cells = List<Point>()
+  sheet.each_point(cell => if is_wanted(cell) { cells.push(cell) })
+  cells
+}
+
+// `faults` has every true reason to refuse the drawing.
+data Reading { spots: List<Point>, seed: Point?, robots: List<Point>, faults: List<Text> }
+
+fn read_slowly(text: Str) -> Reading {
+  lines = text.lines()
+  outline = cells_where(cell => not marks_in(lines, cell, "#S").is_empty())
+  robots = cells_where(cell => not marks_in(lines, cell, "o").is_empty())
+  seed = cells_where(cell => not marks_in(lines, cell, "S").is_empty()).first()
+  corner = Point { x: sheet.left, y: sheet.top }
+  outside = hex.flood(corner, cell => sheet.has(cell) and not outline.has(cell))
+  spots = cells_where(cell => not outside.has(cell))
+
+  var faults = List<Text>()
+  if spots.is_empty() {
+    faults.push("{Problem.no_outline}")
+  } else if hex.flood(spots[0], cell => spots.has(cell)).size < spots.size {
+    faults.push("{Problem.shape_in_pieces}")
+  }
+
+  for robot in robots {
+    for at in marks_in(lines, robot, "o") {
+      if outline.has(robot) {
+        faults.push("{at}: a cell is two characters wide, so put a space between o and the outline")
+      } else if spots.has(robot) {
+        faults.push("{Problem.robot_in_shape(at)}")
+      }
+
+      if seed is none { faults.push("{Problem.no_seed}") }
+      if seed is some(start) and not hex.flood(start, cell => robots.has(cell)).has(robot) {
+        faults.push("{Problem.stray_robot(at)}")
+      }
+    }
+  }
+
+  Reading { spots, seed, robots, faults }
+}
+
+test "a freehand drawing is read as README.md says, or refused for a true reason" (
+  random_seed: Int,
+) {
+  text = freehand(random_seed)
+  expected = read_slowly(text)
+  drawn = parse(text) catch e {
+    expect expected.faults.has("{e}")
+    return
+  }
+
+  expect expected.faults.is_empty() and drawn.spots == expected.spots
+  expect drawn.seed == expected.seed and Set.of(drawn.robots) == Set.of(expected.robots)
 }
