@@ -23,7 +23,8 @@ that leads out of it, as on a stencil. Spaces and periods are empty. A cell is t
 and you can draw freehand.
 
 A robot is poured for each spot, to the left of the shape. Or draw your own clump with `o`, outside
-the shape, and put an `S` in the outline where the two touch:
+the shape, with a space between each robot and the next mark. Put an `S` in the outline where the two
+touch:
 
     o o o o # # #
      o o o #     #

@@ -35,6 +35,7 @@ pub fn position(point: Point) -> Position {
 pub type Problem =
   | unknown_symbol(Position)
   | second_seed(Position)
+  | robot_on_outline(Position)
   | robot_in_shape(Position)
   | stray_robot(Position)
   | no_outline
@@ -48,6 +49,8 @@ Problem is Shown {
     match self {
       :unknown_symbol(at) => "{at}: expected #, o, S, a period or a space"
       :second_seed(at) => "{at}: there can only be one seed"
+      :robot_on_outline(at) =>
+        "{at}: a cell is two characters wide, so put a space between o and the outline"
       :robot_in_shape(at) => "{at}: only the seed may start inside the shape"
       :stray_robot(at) => "{at}: no chain of touching robots joins this one to the seed"
       :no_outline => "there's no outline, which is drawn with #"
@@ -69,7 +72,8 @@ pub fn parse(text: [u8]) -> Drawing uses nothing {
     clump = hex.flood(seed, point => marks.robots.has(point))
     shape = Set.of(spots)
     for point, at in marks.robots {
-      if point == seed or shape.has(point) { fail Problem.robot_in_shape(at) }
+      if point == seed or marks.outline.has(point) { fail Problem.robot_on_outline(at) }
+      if shape.has(point) { fail Problem.robot_in_shape(at) }
       if not clump.has(point) { fail Problem.stray_robot(at) }
     }
   }
