@@ -44,7 +44,7 @@ fn plain_captions(take swarm: Swarm, patience: Rounds, interval: Rounds?) -> Lis
 
 test "the camera shows the rounds that a look at every one would, in a fast run or a slow one" {
   set_time_limit(120s)
-  layout = Layout.new(drawing.parse("# # # # # #\n # # # # # #"), none)
+  layout = Layout.new(drawing.parse("# # # # # #\n # # # # # #"), each(5, 12, 20))
   swarm = Swarm.new(layout, each(25, 75, 100), 1)
   (patience, interval) = (each(90, 700), each(none, Rounds.of(7)))
   var camera = Camera.new(swarm, Referee.new(swarm, patience), interval), captions = List<Text>()
