@@ -83,7 +83,8 @@ checked as it runs, and one that's out of range would stop it with no report.
 - **The verdict is "finished" exactly when every spot has a settled robot,** and the unfilled spots
   are exactly the others. An unfinished swarm is "jammed" if it has robots left. The count of settled
   robots is the real one, and after a report the exit code is 0 if no spot is unfilled, and
-  otherwise 1. Printing the report is only tested.
+  otherwise 1. If the report can't be written, it's 3. The report's text, and the verdict in the
+  film, are only tested.
 
 The compiler also checks that parsing, running, painting and wording the report use no clock, file
 or outside random numbers, so a run repeats exactly.
@@ -102,4 +103,5 @@ or outside random numbers, so a run repeats exactly.
   ragged clump that's drawn against the outline jams in about one run in two hundred, and one that
   surrounds the shape can jam too.
 - The GIF reads back with a separate decoder, and has the same bytes as one that's painted and
-  compressed a pixel at a time.
+  compressed a pixel at a time. It's saved whole or not at all, despite a full disk, a kill or a
+  power cut, and never over the drawing.

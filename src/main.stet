@@ -109,6 +109,7 @@ fn run(options: Options, start: Layout) -> Outcome {
   }
 
   claim if succeeds { (result.verdict == :finished) == result.unfilled.is_empty() }
+  claim if succeeds { io.write_stdout returned _ }
 
   swarm = if options.out is some(out) {
     film(options, start, out.path())
@@ -125,6 +126,8 @@ fn main() -> u8 {
   claim every run(_, _) returned outcome {
     result == if outcome.unfilled.is_empty() { 0 } else { 1 }
   }
+
+  claim run never failed or result == 3
 
   options = cli.read<Options>("swarm") catch e { return cli.report(e) }
   replaced = stat_out(options) catch e { return io.report(exit_output_lost, "swarm: {e}") }

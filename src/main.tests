@@ -1,5 +1,7 @@
 // These tests run the real main on a simulated machine.
-import server/scenarios { CommandResult, read_file, read_file_bytes, run_command }
+import server/scenarios {
+  CommandResult, main_host, read_file, read_file_bytes, run_command, write_file,
+}
 import ./gif_reader { read_gif }
 
 const ring = "  # #\n #   #\n  # #\n"
@@ -103,5 +105,25 @@ test "a film that can't be saved is reported, and the drawing is never overwritt
     expect run_command("ring -o missing/ring.gif").exit_code == 3
     expect run_command("ring -o ./ring").exit_code == 2 and read_file("ring") == ring
     expect run_command("ring --every 5").exit_code == 2
+  })
+}
+
+test "a full disk is reported, and leaves the old film" with scenarios {
+  with_tool(() => {
+    write_file("ring.gif", "the old film")
+    room = each(0, 1000, 30_000)
+    main_host().edit_disk(disk => { disk.free_bytes = room })
+    result = run_command("ring -o ring.gif")
+    expect result.exit_code == 3 and result.stdout == ""
+    expect read_file("ring.gif") == "the old film"
+  })
+}
+
+test "a film is saved whole or not at all, despite kills, power cuts and a failing disk"
+    with scenarios {
+  set_time_limit(120s)
+  with_tool(() => {
+    write_file("ring.gif", "the old film")
+    scenarios.check_all_or_nothing("ring -o ring.gif --every 100")
   })
 }
