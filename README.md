@@ -59,7 +59,8 @@ checked as it runs, and one that's out of range would stop it with no report.
 
 - **Two robots never share a cell,** from the start, whether the clump is drawn or poured.
 - **No robot settles outside the shape, and a settled robot never moves.** Every robot that has woken
-  knows which cell it's really in. Turning the drawing into a shape is only tested.
+  knows which cell it's really in. The table gets just the drawing's spots, and as many robots as
+  were asked for. Finding the spots and the robots in the text is only tested.
 - **A robot moves at most one cell in a round,** into one that was empty. Cells are numbered row by
   row, so a step off the table's side would wrap around. That no robot gets there is only tested.
 - **A listening robot feels just the robots beside it,** and hears a side exactly when the robot
@@ -78,8 +79,9 @@ checked as it runs, and one that's out of range would stop it with no report.
   That the swarm takes each shortcut only where it applies is only tested.
 - **A robot's memory fits in 17 bytes, and a message in 5.** The simulator doesn't pack them so tightly.
 - **Every run ends,** within `--patience` rounds for each robot that it's waiting for. Each reel of a
-  film ends too, and brings the run nearer its end. The loop that saves the reels is only tested, and
-  so is that a run isn't called off too soon.
+  film ends too, and brings the run nearer its end. While there's a spot and a robot left, the
+  referee waits out its whole patience. Handing it `--patience`, and the loop that saves the reels,
+  are only tested.
 - **The verdict is "finished" exactly when every spot has a settled robot,** and the unfilled spots
   are exactly the others. An unfinished swarm is "jammed" if it has robots left. The count of settled
   robots is the real one, and after a report the exit code is 0 if no spot is unfilled, and

@@ -85,6 +85,7 @@ spec fn Camera.most_shots_left(self) -> Int {
 
 fn Camera.next_shot(edit self) -> Shot {
   claim @has_ended or @most_shots_left() < (old self).most_shots_left()
+  claim if @has_ended and not old @has_ended { @rules.is_over(@swarm) }
 
   while not @rules.is_over(@swarm) {
     invariant @most_shots_left() <= (old self).most_shots_left()

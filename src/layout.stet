@@ -18,8 +18,26 @@ pub type Layout {
   // The robots start in different cells.
   claim are_apart([@seed] + @clump)
 
+// The shape on the table is these spots, and no others.
+spec fn Layout.has_shape(self, spots: [Point]) -> Bool {
+  (every spot in spots {
+    @grid.bounds.has(spot) and @shape.get(@grid.number(spot)) == true
+  })
+    and every cell, is_spot in @shape {
+      if is_spot {
+        any spot in spots { @grid.number(spot) == cell }
+      }
+    }
+}
+
 // If the drawing has no robots, this pours `robot_count` of them, or one for each spot.
 pub fn Layout.new(drawn: Drawing, robot_count: RobotCount?) -> Layout uses nothing {
+  claim if succeeds { result.has_shape(drawn.spots) }
+  claim if succeeds {
+    1 + result.clump.size
+      == if drawn.seed is none { robot_count else drawn.spots.size } else { 1 + drawn.robots.size }
+  }
+
   if drawn.seed is some(seed) {
     if robot_count is not none { fail Problem.clump_given_twice }
     return lay_out(drawn.spots, seed, drawn.robots)
@@ -32,7 +50,7 @@ pub fn Layout.new(drawn: Drawing, robot_count: RobotCount?) -> Layout uses nothi
 
 fn lay_out(spots: [Point], seed: Point, clump: [Point]) -> Layout {
   proved require hex.are_different_cells(clump), seed.is_cell(), not clump.has(seed)
-  claim if succeeds { result.clump.size == clump.size }
+  claim if succeeds { result.has_shape(spots) and result.clump.size == clump.size }
 
   grid = Grid.around(spots + clump, margin) else fail Problem.too_large
   var shape = List.filled(grid.size, false)

@@ -37,6 +37,14 @@ pub fn default_patience(layout: Layout) -> Rounds {
 pub type Referee { goal: Int, patience: Rounds }
 
 pub fn Referee.new(swarm: Swarm, patience: Rounds) -> Referee {
+  // While there's a spot to fill and a robot to fill it, it waits just as long as it was told.
+  claim every later: Swarm {
+    if later.settled_count < swarm.program.shape.count(is_spot => is_spot)
+        and later.settled_count < swarm.robots.size {
+      result.is_over(later) == (later.round - later.last_settling >= patience)
+    }
+  }
+
   Referee { goal: min(swarm.robots.size, swarm.program.spot_count()), patience }
 }
 

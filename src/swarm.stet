@@ -167,6 +167,9 @@ pub simd fn Swarm.run_rounds(edit self, count: Int) {
   claim terminates
   claim min(count, 1) <= @round - old @round <= max(count, 0)
   claim @has_timed_settling(old @settled_count, old @last_settling)
+  claim if @round == old @round + 1 {
+    every i in 0..@cells.size { (old self).can_reach(i, @cells[i]) }
+  }
 
   for done in 0..count {
     invariant @round == old @round + done
