@@ -1,6 +1,19 @@
 # Notes
 
 ## Open questions
+- **Should a slow swarm be called jammed?** Now it is, once no robot has settled for `--patience`
+  rounds. So shapes/heart.txt is jammed at `--chatter 80`, though with more patience it finishes in
+  round 1.6 million, and at 90 in round 42 million. The default could grow with the chatter, but it
+  would need a cap, and even at 80 the film would last 20 minutes.
+- **May a verdict take minutes?** The default patience counts the sides of every hole in the clump.
+  With 39,000 robots in a clump full of holes, that's 10 million rounds, or about 7 minutes. A cap
+  would answer sooner, and call more slow swarms jammed.
+- **Does a clump that wraps around the shape have to fill it?** It often jams, as its walkers crowd
+  or wall each other in, and it's reported as unfinished. We could refuse such drawings, or give the
+  robots more rules.
+- **Is `oo` one robot or two?** A cell is two characters wide, so it's one if they fall in the same
+  cell, just as `##` is one spot. We could refuse that. An `o` in the same cell as a `#` or the `S` is
+  refused, and we could leave that robot out instead.
 - **Does the shape count as a robot's memory?** It can't fit in a few dozen bytes. As in Harvard's
   Kilobots, it's part of the read-only program that all the robots share.
 - **Can a shape have holes?** The spec speaks of an outline, so all that the outline encloses is
@@ -32,9 +45,11 @@
   shape's leftmost spot, or the highest of those in a tie.
 - A run ends as soon as the shape is full, and spare robots stay wherever they are.
 - A jam means that no robot has settled for `--patience` rounds. By default that's 100 for each
-  open side of a cell in the shape or the clump. It doesn't grow with an extreme `--chatter`, so a
-  swarm that's merely very slow may be called jammed.
+  open side of a cell in the shape or the clump.
 - If two robots step toward one cell, the one that was drawn or poured first gets it.
 - A spot that has only a walker on it counts as unfilled.
+- An unfilled spot is listed by the first of its cell's two columns, even if its `#` is in the second.
 - `--out` replaces its file, but never the drawing, whether that's named or comes by `<`. It can't
-  tell where a pipe's drawing came from. If the GIF can't be saved, no report is printed.
+  tell where standard input came from if that's a pipe, is partly read or is open for writing too.
+- `--out` can't be a pipe or a device, other than /dev/null. If the GIF can't be saved, no report is
+  printed.

@@ -5,7 +5,7 @@ memory, six touch sensors and a radio that reaches only the robots beside it.
     stet build -o tmp/swarm
     tmp/swarm shapes/star.txt -o tmp/star.gif    # 1,000 robots make a star
     tmp/swarm shapes/heart.txt                   # this drawing has its own clump
-    tmp/swarm shapes/heart.txt --chatter 90      # too much talk jams the swarm
+    tmp/swarm shapes/heart.txt --chatter 90      # too much talk is so slow that it counts as a jam
     tmp/swarm shapes/star.txt --robots 990       # too few robots leave spots unfilled
 
 It prints the final table, with `S` for the seed, `@` for a settled robot, `o` for any other robot
@@ -23,8 +23,7 @@ that leads out of it, as on a stencil. Spaces and periods are empty. A cell is t
 and you can draw freehand.
 
 A robot is poured for each spot, to the left of the shape. Or draw your own clump with `o`, outside
-the shape, with a space between each robot and the next mark. Put an `S` in the outline where the two
-touch:
+the shape and with spaces between, and put an `S` in the outline where the two touch:
 
     o o o o # # #
      o o o #     #
@@ -65,10 +64,11 @@ checked as it runs, and one that's out of range would stop it with no report.
   row, so a step off the table's side would wrap around. That no robot gets there is only tested.
 - **A listening robot feels just the robots beside it,** and hears a side exactly when the robot
   there is marked as having sent, and neither it nor another neighbor is. That goes for a swarm of any
-  size. Keeping those marks from one round to the next, and handing over the sender's phase and hop
-  count, are only tested.
-- **A robot's program can't see the table.** It's given its own memory, its senses and the shared
-  program, and each of the 64 walkers in a vector depends only on its own lane.
+  size. Keeping those marks from one round to the next, and handing the robot's program what it felt
+  and heard, are only tested.
+- **A robot's program can't see the table.** It's given one memory, one set of senses and the shared
+  program, and each of the 64 walkers in a vector depends only on its own lane. The simulator rebuilds
+  a part of a walker's memory from the table. That this adds nothing unheard is only tested.
 - **The shortcuts do what the whole program would,** for one robot in one round:
   - The routine remembers, sends and steps the same, if it's told truly what the walker stands on and
     what kind of neighbor it heard. A round that it hands on to the whole program loses nothing.
@@ -102,8 +102,8 @@ or outside random numbers, so a run repeats exactly.
   compared with the untuned program's reports and films.
 - The clump stays in one piece, and walkers keep to its edge.
 - Runs usually finish. A poured clump has filled every outline that was tried at the usual chatter. A
-  ragged clump that's drawn against the outline jams in about one run in two hundred, and one that
-  surrounds the shape can jam too.
+  ragged clump that's drawn against a ragged outline jams in about one run in forty, and one that's
+  packed around the shape in about two of five. NOTES.md has more.
 - The GIF reads back with a separate decoder, and has the same bytes as one that's painted and
   compressed a pixel at a time. It's saved whole or not at all, despite a full disk, a kill or a
   power cut, and never over the drawing.
