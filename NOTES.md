@@ -1,29 +1,5 @@
 # Notes
 
-## Open questions
-- **Should a slow swarm be called jammed?** Now it is, once no robot has settled for `--patience`
-  rounds. So shapes/heart.txt is jammed at `--chatter 80`, though with more patience it finishes in
-  round 1.6 million, and at 90 in round 42 million. The default could grow with the chatter, but it
-  would need a cap, and even at 80 the film would last 20 minutes.
-- **May a verdict take minutes?** The default patience counts the sides of every hole in the clump.
-  With 39,000 robots in a clump full of holes, that's 10 million rounds, or about 7 minutes. A cap
-  would answer sooner, and call more slow swarms jammed.
-- **Does a clump that wraps around the shape have to fill it?** It often jams, as its walkers crowd
-  or wall each other in, and it's reported as unfinished. We could refuse such drawings, or give the
-  robots more rules.
-- **Is `oo` one robot or two?** A cell is two characters wide, so it's one if they fall in the same
-  cell, just as `##` is one spot. We could refuse that. An `o` in the same cell as a `#` or the `S` is
-  refused, and we could leave that robot out instead.
-- **Does the shape count as a robot's memory?** It can't fit in a few dozen bytes. As in Harvard's
-  Kilobots, it's part of the read-only program that all the robots share.
-- **Can a shape have holes?** The spec speaks of an outline, so all that the outline encloses is
-  filled. A letter such as O needs a gap in its ring, as on a stencil.
-- **What can a robot's hardware tell it?** We assume that all robots face the same way, that a robot
-  knows which of its six sides a message came from, and that it feels whether a step was made.
-- **What has to be double-buffered?** Who sends in a round is: robots read one flat array and write
-  the other. Steps and changes to a robot's message are few, so they're listed, and applied to one
-  set of flat arrays once every robot has acted.
-
 ## Rules that must always hold
 1. Two robots never share a cell.
 2. No robot settles outside the shape, and one that has settled never moves again.
@@ -32,7 +8,13 @@
 5. A swarm is called finished only if a settled robot stands on every spot. Any other run ends, is
    called unfinished, and lists each spot that's unfilled.
 6. The same drawing and options always give the same run.
-7. A robot moves at most one cell in a round, into a cell that was empty when the round began.
+7. A robot moves at most one cell in a round, into a cell that was empty when the round began. It
+   moves only by its own steps.
+8. No robot settles in a hole, and when the shape is finished every hole is empty. No robot, not even
+   a spare one, is left walled in by the shape.
+9. The program that the robots share never changes during a run, and gives no robot a spot of its own.
+10. A robot's memory fits in 36 bytes, and a message in 8. The shape, and anything that's worked out
+    from the drawing beforehand, is a part of the shared program and not of that memory.
 
 ## Other rules that a user would notice
 - The table is just large enough for the shape and the clump, with a margin. It can have at most
@@ -40,12 +22,25 @@
   a round shape.
 - A drawing is refused if its shape is in several pieces, if a robot other than the seed starts
   inside the shape, or if a robot isn't joined to the seed by other robots.
+- A hole is an `x`'s cell, and every cell that can be reached from it without entering the outline.
+  Several `x`s in one hole mean the same as one. Its cells are bare table, and not spots.
+- An `x` that the outline doesn't enclose, an `x` in the same cell as a `#` or the `S`, and a robot in
+  a hole are each refused at that mark's own line and column. An island in a hole is a second piece.
+- `oo` in one cell is one robot, just as `##` is one spot. An `o` in the same cell as a `#` or the `S`
+  is refused.
 - A drawing with an `S` supplies all its own robots, so `--robots` is refused with it.
 - The seed counts as one of the robots, and fills one of the spots. When robots are poured, it's the
   shape's leftmost spot, or the highest of those in a tie.
 - A run ends as soon as the shape is full, and spare robots stay wherever they are.
 - A jam means that no robot has settled for `--patience` rounds. By default that's 100 for each
-  open side of a cell in the shape or the clump.
+  open side of a cell in the shape or the clump, with no cap, so a verdict may take minutes. A side
+  that faces a hole is open.
+- A swarm that's too slow for its patience is jammed, even if it would finish with more.
+- A poured clump should finish as surely with holes as without. A drawn clump may jam.
+- All robots face the same way. A robot knows which of its six sides a message came from, and feels
+  whether a step was made.
+- Who sends in a round is double-buffered. Steps and changes to a robot's message are listed, and
+  applied at the round's end.
 - If two robots step toward one cell, the one that was drawn or poured first gets it.
 - A spot that has only a walker on it counts as unfilled.
 - An unfilled spot is listed by the first of its cell's two columns, even if its `#` is in the second.
