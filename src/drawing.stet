@@ -1,4 +1,4 @@
-// Reads the text in which a user draws an outline, and perhaps a clump of robots.
+// Reads the text in which a user draws an outline, and perhaps holes and a clump of robots.
 //
 // A cell is two characters wide, and every second line's cells begin one character further left.
 // A drawing then has the same proportions on the table as it has in an editor, and a line of
@@ -9,8 +9,9 @@ import ./patch { Patch }
 const byte_order_mark: [u8; 3] = [0xef, 0xbb, 0xbf]
 
 pub type Drawing {
-  // The shape, row by row: the outline, the seed's cell and what they enclose.
+  // The shape, row by row: the outline, the seed's cell and what they enclose, but for the holes.
   pub readonly spots: List<Point>,
+  pub readonly holes: List<List<Point>>,  // the cells of each
   pub readonly seed: Point?,
 
   // These are the others. They're outside the shape, and joined to the seed.
@@ -37,7 +38,10 @@ pub type Problem =
   | second_seed(Position)
   | robot_on_outline(Position)
   | robot_in_shape(Position)
+  | robot_in_hole(Position)
   | stray_robot(Position)
+  | hole_on_outline(Position)
+  | open_hole(Position)
   | no_outline
   | no_seed
   | shape_in_pieces
@@ -47,12 +51,16 @@ pub type Problem =
 Problem is Shown {
   fn text(self) -> LogLine {
     match self {
-      :unknown_symbol(at) => "{at}: expected #, o, S, a period or a space"
+      :unknown_symbol(at) => "{at}: expected #, x, o, S, a period or a space"
       :second_seed(at) => "{at}: there can only be one seed"
       :robot_on_outline(at) =>
         "{at}: a cell is two characters wide, so put a space between o and the outline"
       :robot_in_shape(at) => "{at}: only the seed may start inside the shape"
+      :robot_in_hole(at) => "{at}: a robot can't start in a hole, so move this o outside the shape"
       :stray_robot(at) => "{at}: no chain of touching robots joins this one to the seed"
+      :hole_on_outline(at) =>
+        "{at}: a cell is two characters wide, so put a space between x and the outline"
+      :open_hole(at) => "{at}: an x marks a hole, so close the outline around it, or remove it"
       :no_outline => "there's no outline, which is drawn with #"
       :no_seed => "a clump needs a seed, which is drawn as S where the clump meets the outline"
       :shape_in_pieces => "the outline and the seed have to be all in one piece"
@@ -66,7 +74,12 @@ pub fn parse(text: [u8]) -> Drawing uses nothing {
   marks = read_marks(text)
   if marks.outline.is_empty() { fail Problem.no_outline }
 
-  spots = fill(marks.outline.keys())
+  (spots, holes) = fill(marks)
+  hollow = Set.of(holes.join([]))
+  for point, at in marks.robots {
+    if hollow.has(point) { fail Problem.robot_in_hole(at) }
+  }
+
   if not marks.robots.is_empty() {
     seed = marks.seed else fail Problem.no_seed
     clump = hex.flood(seed, point => marks.robots.has(point))
@@ -78,7 +91,7 @@ pub fn parse(text: [u8]) -> Drawing uses nothing {
     }
   }
 
-  Drawing { spots, seed: marks.seed, robots: marks.robots.keys() }
+  Drawing { spots, holes, seed: marks.seed, robots: marks.robots.keys() }
 }
 
 // The seed counts as a part of the outline.
@@ -86,6 +99,7 @@ type Marks {
   outline: Set<Point> = Set(),
   seed: Point? = none,
   robots: Map<Point, Position> = Map(),
+  holes: Map<Point, Position> = Map(),
 }
   claim if @seed is some(seed) { seed.is_cell() }
   claim every point, _ in @robots { point.is_cell() }
@@ -99,6 +113,7 @@ fn read_marks(text: [u8]) -> Marks {
       match symbol {
         ' ' | '.' => {}
         '#' => marks.outline.add(point)
+        'x' => marks.holes[point] = here
         'o' => marks.robots[point] = here
         'S' => {
           if marks.seed is not none { fail Problem.second_seed(here) }
@@ -108,7 +123,8 @@ fn read_marks(text: [u8]) -> Marks {
         else => fail Problem.unknown_symbol(here)
       }
 
-      if marks.outline.size + marks.robots.size > max_cells { fail Problem.too_large }
+      mark_count = marks.outline.size + marks.robots.size + marks.holes.size
+      if mark_count > max_cells { fail Problem.too_large }
     }
 
     y += 1
@@ -117,18 +133,20 @@ fn read_marks(text: [u8]) -> Marks {
   marks
 }
 
-// Returns the outline and all that it encloses, row by row.
-fn fill(outline: [Point]) -> List<Point> {
+// Returns the shape's spots, row by row, and the cells of each hole.
+fn fill(marks: Marks) -> (List<Point>, List<List<Point>>) {
   claim if succeeds {
-    every spot in result { spot.is_cell() }
+    every spot in result.0 { spot.is_cell() }
   }
 
+  outline = marks.outline.keys()
   bounds = Bounds.around(outline, 1)
   if bounds.cell_count() > max_cells { fail Problem.too_large }
 
   var shape = Patch.new(bounds, _ => true), spots = List<Point>()
   for point in outline { shape.set(point, false) }
   shape.drain(Point { x: bounds.left, y: bounds.top })
+  holes = cut_holes(marks, bounds, edit shape)
   for point in outline { shape.set(point, true) }
   bounds.each_point(point => {
     invariant every spot in spots { spot.is_cell() }
@@ -137,5 +155,20 @@ fn fill(outline: [Point]) -> List<Point> {
   })
 
   if shape.drain(spots[0]).size < spots.size { fail Problem.shape_in_pieces }
-  spots
+  (spots, holes)
+}
+
+// Takes each hole out of the cells that the outline encloses, and returns its cells.
+fn cut_holes(marks: Marks, bounds: Bounds, edit enclosed: Patch) -> List<List<Point>> {
+  for point, at in marks.holes {
+    if marks.outline.has(point) { fail Problem.hole_on_outline(at) }
+    if not (bounds.has(point) and enclosed.has(point)) { fail Problem.open_hole(at) }
+  }
+
+  var holes = List<List<Point>>()
+  for point, _ in marks.holes {
+    if enclosed.has(point) { holes.push(enclosed.drain(point)) }
+  }
+
+  holes
 }

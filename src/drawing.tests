@@ -30,6 +30,24 @@ test "a clump is read with its seed" {
   expect drawing.robots == points([(0, 0), (2, 0), (1, 1)])
 }
 
+test "an x makes a hole of just its own pane, and a second there changes nothing" {
+  drawing = parse("  # # # # #\n # x {each(" ", "x")} #   #\n  # # # # #")
+  expect drawing.holes == [points([(3, 1), (5, 1)])]
+  expect drawing.spots.filter(spot => spot.y == 1) == points([(1, 1), (7, 1), (9, 1), (11, 1)])
+}
+
+test "a mistake with a hole is refused at the mark's own place" {
+  expect parse("  # #\n #  x\n  # #") fails :open_hole(Position { line: 2, column: 5 })
+  expect parse("#\n\n\n\n         x") fails :open_hole(Position { line: 5, column: 10 })
+  expect parse("x\n\n\n\n         #") fails :open_hole(Position { line: 1, column: 1 })
+  expect parse("  # #\n #x  #\n  # #") fails :hole_on_outline(Position { line: 2, column: 3 })
+  expect parse("  # #\n xS  #\n  # #") fails :hole_on_outline(Position { line: 2, column: 2 })
+  expect parse("  # #\n {each("#", "S")} xo#\n  # #") fails :robot_in_hole(Position {
+    line: 2,
+    column: 5,
+  })
+}
+
 test "a file from Windows reads the same" {
   expect parse(concat([[0xef, 0xbb, 0xbf], "# #\r\n #\r\n"])) == parse("# #\n #")
 }
@@ -57,12 +75,25 @@ test "a robot that's drawn right against the outline isn't said to be inside it"
 }
 
 // A drawing that pays no heed to where the cells are.
-fn freehand(random_seed: Int) -> Text {
+fn freehand(random_seed: Int, x_count: Int) -> Text {
   var rng = random.new(random_seed)
   ink = "#".repeat(1 + rng.below(30)) + "o".repeat(rng.below(4)) + " .".repeat(rng.below(12))
   (width, height) = (1 + rng.below(10), 1 + rng.below(6))
   var lines = List.filled_by(height, _ => List.filled_by(width, _ => ink[rng.below(ink.size)]))
+  for _ in 0..x_count { lines[rng.below(height)][rng.below(width)] = 'x' }
   if rng.below(4) > 0 { lines[rng.below(height)][rng.below(width)] = 'S' }
+  lines.map(line => line.utf8_lossy()).join("\n")
+}
+
+// A closed frame with marks strewn inside it, so that an x is likely to make a hole.
+fn framed(random_seed: Int) -> Text {
+  var rng = random.new(random_seed)
+  ink = "#".repeat(rng.below(4)) + "      "
+  var lines = List.filled_by(6, y => List.filled_by(10, x => {
+    if y is 0 | 5 or x is 0 | 9 { u8('#') } else { ink[rng.below(ink.size)] }
+  }))
+
+  for mark in "xxSo".bytes[..1 + rng.below(4)] { lines[1 + rng.below(4)][1 + rng.below(8)] = mark }
   lines.map(line => line.utf8_lossy()).join("\n")
 }
 
@@ -83,7 +114,13 @@ fn cells_where(is_wanted: fn(Point) -> Bool) -> List<Point> {
 }
 
 // `faults` has every true reason to refuse the drawing.
-data Reading { spots: List<Point>, seed: Point?, robots: List<Point>, faults: List<Text> }
+data Reading {
+  spots: List<Point>,
+  holes: List<Set<Point>>,
+  seed: Point?,
+  robots: List<Point>,
+  faults: List<Text>,
+}
 
 fn read_slowly(text: Str) -> Reading {
   lines = text.lines()
@@ -92,9 +129,21 @@ fn read_slowly(text: Str) -> Reading {
   seed = cells_where(cell => not marks_in(lines, cell, "S").is_empty()).first()
   corner = Point { x: sheet.left, y: sheet.top }
   outside = hex.flood(corner, cell => sheet.has(cell) and not outline.has(cell))
-  spots = cells_where(cell => not outside.has(cell))
 
-  var faults = List<Text>()
+  var faults = List<Text>(), holes = List<Set<Point>>()
+  for marked in cells_where(cell => not marks_in(lines, cell, "x").is_empty()) {
+    for at in marks_in(lines, marked, "x") {
+      if outline.has(marked) {
+        faults.push("{Problem.hole_on_outline(at)}")
+      } else if outside.has(marked) {
+        faults.push("{Problem.open_hole(at)}")
+      } else {
+        holes.push_unique(hex.flood(marked, cell => not outline.has(cell)))
+      }
+    }
+  }
+
+  spots = cells_where(cell => not outside.has(cell) and not holes.any(hole => hole.has(cell)))
   if spots.is_empty() {
     faults.push("{Problem.no_outline}")
   } else if hex.flood(spots[0], cell => spots.has(cell)).size < spots.size {
@@ -107,6 +156,8 @@ fn read_slowly(text: Str) -> Reading {
         faults.push("{at}: a cell is two characters wide, so put a space between o and the outline")
       } else if spots.has(robot) {
         faults.push("{Problem.robot_in_shape(at)}")
+      } else if holes.any(hole => hole.has(robot)) {
+        faults.push("{Problem.robot_in_hole(at)}")
       }
 
       if seed is none { faults.push("{Problem.no_seed}") }
@@ -116,13 +167,13 @@ fn read_slowly(text: Str) -> Reading {
     }
   }
 
-  Reading { spots, seed, robots, faults }
+  Reading { spots, holes, seed, robots, faults }
 }
 
 test "a freehand drawing is read as README.md says, or refused for a true reason" (
   random_seed: Int,
 ) {
-  text = freehand(random_seed)
+  text = each(freehand(random_seed, 0), freehand(random_seed, 1), framed(random_seed))
   expected = read_slowly(text)
   drawn = parse(text) catch e {
     expect expected.faults.has("{e}")
@@ -130,5 +181,6 @@ test "a freehand drawing is read as README.md says, or refused for a true reason
   }
 
   expect expected.faults.is_empty() and drawn.spots == expected.spots
+  expect drawn.holes.map(hole => Set.of(hole)) == expected.holes
   expect drawn.seed == expected.seed and Set.of(drawn.robots) == Set.of(expected.robots)
 }

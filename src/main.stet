@@ -21,6 +21,9 @@ const exit_output_lost: u8 = 3
 const most_cores = 8
 
 // Simulates a swarm of robots that forms a drawn shape.
+//
+// All that the outline encloses is filled, unless it's marked as a hole. An x marks one, which
+// reaches as far as the outline around it. So a thick O is two circles, with an x in the inner one.
 data Options {
   drawing: cli.FileOrDash,  // a text file with an outline drawn in #, or - for standard input
   out: cli.File?,           // save the animation here, as a GIF

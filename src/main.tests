@@ -81,8 +81,8 @@ test "a seed alone fills a shape of one spot" with scenarios {
 test "bad input exits with 2" with scenarios {
   with_tool(() => {
     expect run_command("missing") == refusal("\"missing\": no such file or folder")
-    expect run_command("-", input: "# x")
-      == refusal("line 1, column 3: expected #, o, S, a period or a space")
+    expect run_command("-", input: "# X")
+      == refusal("line 1, column 3: expected #, x, o, S, a period or a space")
     expect run_command("ring --chatter 101").exit_code == 2
     expect run_command("- --robots 5", input: "o S #")
       == refusal("--robots is only for a drawing that has no seed or clump of its own")
@@ -126,4 +126,162 @@ test "a film is saved whole or not at all, despite kills, power cuts and a faili
     write_file("ring.gif", "the old film")
     scenarios.check_all_or_nothing("ring -o ring.gif --every 100")
   })
+}
+
+test "a hole's cells aren't counted, shown or listed" with scenarios {
+  with_tool(() => {
+    input = """
+          # # # # #
+         #         #
+        #   # # #   #
+       #   # x   #   #
+      #   #       #   #
+       #   #   x #   #
+        #   # # #   #
+         #         #
+          # # # # #
+      """
+    stdout = """
+          _ _ _ _ _
+         _ _ _ _ _ _
+        _ _ _ _ _ _ _
+       _ _ _     _ _ _
+      S _ _       _ _ _
+       _ _ _     _ _ _
+        _ _ _ _ _ _ _
+         _ _ _ _ _ _
+          _ _ _ _ _
+
+      Unfinished: the robots ran out in round 0.
+      Spots filled: 1 of 54
+      Robots left over: 0
+      Unfilled spots, by their places in the drawing:
+        line 1, columns 5, 7, 9, 11, 13
+        line 2, columns 4, 6, 8, 10, 12, 14
+        line 3, columns 3, 5, 7, 9, 11, 13, 15
+        line 4, columns 2, 4, 6, 12, 14, 16
+        line 5, columns 3, 5, 13, 15, 17
+        line 6, columns 2, 4, 6, 12, 14, 16
+        line 7, columns 3, 5, 7, 9, 11, 13, 15
+        line 8, columns 4, 6, 8, 10, 12, 14
+        line 9, columns 5, 7, 9, 11, 13
+
+      """
+    expect run_command("- --robots 1", input: input) == CommandResult { exit_code: 1, stdout }
+  })
+}
+
+test "a pane with no x is still a part of the shape" with scenarios {
+  with_tool(() => {
+    input = """
+      ##############
+      #     #      #
+      #  x  #      #
+      #     #      #
+      ##############
+      """
+    stdout = """
+        _ _ _ _ _ _ _
+       S     _ _ _ _ _
+        _     _ _ _ _
+       _     _ _ _ _ _
+        _ _ _ _ _ _ _
+
+      Unfinished: the robots ran out in round 0.
+      Spots filled: 1 of 31
+      Robots left over: 0
+      Unfilled spots, by their places in the drawing:
+        line 1, columns 1, 3, 5, 7, 9, 11, 13
+        line 2, columns 6, 8, 10, 12, 14
+        line 3, columns 1, 7, 9, 11, 13
+        line 4, columns 1, 6, 8, 10, 12, 14
+        line 5, columns 1, 3, 5, 7, 9, 11, 13
+
+      """
+    expect run_command("- --robots 1", input: input) == CommandResult { exit_code: 1, stdout }
+  })
+}
+
+test "no robot is poured for a hole, and its edge adds to the patience" with scenarios {
+  with_tool(() => {
+    input = """
+        # # #
+       #     #
+      #   x   #
+       #     #
+        # # #
+      """
+    stdout = """
+          o     _ _ _
+         o o   _     _
+        o o o S       _
+       o o o   _     _
+        o o     _ _ _
+
+      Unfinished: jammed. No robot settled from round 1 to 7,000.
+      Spots filled: 1 of 12
+      Robots left over: 11
+      Unfilled spots, by their places in the drawing:
+        line 1, columns 3, 5, 7
+        line 2, columns 2, 8
+        line 3, column 9
+        line 4, columns 2, 8
+        line 5, columns 3, 5, 7
+
+      """
+    expect run_command("- --chatter 0", input: input) == CommandResult { exit_code: 1, stdout }
+  })
+}
+
+test "an inner circle with no x is filled as it always was" with scenarios {
+  with_tool(() => {
+    input = """
+          # # # # #
+         #         #
+        #   # # #   #
+       #   #     #   #
+      #   #       #   #
+       #   #     #   #
+        #   # # #   #
+         #         #
+          # # # # #
+      """
+    stdout = """
+          @ @ @ @ @
+         @ @ @ @ @ @
+        @ @ @ @ @ @ @
+       @ @ @ @ @ @ @ @
+      S @ @ @ @ @ @ @ @
+       @ @ @ @ @ @ @ @
+        @ @ @ @ @ @ @
+         @ @ @ @ @ @
+          @ @ @ @ @
+
+      Finished in round 2,735.
+      Spots filled: 61 of 61
+      Robots left over: 0
+
+      """
+    expect run_command("-", input: input) == CommandResult { stdout }
+  })
+}
+
+test "a mistake with a hole exits with 2, and says how to mend it" with scenarios {
+  with_tool(() => {
+    expect run_command("-", input: "  # # #\n #     #\n#   x\n #     #\n  # # #\n") == refusal(
+      "line 3, column 5: an x marks a hole, so close the outline around it, or remove it"
+    )
+    expect run_command("-", input: "  # # #\n #     #\n#x      #\n #     #\n  # # #\n") == refusal(
+      "line 3, column 2: a cell is two characters wide, so put a space between x and the outline"
+    )
+    expect run_command("-", input: "  # # #\n #     #\nS o   x #\n #     #\n  # # #\n") == refusal(
+      "line 3, column 3: a robot can't start in a hole, so move this o outside the shape"
+    )
+    expect run_command("-", input: "  # # #\n # x   #\n#   #   #\n #     #\n  # # #\n")
+      == refusal("the outline and the seed have to be all in one piece")
+  })
+}
+
+test "the help explains the x" with scenarios {
+  with_tool(() => { expect run_command("--help").stdout.contains("An x marks") })
 }
