@@ -3,7 +3,7 @@
 //
 // Every row is an odd number of half cells wide. The rows then shift by themselves, and a cell's
 // neighbor on a given side is always the same distance away in the array.
-import ./hex { Bounds, Point, Side }
+import ./hex { Bounds, Point, Side, Sides }
 
 pub type Cell = u16
 
@@ -71,6 +71,20 @@ pub fn Grid.point(self, cell: Cell) -> Point {
 
 // The cell mustn't be at the grid's edge.
 pub fn Grid.neighbor(self, cell: Cell, side: Side) -> Cell { Cell(Int(cell) + @offsets[side]) }
+
+pub fn Grid.neighbors(self, cell: Cell) -> List<Cell> {
+  hex.sides.map(side => @neighbor(cell, side))
+}
+
+// Returns the sides of a cell whose neighbors pass a test.
+pub fn Grid.sides_where(self, cell: Cell, passes: fn(Cell) -> Bool) -> Sides {
+  var sides: Sides = 0
+  for side in hex.sides {
+    if passes(@neighbor(cell, side)) { sides |= hex.only(side) }
+  }
+
+  sides
+}
 
 // The next cell in the arrays is the next on the table, as long as the table goes that far.
 pub proof fn neighbors_touch(grid: Grid, point: Point, side: Side) {

@@ -3,6 +3,7 @@ import ./drawing { Drawing, Problem }
 import ./grid { Cell, Grid, are_apart, cells_differ }
 import ./hex { Bounds, Point }
 import ./patch { Patch }
+import ./plan { Guide }
 
 // A walker stays in touch with the shape or the clump, and senses one cell further.
 const margin = 2
@@ -11,7 +12,8 @@ pub type RobotCount = Int where 1 <= it <= hex.max_cells
 
 pub type Layout {
   pub readonly grid: Grid,
-  pub readonly shape: List<Bool>,  // for each cell, whether it's one of the shape's spots
+  pub readonly shape: List<Bool>,   // for each cell, whether it's one of the shape's spots
+  pub readonly plan: List<Guide>?,  // for each cell, if the shape has holes
   pub readonly seed: Cell,
   pub readonly clump: List<Cell>,  // the other robots
 }
@@ -40,15 +42,15 @@ pub fn Layout.new(drawn: Drawing, robot_count: RobotCount?) -> Layout uses nothi
 
   if drawn.seed is some(seed) {
     if robot_count is not none { fail Problem.clump_given_twice }
-    return lay_out(drawn.spots, seed, drawn.robots)
+    return lay_out(drawn.spots, drawn.holes, seed, drawn.robots)
   }
 
   spots = drawn.spots
   seed = spots.min_by(spot => spot.x) else panic("a drawing has an outline")
-  lay_out(spots, seed, pour(seed, (robot_count else spots.size) - 1))
+  lay_out(spots, drawn.holes, seed, pour(seed, (robot_count else spots.size) - 1))
 }
 
-fn lay_out(spots: [Point], seed: Point, clump: [Point]) -> Layout {
+fn lay_out(spots: [Point], holes: [List<Point>], seed: Point, clump: [Point]) -> Layout {
   proved require hex.are_different_cells(clump), seed.is_cell(), not clump.has(seed)
   claim if succeeds { result.has_shape(spots) and result.clump.size == clump.size }
 
@@ -66,7 +68,9 @@ fn lay_out(spots: [Point], seed: Point, clump: [Point]) -> Layout {
     cells_differ(grid, clump[i], clump[j])
   }
 
-  Layout { grid, shape, seed: seed_cell, clump: cells }
+  hole_cells = holes.map(hole => hole.map(point => grid.cell(point)))
+  guides = if holes.is_empty() { none } else { plan.make(grid, shape, hole_cells, seed_cell) }
+  Layout { grid, shape, plan: guides, seed: seed_cell, clump: cells }
 }
 
 // Returns a hexagon of robots whose east corner touches the seed. The seed is the shape's westmost
