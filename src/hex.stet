@@ -75,6 +75,21 @@ test is_one_arc {
   0b111111 => true
 }
 
+// Returns the first and the last, going clockwise, of the set's sides that are in a row with
+// `side`.
+pub fn ends_of_arc(set: Sides, side: Side) -> (Side, Side) {
+  var first = side, last = side
+  for _ in 0..5 {
+    if has(set, counterclockwise(first)) { first = counterclockwise(first) }
+    if has(set, clockwise(last)) { last = clockwise(last) }
+  }
+
+  (first, last)
+}
+
+expect ends_of_arc(0b101011, 0) == (5, 1) and ends_of_arc(0b101011, 3) == (3, 3)
+expect ends_of_arc(0b011111, 4) == (0, 4)
+
 // A cell's place. y is its row, from the top. x counts half cells, because each row is shifted by
 // half a cell from the last, so x + y is always even.
 pub data Point { x: Int, y: Int }

@@ -5,6 +5,7 @@ part proofs/robot
 import ./dice { Percent }
 import ./grid { Cell, Grid }
 import ./hex { Side, Sides, clockwise, counterclockwise, has, only }
+import ./plan { Guide }
 
 // How often a walker that's held up by another looks for a different way.
 pub const impatience = 25
@@ -12,8 +13,9 @@ pub const impatience = 25
 // What's loaded into all the robots before a run.
 pub data Program {
   grid: Grid,
-  shape: List<Bool>,  // for each cell, whether it's one of the shape's spots
-  chatter: Percent,   // how often a robot sends a message
+  shape: List<Bool>,   // for each cell, whether it's one of the shape's spots
+  plan: List<Guide>?,  // for each cell, if the shape has holes
+  chatter: Percent,    // how often a robot sends a message
 }
 
 pub fn Program.spot_count(self) -> Int { @shape.count(is_spot => is_spot) }
@@ -49,6 +51,10 @@ pub type Robot {
   lowest_hops: u16 = 0,  // the range of the settled neighbors' counts
   highest_hops: u16 = 0,
   pivot: Side = 0,  // A walker rolls around the robot on this side, which is always a wall.
+
+  // One that follows a plan may roll either way, around the settled robot or the hole on this side.
+  // Its pivot then only says which way it faces.
+  pub readonly handhold: Side? = none,
 }
 
 // `dice` starts the robot's random numbers, and is all that tells one robot from another.
@@ -103,6 +109,10 @@ pub fn Robot.stepped(edit self, side: Side, grid: Grid) {
 
   @place = grid.neighbor(@place, side)
   @pivot = clockwise(@pivot)
+  if @handhold is some(held) {
+    @handhold = if held == clockwise(side) { clockwise(held) } else { counterclockwise(held) }
+  }
+
   @forget_neighbors()
 }
 
@@ -131,7 +141,8 @@ pub fn Robot.remind(edit self, heard: Heard) { @note_neighbor(heard) }
 // Returns whether this walker would pass its spot, as would any other that had heard from just the
 // same walls. Walls that are all in a row leave only one way to face.
 pub fn Robot.finds_spot_poor(self, program: Program) -> Bool {
-  hex.is_one_arc(@walls)
+  program.plan is none
+    and hex.is_one_arc(@walls)
     and @walls != hex.all_sides
     and not has(@walls, @ahead())
     and not @is_good_spot(program)
@@ -180,7 +191,9 @@ fn Robot.walk(edit self, senses: Senses, program: Program) -> Side? {
   if program.shape[@place] {
     // It can't judge a spot until it has heard from every robot that touches it.
     if (@walls | @walkers) != senses.touching { return none }
-    if @is_good_spot(program) {
+    if program.plan is some(guides) {
+      if @plan_handhold() is some(held) { return @follow(guides[@place], held) }
+    } else if @is_good_spot(program) {
       @park()
       return none
     }
@@ -256,12 +269,43 @@ fn Robot.would_block_passage(self) -> Bool {
 // it's parking, and settles once it has heard afresh that each walker beside it is still walking.
 fn Robot.park(edit self) {
   if @phase == :parking or @walkers == 0 {
-    @phase = :settled
-    @hops = @lowest_hops + 1
+    @settle()
   } else {
     @phase = :parking
     @walkers = 0
   }
+}
+
+fn Robot.settle(edit self) {
+  @phase = :settled
+  @hops = @lowest_hops + 1
+}
+
+// A walker on the shape starts to follow the plan when it meets a settled robot, and never stops.
+fn Robot.plan_handhold(self) -> Side? {
+  if @handhold is none and @settled != 0 { Side(@settled.trailing_zeros()) } else { @handhold }
+}
+
+// It settles once the earlier spots beside it are filled. Until then it steps to one of those,
+// along the edge of the settled robots and the holes. So it never leaves the shape or meets a
+// walker head on that does the same, and no two neighbors settle at once.
+fn Robot.follow(edit self, guide: Guide, held: Side) -> Side? {
+  unfilled = guide.earlier & ~@settled
+  if unfilled == 0 {
+    @settle()
+    return none
+  }
+
+  free = unfilled & ~@walkers
+  (first, last) = hex.ends_of_arc(@settled | guide.holes, held)
+  for (end, way) in [(first, counterclockwise(first)), (last, clockwise(last))] {
+    if has(free, way) {
+      (@handhold, @pivot) = (end, clockwise(way))
+      return way
+    }
+  }
+
+  none
 }
 
 // Two walkers can't pass in a passage that's one cell wide. So one of them takes hold of the

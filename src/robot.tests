@@ -19,7 +19,7 @@ type Bench { robot: Robot, program: Program, touching: Sides = 0 }
 
 fn Bench.new(touching: [Side]) -> Bench {
   grid = Grid.around([center], 3) else panic("it's small")
-  program = Program { grid, shape: List.filled(grid.size, false), chatter: 0 }
+  program = Program { grid, shape: List.filled(grid.size, false), plan: none, chatter: 0 }
   var bench = Bench { robot: Robot.new(1), program }
   for side in touching { bench.touching |= only(side) }
   bench
@@ -109,4 +109,34 @@ test "a robot gives way to a neighbor that's parking, and then won't close the p
   bench.hear(east, :walking, 9)
   expect bench.hear(east, :parking, 9) == listen and bench.robot.phase == :walking
   expect bench.hear(east, :settled, 4) == step(southwest) and bench.robot.phase == :walking
+}
+
+// A walker on a spot that has this guide, with a robot to its west.
+fn bench_with_plan(earlier: Sides, holes: Sides) -> Bench {
+  var bench = bench_on_a_spot()
+  bench.touching = only(west)
+  bench.program.plan = List.filled(bench.program.grid.size, Guide { earlier, holes })
+  bench
+}
+
+test "with a plan, a robot settles only once it has heard that the earlier spots are filled" {
+  var bench = bench_with_plan(only(west) | only(southwest), 0)
+  bench.touching |= only(southwest)
+  expect bench.hear(west, :settled, 4) == listen and bench.robot.phase == :walking
+  expect bench.hear(southwest, :walking, 9) == listen and bench.robot.phase == :walking
+  expect bench.hear(southwest, :settled, 5) == listen and bench.robot.phase == :settled
+  expect bench.robot.hops == 5
+}
+
+test "a walker follows a hole's edge to an earlier spot, whichever way round that is" {
+  (hole, way) = each((northwest, northeast), (southwest, southeast))
+  var bench = bench_with_plan(only(west) | only(way), only(hole))
+  expect bench.hear(west, :settled, 4) == step(way)
+  bench.robot.stepped(way, bench.program.grid)
+  expect bench.robot.handhold == west
+}
+
+test "a walker keeps to the clump until it meets a settled robot" {
+  var bench = bench_with_plan(only(southeast), only(east))
+  expect bench.hear(west, :waiting, 4) == step(southwest)
 }

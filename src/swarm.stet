@@ -126,7 +126,7 @@ pub fn Swarm.new(layout: Layout, chatter: Percent, random_seed: Int) -> Swarm {
   }
 
   var swarm = Swarm {
-    program: Program { grid: layout.grid, shape: layout.shape, chatter },
+    program: Program { grid: layout.grid, shape: layout.shape, plan: layout.plan, chatter },
     robots,
     cells,
     colors,
@@ -210,7 +210,10 @@ fn Swarm.run_unusual_robots(edit self) {
     }
 
     update = @run_robot(cell)
-    if update.is_news or not update.robot.phase.is_moving() { @updates.push(update) }
+    has_new_handhold = update.robot.handhold != @robots[update.id].handhold
+    if update.is_news or has_new_handhold or not update.robot.phase.is_moving() {
+      @updates.push(update)
+    }
   }
 
   for done, update in @updates {

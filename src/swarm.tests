@@ -1,5 +1,6 @@
 import ./drawing
 import ./hex { Point }
+import ./holed
 import ./robot { Message, Phase }
 
 fn swarm_of(text: Str, chatter: Percent = 25, random_seed: Int = 1) -> Swarm {
@@ -40,7 +41,7 @@ fn Swarm.points(self) -> List<Point> { @cells.map(cell => @program.grid.point(ce
 fn neighbors(point: Point) -> List<Point> { hex.sides.map(side => point.neighbor(side)) }
 
 // Runs a round, and checks the table from above, in points and not in the flat arrays.
-fn Swarm.run_checked_round(edit self) {
+fn Swarm.run_checked_round(edit self, holes: Set<Point> = Set()) {
   before = @points()
   phases = @robots.map(robot => robot.phase)
   @run_round()
@@ -50,6 +51,7 @@ fn Swarm.run_checked_round(edit self) {
   var standing = Set<Point>()
   for i, robot in @robots {
     expect robot.phase == :asleep or robot.place == @cells[i]
+    expect not holes.has(after[i])
     if robot.phase is :asleep | :waiting | :settled { standing.add(after[i]) }
     if robot.phase == :settled { expect @program.shape[@cells[i]] }
     if phases[i] == :settled { expect robot.phase == :settled }
@@ -66,11 +68,25 @@ fn Swarm.run_checked_round(edit self) {
 
   @expect_true_cues()
 
-  // Those that stand are in one piece, and the others keep to its edge.
-  expect hex.flood(after[0], point => standing.has(point)).size == standing.size
-  for point in after[1..] {
-    expect neighbors(point).any(neighbor => standing.has(neighbor))
+  // Those that stand are in one piece, and the others keep to its edge. A hole that they touch is a
+  // part of that piece.
+  piece = hex.flood(after[0], point => standing.has(point) or holes.has(point))
+  expect piece.has_all(standing)
+  for point in after[1..] { expect neighbors(point).any(neighbor => piece.has(neighbor)) }
+
+  if @last_settling == @round and not holes.is_empty() { @expect_nobody_walled_in(holes) }
+}
+
+// Each robot that hasn't settled has a way off the table, past no settled robot and no hole.
+fn Swarm.expect_nobody_walled_in(self, holes: Set<Point>) {
+  (grid, points) = (@program.grid, @points())
+  var walls = copy holes
+  for i, robot in @robots {
+    if robot.phase == :settled { walls.add(points[i]) }
   }
+
+  open = hex.flood(grid.point(0), point => grid.bounds.has(point) and not walls.has(point))
+  for i, robot in @robots { expect robot.phase == :settled or open.has(points[i]) }
 }
 
 // The proof that the routine does what a walker's program would takes these for granted.
@@ -83,7 +99,13 @@ fn Swarm.expect_true_cues(self) {
     expect (cues.ground != routine.bare) == @program.shape[cell]
     expect robot.phase == :walking or cues.ground == routine.possible_spot
     pivot = hex.clockwise(Side(@radio.track(cell).ahead.trailing_zeros()))
-    expect hex.has(cues.standing, pivot)
+    expect hex.has(cues.standing, pivot) or robot.handhold is not none
+    expect if @program.plan is none {
+      robot.handhold is none
+    } else {
+      cues.ground != routine.poor_spot
+    }
+
     for side in hex.sides {
       phase = @robots.get(@robot_at[@program.grid.neighbor(cell, side)])?.phase
       expect hex.has(cues.standing, side) == (phase == Phase.waiting or phase == Phase.settled)
@@ -122,9 +144,9 @@ test "the clump stays in one piece as robots leave it" (random_seed: Int) {
 }
 
 // Runs until every spot is filled, checking each round.
-fn Swarm.expect_to_fill(edit self) {
+fn Swarm.expect_to_fill(edit self, holes: Set<Point> = Set()) {
   spot_count = @program.spot_count()
-  while @settled_count < spot_count and @round < 20_000 { @run_checked_round() }
+  while @settled_count < spot_count and @round < 20_000 { @run_checked_round(holes) }
   expect @settled_count == spot_count
 }
 
@@ -362,4 +384,55 @@ test "it's the same as the seats outgrow the links, and fit in them again" {
   }
 
   expect swarm.settled_count > 1
+}
+
+fn expect_to_close_holes(text: Str, spare: Int, random_seed: Int) {
+  drawn = drawing.parse(text)
+  var swarm = Swarm.new(Layout.new(drawn, drawn.spots.size + spare), 25, random_seed)
+  swarm.expect_to_fill(Set.of(drawn.holes.join([])))
+}
+
+test "each awkward kind of hole is closed with nobody in it, with or without spare robots" {
+  set_time_limit(120s)
+  expect_to_close_holes(each(holed.awkward), each(0, 1, 30), each(1..=3))
+}
+
+test "any ragged shape is closed around its holes" (spare: SpareCount, random_seed: Int) {
+  set_time_limit(120s)
+  expect_to_close_holes(holed.ragged(random_seed, 8), spare, random_seed)
+}
+
+test "a drawn clump that lies along a thin wall keeps out of the holes" (random_seed: Int) {
+  set_time_limit(120s)
+  text = """
+    o o o o # # # #
+     o o o # x     #
+    o o o o # # # #
+     o o o # x     #
+    o o o o S # # #
+    """
+  drawn = drawing.parse(text)
+  holes = Set.of(drawn.holes.join([]))
+  var swarm = Swarm.new(Layout.new(drawn, none), 25, random_seed)
+  for _ in 0..1500 { swarm.run_checked_round(holes) }
+  expect swarm.settled_count > 1
+}
+
+test "around holes too, it's the same as on a plain table" (spare: SpareCount, random_seed: Int) {
+  set_time_limit(120s)
+  drawn = drawing.parse(holed.ragged(random_seed, 8))
+  var swarm = Swarm.new(Layout.new(drawn, drawn.spots.size + spare), 25, random_seed)
+  var model = Model { robots: swarm.robots, points: swarm.points() }
+  while swarm.settled_count < drawn.spots.size and swarm.round < 20_000 {
+    swarm.expect_same_as(edit model, 1)
+  }
+
+  expect swarm.settled_count == drawn.spots.size
+}
+
+test "it's the same around each awkward kind of hole, at other chatters too" {
+  set_time_limit(120s)
+  var swarm = swarm_of(each(holed.awkward), each(5, 25, 60))
+  var model = Model { robots: swarm.robots, points: swarm.points() }
+  swarm.expect_same_as(edit model, 3000)
 }
