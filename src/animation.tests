@@ -22,6 +22,17 @@ test "each cell shows what's on it" {
   }
 }
 
+test "a hole is bare table in every frame" {
+  set_time_limit(120s)
+  swarm = Swarm.new(Layout.new(drawing.parse("  # #\n # x #\n  # #"), each(3, 6)), 25, 1)
+  grid = swarm.program.grid
+  var camera = Camera.new(swarm, Referee.new(swarm, 1000), 50), bytes = List<u8>()
+  while camera.next_reel() is some(reel) { bytes.extend(reel.paint()) }
+
+  middle = plain_film.Picture.new(grid).middle_of(grid.cell(Point { x: 3, y: 1 }))
+  expect read_gif(bytes).frames.all(frame => frame.pixels[middle] == Color.bare_cell.pixel())
+}
+
 // Looks at every round, and returns the captions of those that are due to be shown.
 fn plain_captions(take swarm: Swarm, patience: Rounds, interval: Rounds?) -> List<Text> {
   spot_count = swarm.program.spot_count()

@@ -1,5 +1,6 @@
 import ./dice { Percent }
 import ./drawing
+import ./holed
 import ./layout { RobotCount }
 
 const ring = "  # #\n #   #\n  # #"
@@ -30,4 +31,11 @@ test "robots that never send, or never listen, are jammed" {
 
   // Five cells in a row have 22 open sides.
   expect swarm.last_settling == 0 and swarm.round == 2200
+}
+
+test "a large ragged shape with holes is finished within the usual patience" (random_seed: Int) {
+  set_time_limit(120s)
+  text = holed.ragged(random_seed, 24)
+  robots = text.count("#") + each(0, 50)
+  expect outcome_of(text, robots, random_seed: random_seed).0.verdict == :finished
 }

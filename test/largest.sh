@@ -17,3 +17,14 @@ code=0
 "$PROGRAM" block 2> errors || code=$?
 test "$code" = 2
 grep -q 'more than 65536 cells' errors
+
+# A huge shape with thousands of holes, each one spot from the next.
+awk 'BEGIN {
+  for (y = 0; y <= 140; y++) {
+    line = y % 2 ? " " : ""
+    for (x = 0; x <= 140; x++) line = line (x % 2 && y % 2 ? "x " : "# ")
+    print line
+  }
+}' > sieve
+"$PROGRAM" sieve -o sieve.gif > report
+grep -qx 'Spots filled: 14,981 of 14,981' report

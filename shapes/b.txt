@@ -1,0 +1,50 @@
+  # # # # # # # # # # # # # # # # # #
+ #                                   # # #
+  #                                       #
+ #                                         # #
+  #                                           #
+ #                                             #
+  #                                             # #
+ #               # # # # # # # # #               #
+  #             #                 # #             #
+ #             #                     #             #
+  #             #                     #             #
+ #             #                       #             #
+  #             #                       #           #
+ #             #           x             #           #
+  #             #                       #           #
+ #             #                         #         #
+  #             #                       #           #
+ #             #                       #           #
+  #             #                   # #           #
+ #               # # # # # # # # # #             #
+  #                                             #
+ #                                             #
+  #                                           #
+ #                                             #
+  #                                             # #
+ #                                                 #
+  #                                                 # #
+ #               # # # # # # # # # # #                 #
+  #             #                     # #               #
+ #             #                         # #             #
+  #             #                           #           #
+ #             #                             #           #
+  #             #                           #             #
+ #             #                             #           #
+  #             #             x               #           #
+ #             #                             #             #
+  #             #                             #           #
+ #             #                             #           #
+  #             #                           #             #
+ #             #                         # #             #
+  #             #                       #               #
+ #               # # # # # # # # # # # #               #
+  #                                                   #
+ #                                                   #
+  #                                                 #
+ #                                               # #
+  #                                             #
+ #                                         # # #
+  #                                   # # #
+ # # # # # # # # # # # # # # # # # # #

@@ -1,0 +1,41 @@
+                            # # # # # # # # #
+                       # # #                 # # #
+                  # # #                           # # #
+                 #                                     #
+              # #                                       # #
+             #                                             #
+          # #                                               # #
+         #                                                     #
+        #                                                       #
+       #                                                         #
+      #             # # # #                   # # # #             #
+     #           # #       # #             # #       # #           #
+    #           #             #           #             #           #
+   #             #           #             #           #             #
+  #             #     x       #           #     x       #             #
+   #             #           #             #           #             #
+  #               #         #               #         #               #
+ #                 # #   # #                 # #   # #                 #
+  #                   # #                       # #                   #
+ #                                                                     #
+#                                                                       #
+ #                                                                     #
+  #                                                                   #
+ #                                                                     #
+  #           # # #                                   # # #           #
+   #         #     # #                             # #     #         #
+  #           #       # #                       # #       #           #
+   #           #         # #                 # #         #           #
+    #           #           # # # # # # # # #           #           #
+     #           #                                     #           #
+      #           #                 x                 #           #
+       #           #                                 #           #
+        #           # #                           # #           #
+         #             # #                     # #             #
+          # #             # # #           # # #             # #
+             #                 # # # # # #                 #
+              # #                                       # #
+                 #                                     #
+                  # # #                           # # #
+                       # # #                 # # #
+                            # # # # # # # # #

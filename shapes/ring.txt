@@ -1,0 +1,43 @@
+                            # # # # # # # # # # # #
+                         # #                       # #
+                    # # #                             # # #
+                   #                                       #
+                # #                                         # #
+             # #                                               # #
+            #                                                     #
+           #                                                       #
+          #                                                         #
+         #                                                           #
+        #                         # # # # # #                         #
+       #                     # # #           # # #                     #
+      #                     #                     #                     #
+     #                   # #                       # #                   #
+    #                   #                             #                   #
+   #                   #                               #                   #
+  #                   #                                 #                   #
+   #                 #                                   #                 #
+  #                 #                                     #                 #
+   #                 #                                   #                 #
+  #                 #                                     #                 #
+ #                 #                   x                   #                 #
+  #                 #                                     #                 #
+   #                 #                                   #                 #
+  #                 #                                     #                 #
+   #                 #                                   #                 #
+  #                   #                                 #                   #
+   #                   #                               #                   #
+    #                   #                             #                   #
+     #                   # #                       # #                   #
+      #                     #                     #                     #
+       #                     # # #           # # #                     #
+        #                         # # # # # #                         #
+         #                                                           #
+          #                                                         #
+           #                                                       #
+            #                                                     #
+             # #                                               # #
+                # #                                         # #
+                   #                                       #
+                    # # #                             # # #
+                         # #                       # #
+                            # # # # # # # # # # # #
