@@ -14,6 +14,8 @@ pub data Guide {
 
 // Returns a guide for each cell.
 pub fn make(grid: Grid, shape: [Bool], holes: [List<Cell>], seed: Cell) -> List<Guide> {
+  claim leads_only_to_spots(result, grid, shape)
+
   var solid = Solid.new(grid, shape, holes)
   urgency = solid.urgencies(seed)
   var guides = List.filled(grid.size, Guide {}), queue = Heap<Cell>()
@@ -22,6 +24,8 @@ pub fn make(grid: Grid, shape: [Bool], holes: [List<Cell>], seed: Cell) -> List<
   }
 
   while queue.pop((a, b) => urgency[a] > urgency[b]) is some(spot) {
+    invariant leads_only_to_spots(guides, grid, shape)
+
     if spot == seed or not solid.can_peel(spot) { continue }
 
     guides[spot] = Guide {
@@ -33,6 +37,14 @@ pub fn make(grid: Grid, shape: [Bool], holes: [List<Cell>], seed: Cell) -> List<
   }
 
   guides
+}
+
+spec fn leads_only_to_spots(guides: [Guide], grid: Grid, shape: [Bool]) -> Bool {
+  every cell, guide in guides {
+    every side: hex.Side {
+      if hex.has(guide.earlier, side) { shape.get(cell + grid.offsets[side]) == true }
+    }
+  }
 }
 
 // What's left to peel. No walker enters a hole, so a hole counts as solid while it has more than

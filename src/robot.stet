@@ -290,12 +290,16 @@ fn Robot.plan_handhold(self) -> Side? {
 // along the edge of the settled robots and the holes. So it never leaves the shape or meets a
 // walker head on that does the same, and no two neighbors settle at once.
 fn Robot.follow(edit self, guide: Guide, held: Side) -> Side? {
+  claim (@phase == :settled) == (guide.earlier & ~old @settled == 0)
+  claim if result is some(side) { @phase == :walking and has(guide.earlier, side) }
+
   unfilled = guide.earlier & ~@settled
   if unfilled == 0 {
     @settle()
     return none
   }
 
+  @phase = :walking
   free = unfilled & ~@walkers
   (first, last) = hex.ends_of_arc(@settled | guide.holes, held)
   for (end, way) in [(first, counterclockwise(first)), (last, clockwise(last))] {

@@ -62,6 +62,24 @@ proof fn both_take_in_the_same(walker: Robot, senses: Senses, program: Program, 
   claim whole.walkers & ~senses.touching == 0
 }
 
+proof fn both_see_the_same_way(walker: Robot, senses: Senses, program: Program, cues: Cues) {
+  spec taken = after_taking_in(walker, senses)
+  spec view = routine_view(walker, senses, cues)
+
+  require are_true(cues, walker, senses, program), not view.is_unusual
+
+  spec waits = cues.ground != routine.bare and (taken.walls | taken.walkers) != senses.touching
+  claim taken.track() == view.track and taken.phase == walker.phase
+  claim (view.free != 0) == (not waits and not has(senses.touching, taken.ahead()))
+  claim (view.blocked != 0) == (not waits and has(taken.walkers, taken.ahead()))
+  claim waits or cues.ground != routine.possible_spot
+
+  both_take_in_the_same(walker, senses, program, cues)
+  prove taken.walkers == view.track.walkers
+  spec known = view.track.walls | view.track.walkers
+  prove (senses.touching ^ known == 0) == ((taken.walls | taken.walkers) == senses.touching)
+}
+
 spec fn routine_turn(walker: Robot, senses: Senses, cues: Cues, sending_limit: u32) -> Turn {
   Lane { track: walker.track(), cues }.turn(
     senses.touching,
@@ -84,6 +102,7 @@ pub proof fn routine_is_faithful(
 ) {
   require are_true(cues, walker, senses, program)
   require dice.highest_to_come_up(program.chatter) == sending_limit
+  require cues.ground != routine.poor_spot or program.plan is none
 
   spec turn = routine_turn(walker, senses, cues, sending_limit)
   claim if acted(walker, senses, program) returns whole
@@ -99,18 +118,14 @@ pub proof fn routine_is_faithful(
 
   both_take_in_the_same(walker, senses, program, cues)
   spec taken = after_taking_in(walker, senses)
-  spec view = routine_view(walker, senses, cues)
   if acted(walker, senses, program) returns whole
       and not turn.is_unusual
       and (cues.ground != routine.poor_spot or whole.robot.phase == :walking) {
     spec waits = program.shape[walker.place] and (taken.walls | taken.walkers) != senses.touching
     spec is_free = not waits and not has(senses.touching, taken.ahead())
     spec is_blocked = not waits and has(taken.walkers, taken.ahead())
-    prove taken.track() == view.track
-    prove (view.free != 0) == is_free
-    prove (view.blocked != 0) == is_blocked
+    both_see_the_same_way(walker, senses, program, cues)
     prove not (is_free and is_blocked)
-    prove waits or cues.ground != routine.possible_spot
     prove whole.robot.message() == walker.message()
     prove whole.action.step == if is_free { taken.ahead() } else { none }
     prove whole.robot.dice == turn.dice
@@ -182,13 +197,16 @@ spec fn are_alike(a: Robot, b: Robot) -> Bool {
   a == Robot { ..b, settled: a.settled, lowest_hops: a.lowest_hops, highest_hops: a.highest_hops }
 }
 
-// A spot that one walker finds poor is poor for any other that has heard from the same walls.
+// A spot that one walker finds poor is poor for any other that has heard from the same walls. With
+// a plan, no spot is found poor.
 pub proof fn poor_spot_is_poor_for_all(first: Robot, next: Robot, program: Program) {
   require has(first.walls, first.pivot)
   require has(next.walls, next.pivot), not has(next.walls, next.ahead())
   require next.place == first.place, next.walls == first.walls, next.settled == first.settled
   require next.lowest_hops == first.lowest_hops, next.highest_hops == first.highest_hops
-  claim if first.finds_spot_poor(program) returns true { not next.is_good_spot(program) }
+  claim if first.finds_spot_poor(program) returns true {
+    program.plan is none and not next.is_good_spot(program)
+  }
 
   arc_has_one_end(first.walls, first.pivot, next.pivot)
 }
@@ -196,6 +214,54 @@ pub proof fn poor_spot_is_poor_for_all(first: Robot, next: Robot, program: Progr
 proof fn arc_has_one_end(set: Sides, a: Side, b: Side) {
   require has(set, a), has(set, b), not has(set, counterclockwise(b))
   claim if hex.is_one_arc(set) and not has(set, counterclockwise(a)) { a == b }
+}
+
+// A walker on a spot never steps toward a hole, if the plan leads to none, and if the robots that
+// it may be walking around are in the clump, which touches none. Only a spot touches a hole.
+pub proof fn walker_keeps_out_of_holes(
+  walker: Robot,
+  senses: Senses,
+  program: Program,
+  guide: Guide,
+  holes: Sides,
+) {
+  spec taken = after_taking_in(walker, senses)
+
+  require is_guided_by(guide, walker, program), guide.earlier & holes == 0
+  require walker.handhold is not none or has(taken.walls, taken.pivot)
+  require every side: Side {
+    if has(taken.walls & ~taken.settled, side) { not has(holes, counterclockwise(side)) }
+  }
+
+  claim if acted(walker, senses, program) returns whole and whole.action.step is some(side) {
+    not has(holes, side)
+  }
+}
+
+// With a plan, a robot settles just when it has heard from all its neighbors, holds on to the shape
+// or a hole, and has heard that each earlier spot beside it is filled.
+pub proof fn walker_settles_in_order(
+  walker: Robot,
+  senses: Senses,
+  program: Program,
+  guide: Guide,
+) {
+  require is_guided_by(guide, walker, program)
+
+  spec taken = after_taking_in(walker, senses)
+  claim if acted(walker, senses, program) returns whole {
+    (whole.robot.phase == :settled)
+      == ((taken.walls | taken.walkers) == senses.touching
+        and (taken.settled != 0 or taken.handhold is not none)
+        and every side: Side { has(taken.settled, side) or not has(guide.earlier, side) })
+  }
+}
+
+spec fn is_guided_by(guide: Guide, walker: Robot, program: Program) -> Bool {
+  walker.phase.is_moving()
+    and program.shape.get(walker.place) == true
+    and program.plan is some(guides)
+    and guides.get(walker.place) == guide
 }
 
 // A robot that has settled, or is in the clump and would neither learn nor leave, only rolls its
@@ -221,7 +287,7 @@ spec fn Message.as_bytes(self) -> [u8] {
 
 spec fn Robot.as_bytes(self) -> [u8] {
   @message().as_bytes()
-    + [@walls, @settled, @walkers, @pivot]
+    + [@walls, @settled, @walkers, @pivot, if @handhold is some(side) { side + 1 } else { 0 }]
     + big_endian_bytes(@lowest_hops, 2)
     + big_endian_bytes(@highest_hops, 2)
     + big_endian_bytes(@dice, 4)
@@ -232,7 +298,7 @@ pub proof fn message_fits(a: Message, b: Message) {
   claim a.as_bytes().size == 5 and if a.as_bytes() == b.as_bytes() { a == b }
 }
 
-// Seventeen hold all of a robot's memory.
+// Eighteen hold all of a robot's memory.
 pub proof fn memory_fits(a: Robot, b: Robot) {
-  claim a.as_bytes().size == 17 and if a.as_bytes() == b.as_bytes() { a == b }
+  claim a.as_bytes().size == 18 and if a.as_bytes() == b.as_bytes() { a == b }
 }
