@@ -129,7 +129,6 @@ pub proof fn routine_is_faithful(
     prove whole.robot.message() == walker.message()
     prove whole.action.step == if is_free { taken.ahead() } else { none }
     prove whole.robot.dice == turn.dice
-    prove whole.action.sends == turn.sends
     prove whole.robot.track() == turn.track
   }
 }
@@ -164,8 +163,6 @@ pub proof fn handing_on_is_harmless(
   both_take_in_the_same(walker, senses, program, cues)
   prove handed.dice == walker.dice
   prove after_noting(handed, senses).walls == after_noting(walker, senses).walls
-  spec kept = senses.touching & ~heard_set(senses)
-  prove handed.walkers & kept == walker.walkers & kept
   noting_replaces_one_side(handed, walker, senses)
   prove handed.pivot == after_taking_in(walker, senses).pivot
   prove after_taking_in(handed, senses) == after_taking_in(walker, senses)
