@@ -12,7 +12,8 @@ pub data Guide {
   holes: Sides = 0,
 }
 
-// Returns a guide for each cell.
+// Returns a guide for each cell. A part that hangs into a hole from the seed alone has no way in,
+// so its guides are blank. Only a drawn seed can be in such a place.
 pub fn make(grid: Grid, shape: [Bool], holes: [List<Cell>], seed: Cell) -> List<Guide> {
   claim leads_only_to_spots(result, grid, shape)
 

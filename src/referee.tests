@@ -39,3 +39,15 @@ test "a large ragged shape with holes is finished within the usual patience" (ra
   robots = text.count("#") + each(0, 50)
   expect outcome_of(text, robots, random_seed: random_seed).0.verdict == :finished
 }
+
+test "a part that hangs into a hole from a drawn seed alone is listed as unfilled" {
+  text = """
+    . . . . . . . . . # # #
+     . o o o o o o . #   x #
+    . . o o o o o o o S #   #
+     . . . . . . . . #     #
+    . . . . . . . . . # # #
+    """
+  (outcome, swarm) = outcome_of(text, none)
+  expect outcome == Outcome { verdict: :jammed, unfilled: [swarm.cells[0] + 1] }
+}
