@@ -36,7 +36,11 @@
   open side of a cell in the shape or the clump, with no cap, so a verdict may take minutes. A side
   that faces a hole is open.
 - A swarm that's too slow for its patience is jammed, even if it would finish with more.
-- A poured clump should finish as surely with holes as without. A drawn clump may jam.
+- A poured clump should finish as surely with holes as without. A drawn clump may jam, and
+  may shut a walker in between itself and the shape.
+- No walker enters a hole. So a part that juts into one may be built from its tip, by robots that
+  settle against the hole's edge before it's joined to the rest. Their hop counts start again at 1.
+- A part that hangs into a hole from a drawn `S` alone can't be reached, so the swarm is unfinished.
 - All robots face the same way. A robot knows which of its six sides a message came from, and feels
   whether a step was made.
 - Who sends in a round is double-buffered. Steps and changes to a robot's message are listed, and

@@ -1,9 +1,10 @@
 # Tabletop Robot Swarm
-Draw an outline in a text file, and watch a clump of identical robots fill it. Each has 17 bytes of
+Draw an outline in a text file, and watch a clump of identical robots fill it. Each has 18 bytes of
 memory, six touch sensors and a radio that reaches only the robots beside it.
 
     stet build -o tmp/swarm
     tmp/swarm shapes/star.txt -o tmp/star.gif    # 1,000 robots make a star
+    tmp/swarm shapes/face.txt -o tmp/face.gif    # this has holes, as do ring.txt and b.txt
     tmp/swarm shapes/heart.txt                   # this drawing has its own clump
     tmp/swarm shapes/heart.txt --chatter 90      # too much talk is so slow that it counts as a jam
     tmp/swarm shapes/star.txt --robots 990       # too few robots leave spots unfilled
@@ -18,9 +19,24 @@ pink, and spots that end up unfilled turn red. For slow motion, try a small shap
 `--help` lists the other options.
 
 ## Drawing a shape
-Draw the outline with `#`. All that it encloses is part of the shape, so to keep a hole, leave a gap
-that leads out of it, as on a stencil. Spaces and periods are empty. A cell is two characters wide,
-and you can draw freehand.
+Draw the outline with `#`. All that it encloses is part of the shape, unless it's marked as a hole.
+Spaces and periods are empty. A cell is two characters wide, and you can draw freehand.
+
+An `x` marks a hole: its own cell, and every cell that can be reached from there without entering the
+outline. So a thick O is two circles, with an `x` in the inner one:
+
+        # # # # #
+       #         #
+      #   # # #   #
+     #   #     #   #
+    #   #   x   #   #
+     #   #     #   #
+      #   # # #   #
+       #         #
+        # # # # #
+
+There can be any number of holes. Each `x` needs a closed outline around it, and can't share a cell
+with that outline. A hole can't hold a robot or an island.
 
 A robot is poured for each spot, to the left of the shape. Or draw your own clump with `o`, outside
 the shape and with spaces between, and put an `S` in the outline where the two touch:
@@ -41,10 +57,21 @@ step. If two of its neighbors send at once, it hears neither.
 4. **Settle** inside the shape, at the end of the layer that's being built, unless you'd block a
    passage.
 
+For a shape with holes, the shared program also has a plan, which src/plan.stet works out from the
+drawing. It says which of each spot's neighbors have to be filled first, so that every spot has a way
+in until it's filled. Any robot may fill any spot. The last rule is then:
+
+4. **Follow the plan,** once you're on the shape and meet a settled robot. Settle if you've heard that
+   the earlier spots beside you are filled. Otherwise step to one of them, along the edge of the
+   settled robots or of a hole.
+
+So no robot ever enters a hole, and none can be shut in one.
+
 ## Speed
 A thousand robots run about six million rounds a second. They fill the star in 7 ms, or 14 ms with
 the GIF, and ten times as many take about 0.2 s. That's on four cores with AVX-512. With AVX2 alone,
-a run takes twice as long. It needs 2.5 MB, or 5 MB with the GIF.
+a run takes twice as long. It needs 2.5 MB, or 5 MB with the GIF. The ring, the B and the face each
+take about 25 ms with the GIF, and a ring of 18,000 spots takes about a second.
 
 - Only the robots that a round could change are run, and the others' dice are caught up on when
   they're needed (src/radio.stet).
@@ -59,7 +86,13 @@ checked as it runs, and one that's out of range would stop it with no report.
 - **Two robots never share a cell,** from the start, whether the clump is drawn or poured.
 - **No robot settles outside the shape, and a settled robot never moves.** Every robot that has woken
   knows which cell it's really in. The table gets just the drawing's spots, and as many robots as
-  were asked for. Finding the spots and the robots in the text is only tested.
+  were asked for. Finding the spots, the holes and the robots in the text is only tested.
+- **The plan leads only to spots, and a walker on a spot doesn't choose a step into a hole.** The
+  second is for one robot in one round. It takes for granted that a walker which isn't yet following
+  the plan is going around a robot that it has heard, and that the clump touches no hole. That those
+  hold, and that a whole swarm keeps out of the holes, are only tested.
+- **With a plan, a walker settles exactly when** it has met a settled robot, has heard from all its
+  neighbors, and knows the earlier spots beside it to be filled.
 - **A robot moves at most one cell in a round,** into one that was empty. Cells are numbered row by
   row, so a step off the table's side would wrap around. That no robot gets there is only tested.
 - **A listening robot feels just the robots beside it,** and hears a side exactly when the robot
@@ -77,7 +110,7 @@ checked as it runs, and one that's out of range would stop it with no report.
   - A robot that has nothing to learn and can't leave only rolls its dice.
 
   That the swarm takes each shortcut only where it applies is only tested.
-- **A robot's memory fits in 17 bytes, and a message in 5.** The simulator doesn't pack them so tightly.
+- **A robot's memory fits in 18 bytes, and a message in 5.** The simulator doesn't pack them so tightly.
 - **Every run ends,** within `--patience` rounds for each robot that it's waiting for. Each reel of a
   film ends too, and brings the run nearer its end. While there's a spot and a robot left, the
   referee waits out its whole patience. Handing it `--patience`, and the loop that saves the reels,
@@ -97,13 +130,28 @@ or outside random numbers, so a run repeats exactly.
 
 ## What's only tested
 - A whole swarm does what it would on a plain table, which runs every robot's whole program. Their
-  memories are compared after each round: on small drawings until they're filled, on tangled clumps at
-  any chatter, and on 3,100 robots that outgrow the radio's links and then fit again. Larger runs are
-  compared with the untuned program's reports and films.
-- The clump stays in one piece, and walkers keep to its edge.
+  memories are compared after each round: on small drawings with and without holes until they're
+  filled, on tangled clumps at any chatter, and on 3,100 robots that outgrow the radio's links and then
+  fit again. Larger runs with no holes are compared with the untuned program's reports and films.
+- The clump stays in one piece, and walkers keep to its edge. A hole that it touches counts as a part
+  of that piece.
+- No robot is in a hole after any round, and the shape walls in no robot and no unfilled spot.
 - Runs usually finish. A poured clump has filled every outline that was tried at the usual chatter. A
   ragged clump that's drawn against a ragged outline jams in about one run in forty, and one that's
   packed around the shape in about two of five. NOTES.md has more.
+- With holes, a poured clump finished on all of 30,000 ragged shapes (blobs, scribbles, sponges,
+  cracked disks and mazes), both with a robot for each spot and with spares, and on all of 400 sponges
+  of up to 6,800 spots. A drawn clump jams more often than it does without holes. These are 5,000 of
+  the same shapes, each run with its `x`s and without them:
+
+  | The clump | Jams with holes | Jams without |
+  |-|-:|-:|
+  | poured | 0 | 0 |
+  | drawn, ragged and pressed against the outline | 18% | 3% |
+  | drawn, and packed all around the shape | 44% | 12% |
+
+  Often a walker is caught between the shape and the clump, which then can't move. And a part that
+  hangs into a hole from the `S` alone is never filled, so put the `S` elsewhere.
 - The GIF reads back with a separate decoder, and has the same bytes as one that's painted and
   compressed a pixel at a time. It's saved whole or not at all, despite a full disk, a kill or a
   power cut, and never over the drawing.
