@@ -1,5 +1,12 @@
 # Notes
 
+## Open questions
+- **What should `--stop-at` do when the share rounds to 100 with spots still unfilled?** That can
+  happen in a shape of 200 spots or more: 995 of 1,000 is a share of 100. The ticket calls such a run
+  finished, but rule 5 forbids that, and the rule is kept. So the run stops in the round that the
+  ticket gives, says `Unfinished: stopped at 100% in round N.`, lists the unfilled spots and exits
+  with 1. Should it instead count as 99 until the last spot is filled, so that `--stop-at 100` runs on?
+
 ## Rules that must always hold
 1. Two robots never share a cell.
 2. No robot settles outside the shape, and one that has settled never moves again.
@@ -15,6 +22,7 @@
 9. The program that the robots share never changes during a run, and gives no robot a spot of its own.
 10. A robot's memory fits in 36 bytes, and a message in 8. The shape, and anything that's worked out
     from the drawing beforehand, is a part of the shared program and not of that memory.
+11. Up to the round where `--stop-at` ends a run, every robot does just what it does without it.
 
 ## Other rules that a user would notice
 - The table is just large enough for the shape and the clump, with a margin. It can have at most
@@ -31,7 +39,11 @@
 - A drawing with an `S` supplies all its own robots, so `--robots` is refused with it.
 - The seed counts as one of the robots, and fills one of the spots. When robots are poured, it's the
   shape's leftmost spot, or the highest of those in a tie.
-- A run ends as soon as the shape is full, and spare robots stay wherever they are.
+- A run ends as soon as the shape is full, or its share reaches `--stop-at`. The other robots stay
+  wherever they are.
+- A run that reaches `--stop-at` in the round when its robots run out is reported as stopped. One that
+  jams or runs out before then is reported as it is without the option.
+- A stopped film shows the same rounds as the whole one, at the same pace, until its last frame.
 - A jam means that no robot has settled for `--patience` rounds. By default that's 100 for each
   open side of a cell in the shape or the clump, with no cap, so a verdict may take minutes. A side
   that faces a hole is open.
