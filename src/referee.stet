@@ -9,7 +9,10 @@ const patience_per_edge_cell = 200
 
 pub type Rounds = Int where it >= 1
 
-pub type Verdict = finished | out_of_robots | jammed
+// The share of the shape at which to stop a run.
+pub type Target = Int where 1 <= it <= 100
+
+pub type Verdict = finished | stopped(share: Int) | out_of_robots | jammed
 
 pub data Outcome {
   verdict: Verdict,
@@ -32,20 +35,32 @@ pub fn default_patience(layout: Layout) -> Rounds {
   patience_per_edge_cell * open_sides / 2
 }
 
-// A run is over when the shape is full, no robots are left, or none has settled for `patience`
-// rounds.
+// Returns the filled spots as a percentage of all the spots, to the nearest, with halves rounded
+// up. So a large shape's share is 100 a little before it's full.
+fn share(filled: Int, spot_count: Int) -> Int { (200 * filled + spot_count) / (2 * spot_count) }
+
+// Returns the fewest filled spots whose share is `target` or more.
+fn spots_to_reach(target: Target, spot_count: Int) -> Int {
+  ((2 * target - 1) * spot_count).ceil_div(200)
+}
+
+// A run is over when the shape is full, its share has reached `stop_at`, no robots are left, or
+// none has settled for `patience` rounds.
 pub type Referee { goal: Int, patience: Rounds }
 
-pub fn Referee.new(swarm: Swarm, patience: Rounds) -> Referee {
+pub fn Referee.new(swarm: Swarm, patience: Rounds, stop_at: Target? = none) -> Referee {
   // While there's a spot to fill and a robot to fill it, it waits just as long as it was told.
   claim every later: Swarm {
     if later.settled_count < swarm.program.shape.count(is_spot => is_spot)
-        and later.settled_count < swarm.robots.size {
+        and later.settled_count < swarm.robots.size
+        and stop_at is none {
       result.is_over(later) == (later.round - later.last_settling >= patience)
     }
   }
 
-  Referee { goal: min(swarm.robots.size, swarm.program.spot_count()), patience }
+  spot_count = swarm.program.spot_count()
+  wanted = if stop_at is some(target) { spots_to_reach(target, spot_count) } else { spot_count }
+  Referee { goal: min(swarm.robots.size, wanted), patience }
 }
 
 pub fn Referee.is_over(self, swarm: Swarm) -> Bool {
@@ -108,7 +123,7 @@ spec fn is_filled(swarm: Swarm, cell: Int, count: Int) -> Bool {
 }
 
 // This goes by where the robots really are, and not by their count.
-pub fn judge(swarm: Swarm) -> Outcome {
+pub fn judge(swarm: Swarm, stop_at: Target? = none) -> Outcome {
   claim is_fair(swarm, result)
 
   // An unfinished swarm is called jammed just if it has robots left.
@@ -131,8 +146,11 @@ pub fn judge(swarm: Swarm) -> Outcome {
     if is_unfilled[cell] { unfilled.push(Cell(cell)) }
   }
 
+  reached = share(swarm.settled_count, swarm.program.spot_count())
   verdict: Verdict = if unfilled.is_empty() {
     :finished
+  } else if stop_at is some(target) and reached >= target {
+    :stopped(reached)
   } else if swarm.robots.all(robot => robot.phase == :settled) {
     :out_of_robots
   } else {

@@ -10,11 +10,12 @@ fn outcome_of(
   robots: RobotCount?,
   chatter: Percent = 25,
   random_seed: Int = 1,
+  stop_at: Target? = none,
 ) -> (Outcome, Swarm) {
   layout = Layout.new(drawing.parse(text), robots)
   var swarm = Swarm.new(layout, chatter, random_seed)
-  Referee.new(swarm, default_patience(layout)).run_to_end(edit swarm)
-  (judge(swarm), swarm)
+  Referee.new(swarm, default_patience(layout), stop_at).run_to_end(edit swarm)
+  (judge(swarm, stop_at), swarm)
 }
 
 test "a run ends as soon as the shape is full or the robots are used up" (random_seed: Int) {
@@ -50,4 +51,59 @@ test "a part that hangs into a hole from a drawn seed alone is listed as unfille
     """
   (outcome, swarm) = outcome_of(text, none)
   expect outcome == Outcome { verdict: :jammed, unfilled: [swarm.cells[0] + 1] }
+}
+
+expect share(3, 8) == 38 and share(1, 3) == 33 and share(2, 3) == 67
+expect share(1, 200) == 1 and share(1, 201) == 0
+expect share(994, 1000) == 99 and share(995, 1000) == 100
+
+fn plain_share(swarm: Swarm) -> Int {
+  filled = swarm.robots.count(robot => robot.phase == :settled)
+  spot_count = swarm.program.shape.count(is_spot => is_spot)
+  100 * filled / spot_count + Int(2 * (100 * filled % spot_count) >= spot_count)
+}
+
+// Runs a swarm that knows of no target, and looks at it after every round.
+fn plain_ending(take swarm: Swarm, patience: Rounds, target: Target) -> (Verdict, Swarm) {
+  loop {
+    if swarm.settled_count == swarm.program.spot_count() { return (:finished, swarm) }
+    if plain_share(swarm) >= target { return (:stopped(plain_share(swarm)), swarm) }
+    if swarm.settled_count == swarm.robots.size { return (:out_of_robots, swarm) }
+    if swarm.round - swarm.last_settling == patience { return (:jammed, swarm) }
+    swarm.run_rounds(1)
+  }
+}
+
+fn expect_plain_ending(take swarm: Swarm, patience: Rounds, target: Target) {
+  (verdict, plain) = plain_ending(swarm, patience, target)
+  Referee.new(swarm, patience, target).run_to_end(edit swarm)
+  expect judge(swarm, target).verdict == verdict
+  expect swarm.round == plain.round and swarm.cells == plain.cells
+  for id in 0..swarm.robots.size { expect swarm.memory(id) == plain.memory(id) }
+}
+
+test "a run stops in the first round that reaches its target, unless it jams or runs out first" {
+  set_time_limit(120s)
+  layout = Layout.new(drawing.parse("# # # #\n # # # #"), each(1, 3, 8, 11))
+  swarm = Swarm.new(layout, 25, 1)
+  patience = each(60, 5000)
+  for target in 1..=100 { expect_plain_ending(swarm, patience, target) }
+}
+
+test "a target changes nothing that a robot does, in a ragged shape with holes" (
+  random_seed: Int,
+  target: Target,
+) {
+  set_time_limit(120s)
+  layout = Layout.new(drawing.parse(holed.ragged(random_seed, 10)), none)
+  expect_plain_ending(Swarm.new(layout, 25, random_seed), default_patience(layout), target)
+}
+
+test "a share of 100 isn't finished while a spot is unfilled" {
+  set_time_limit(120s)
+  row = "# ".repeat(20)
+  block = "{row}\n {row}\n".repeat(5)
+  (outcome, swarm) = outcome_of(block, each(199, 200), stop_at: 100)
+  expect outcome.verdict == :stopped(100) and outcome.unfilled.size == 1
+  expect swarm.settled_count == 199 and swarm.last_settling == swarm.round
 }

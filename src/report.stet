@@ -35,6 +35,7 @@ fn summary(swarm: Swarm, outcome: Outcome) -> Text {
   stalled = (swarm.last_settling + 1).with_commas()
   headline = match outcome.verdict {
     :finished => "Finished in round {round}."
+    :stopped(share) => "Unfinished: stopped at {share}% in round {round}."
     :out_of_robots => "Unfinished: the robots ran out in round {round}."
     :jammed => "Unfinished: jammed. No robot settled from round {stalled} to {round}."
   }
