@@ -102,7 +102,7 @@ fn Camera.next_shot(edit self) -> Shot {
   }
 
   @has_ended = true
-  outcome = referee.judge(@swarm)
+  outcome = referee.judge(@swarm)  // The film doesn't say why a run is unfinished.
   var colors = copy @swarm.colors
   for cell in outcome.unfilled { colors[cell] = Color.unfilled.pixel() }
   verdict = if outcome.verdict == :finished { "FINISHED" } else { "UNFINISHED" }

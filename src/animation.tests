@@ -3,6 +3,7 @@ import ./gif_reader { read_gif }
 import ./hex { Point }
 import ./layout { Layout }
 import ./plain_film
+import ./referee { Target }
 
 test "each cell shows what's on it" {
   set_time_limit(120s)
@@ -33,12 +34,36 @@ test "a hole is bare table in every frame" {
   expect read_gif(bytes).frames.all(frame => frame.pixels[middle] == Color.bare_cell.pixel())
 }
 
+test "a stopped film's last frame shows the table as it was left, with its unfilled spots" {
+  set_time_limit(120s)
+  swarm = Swarm.new(Layout.new(drawing.parse("# # # #\n # # # #"), none), 25, 1)
+  var camera = Camera.new(swarm, Referee.new(swarm, 1000, 38), 50), bytes = List<u8>()
+  while camera.next_reel() is some(reel) { bytes.extend(reel.paint()) }
+  expect camera.caption == "3/8  ROUND 80  UNFINISHED"
+
+  last = read_gif(bytes).frames.last() else panic("there's always one")
+  plain = plain_film.Picture.new(swarm.program.grid)
+  unfilled = referee.judge(camera.swarm).unfilled
+  for cell in camera.swarm.cells + unfilled {
+    color = if unfilled.has(cell) { Color.unfilled.pixel() } else { camera.swarm.colors[cell] }
+    expect last.pixels[plain.middle_of(cell)] == color
+  }
+}
+
 // Looks at every round, and returns the captions of those that are due to be shown.
-fn plain_captions(take swarm: Swarm, patience: Rounds, interval: Rounds?) -> List<Text> {
+fn plain_captions(
+  take swarm: Swarm,
+  patience: Rounds,
+  interval: Rounds?,
+  stop_at: Target?,
+) -> List<Text> {
   spot_count = swarm.program.spot_count()
   goal = min(spot_count, swarm.robots.size)
   var captions = List<Text>(), last_shown = 0
   while swarm.settled_count < goal and swarm.round - swarm.last_settling < patience {
+    share = (100.0 * F64(swarm.settled_count) / F64(spot_count)).round()
+    if stop_at is some(target) and share >= F64(target) { break }
+
     stalled = swarm.round - swarm.last_settling
     due = interval else max(min(2 + swarm.round / 40, 2 + goal / 10), stalled / 40)
     if swarm.round == 0 or swarm.round - last_shown >= due {
@@ -58,11 +83,13 @@ test "the camera shows the rounds that a look at every one would, in a fast run 
   layout = Layout.new(drawing.parse("# # # # # #\n # # # # # #"), each(5, 12, 20))
   swarm = Swarm.new(layout, each(25, 75, 100), 1)
   (patience, interval) = (each(90, 700), each(none, Rounds.of(7)))
-  var camera = Camera.new(swarm, Referee.new(swarm, patience), interval), captions = List<Text>()
+  stop_at = each(none, Target.of(8), Target.of(42), Target.of(95))
+  var camera = Camera.new(swarm, Referee.new(swarm, patience, stop_at), interval)
+  var captions = List<Text>()
   while camera.next_reel() is some(reel) {
     expect reel.is_first == captions.is_empty() and reel.is_last == camera.has_ended
     for shot in reel.shots { captions.push(shot.caption) }
   }
 
-  expect captions == plain_captions(swarm, patience, interval)
+  expect captions == plain_captions(swarm, patience, interval, stop_at)
 }

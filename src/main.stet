@@ -9,7 +9,7 @@ import ./animation { Camera }
 import ./dice { Percent }
 import ./drawing
 import ./layout { Layout, RobotCount }
-import ./referee { Outcome, Referee, Rounds }
+import ./referee { Outcome, Referee, Rounds, Target }
 import ./report
 import ./swarm { Swarm }
 
@@ -24,6 +24,10 @@ const most_cores = 8
 //
 // All that the outline encloses is filled, unless it's marked as a hole. An x marks one, which
 // reaches as far as the outline around it. So a thick O is two circles, with an x in the inner one.
+//
+// The shape's share is its filled spots as a percentage of all its spots, to the nearest whole
+// number. With --stop-at, the run ends after the first round that brings the share to P or more.
+// It's then unfinished, unless every spot is filled.
 data Options {
   drawing: cli.FileOrDash,  // a text file with an outline drawn in #, or - for standard input
   out: cli.File?,           // save the animation here, as a GIF
@@ -32,10 +36,11 @@ data Options {
   chatter: Percent = 25,    // the percentage of rounds in which a robot sends
   random_seed: Int = 1,     // another number gives another run
   patience: Rounds?,        // call it a jam if no robot settles for N rounds (default: a few laps)
+  stop_at: Target?,         // stop once P percent of the shape is filled
 } where interval is none or out is not none, "--every needs --out"
 
 Options is cli.Cli {
-  drawing as "DRAWING", out as "-o --out", interval as "--every"
+  drawing as "DRAWING", out as "-o --out", interval as "--every", stop_at as "--stop-at P"
 }
 
 // `replaced` is the file that the film would be saved over.
@@ -58,7 +63,8 @@ fn stat_out(options: Options) -> io.Stat? { io.stat((try options.out).path()) }
 
 fn set_up(options: Options, start: Layout) -> (Swarm, Referee) {
   swarm = Swarm.new(start, options.chatter, options.random_seed)
-  rules = Referee.new(swarm, options.patience else referee.default_patience(start))
+  patience = options.patience else referee.default_patience(start)
+  rules = Referee.new(swarm, patience, options.stop_at)
   (swarm, rules)
 }
 
@@ -108,7 +114,9 @@ fn run_unfilmed(options: Options, start: Layout) -> Swarm uses nothing {
 
 fn run(options: Options, start: Layout) -> Outcome {
   claim if succeeds {
-    any referee.judge(_) returned judged { judged == result }
+    any referee.judge(_, stop_at) returned judged {
+      stop_at == options.stop_at and judged == result
+    }
   }
 
   claim if succeeds { (result.verdict == :finished) == result.unfilled.is_empty() }
@@ -120,7 +128,7 @@ fn run(options: Options, start: Layout) -> Outcome {
     run_unfilmed(options, start)
   }
 
-  outcome = referee.judge(swarm)
+  outcome = referee.judge(swarm, options.stop_at)
   io.write_stdout(report.describe(swarm, outcome))
   outcome
 }

@@ -285,3 +285,198 @@ test "a mistake with a hole exits with 2, and says how to mend it" with scenario
 test "the help explains the x" with scenarios {
   with_tool(() => { expect run_command("--help").stdout.contains("An x marks") })
 }
+
+const hexagon = "  # # #\n #     #\n#       #\n #     #\n  # # #\n"
+const holed_hexagon = "  # # #\n #     #\n#   x   #\n #     #\n  # # #\n"
+
+test "a stopped run shows its clump and its walkers, and the share that it reached" with scenarios {
+  with_tool(() => {
+    stdout = """
+        o o   @ o _
+       o o o @ @ _ _
+        o o S @ @ _ _
+         o   @ @ _ _
+              @ @ _
+
+      Unfinished: stopped at 53% in round 475.
+      Spots filled: 10 of 19
+      Robots left over: 9
+      Unfilled spots, by their places in the drawing:
+        line 1, columns 5, 7
+        line 2, columns 6, 8
+        line 3, columns 7, 9
+        line 4, columns 6, 8
+        line 5, column 7
+
+      """
+    expect run_command("- --stop-at 50", input: hexagon) == CommandResult { exit_code: 1, stdout }
+  })
+}
+
+test "a share's half is rounded up" with scenarios {
+  with_tool(() => {
+    stdout = """
+        o o o
+       o o S @ _ _
+            @ _ _ _
+
+      Unfinished: stopped at 38% in round 80.
+      Spots filled: 3 of 8
+      Robots left over: 5
+      Unfilled spots, by their places in the drawing:
+        line 1, columns 5, 7
+        line 2, columns 4, 6, 8
+
+      """
+    expect run_command("- --stop-at 38", input: "# # # #\n # # # #\n")
+      == CommandResult { exit_code: 1, stdout }
+  })
+}
+
+test "a run stops in round 0 if the seed is enough" with scenarios {
+  with_tool(() => {
+    stdout = """
+          o o     _ _ _
+       o o o o   _ _ _ _
+      o o o o o S _ _ _ _
+       o o o o   _ _ _ _
+        o o o     _ _ _
+
+      Unfinished: stopped at 5% in round 0.
+      Spots filled: 1 of 19
+      Robots left over: 18
+      Unfilled spots, by their places in the drawing:
+        line 1, columns 3, 5, 7
+        line 2, columns 2, 4, 6, 8
+        line 3, columns 3, 5, 7, 9
+        line 4, columns 2, 4, 6, 8
+        line 5, columns 3, 5, 7
+
+      """
+    expect run_command("- --stop-at 5", input: hexagon) == CommandResult { exit_code: 1, stdout }
+  })
+}
+
+test "a run whose last spot brings it to its target is finished" with scenarios {
+  with_tool(() => {
+    stdout = """
+        @ @ @
+       @     @
+      S       @
+       @     @
+        @ @ @
+
+      Finished in round 342.
+      Spots filled: 12 of 12
+      Robots left over: 0
+
+      """
+    expect run_command("- --stop-at 93", input: holed_hexagon) == CommandResult { stdout }
+  })
+}
+
+test "a run that reaches its target as the robots run out is stopped" with scenarios {
+  with_tool(() => {
+    stdout = """
+        @ @ @
+       @     @
+      S       _
+       _     _
+        _ _ _
+
+      Unfinished: stopped at 50% in round 197.
+      Spots filled: 6 of 12
+      Robots left over: 0
+      Unfilled spots, by their places in the drawing:
+        line 3, column 9
+        line 4, columns 2, 8
+        line 5, columns 3, 5, 7
+
+      """
+    expect run_command("- --stop-at 50 --robots 6", input: holed_hexagon)
+      == CommandResult { exit_code: 1, stdout }
+  })
+}
+
+test "robots can run out before the target" with scenarios {
+  with_tool(() => {
+    stdout = """
+        @ @ @
+       @     _
+      S       _
+       _     _
+        _ _ _
+
+      Unfinished: the robots ran out in round 89.
+      Spots filled: 5 of 12
+      Robots left over: 0
+      Unfilled spots, by their places in the drawing:
+        line 2, column 8
+        line 3, column 9
+        line 4, columns 2, 8
+        line 5, columns 3, 5, 7
+
+      """
+    expect run_command("- --stop-at 50 --robots 5", input: holed_hexagon)
+      == CommandResult { exit_code: 1, stdout }
+  })
+}
+
+test "a swarm can jam before the target" with scenarios {
+  with_tool(() => {
+    stdout = """
+          o o     _ _ _
+       o o o o   _ _ _ _
+      o o o o o S _ _ _ _
+       o o o o   _ _ _ _
+        o o o     _ _ _
+
+      Unfinished: jammed. No robot settled from round 1 to 40.
+      Spots filled: 1 of 19
+      Robots left over: 18
+      Unfilled spots, by their places in the drawing:
+        line 1, columns 3, 5, 7
+        line 2, columns 2, 4, 6, 8
+        line 3, columns 3, 5, 7, 9
+        line 4, columns 2, 4, 6, 8
+        line 5, columns 3, 5, 7
+
+      """
+    expect run_command("- --stop-at 6 --chatter 0 --patience 40", input: hexagon)
+      == CommandResult { exit_code: 1, stdout }
+  })
+}
+
+test "--stop-at takes only a whole number from 1 to 100" with scenarios {
+  with_tool(() => {
+    for bad in ["0", "101", "-5", "50.5", "50%", "1e1", "half", "99999999999999999999", ""] {
+      result = run_command("ring --stop-at {bad}")
+      expect result.exit_code == 2 and result.stdout == "" and result.stderr.contains("--stop-at")
+    }
+
+    expect run_command("--stop-at 1 ring").stdout.contains("stopped at 14% in round 0.")
+    expect run_command("--stop-at 100 ring") == run_command("ring")
+  })
+}
+
+test "a stopped film is the start of the whole one, and then a last frame" with scenarios {
+  set_time_limit(120s)
+  with_tool(() => {
+    _ = run_command("ring -o whole.gif --every 50")
+    expect run_command("ring -o part.gif --every 50 --stop-at 50")
+      == run_command("ring --stop-at 50")
+    whole = read_gif(read_file_bytes("whole.gif") else panic("no film was saved"))
+    stopped = read_gif(read_file_bytes("part.gif") else panic("no film was saved"))
+
+    // It stops in round 139.
+    expect stopped.frames.map(frame => frame.delay) == [100, 5, 5, 400]
+    expect stopped.frames[..3] == whole.frames[..3]
+  })
+}
+
+test "the help explains --stop-at" with scenarios {
+  with_tool(() => {
+    help = run_command("--help").stdout
+    expect help.contains("--stop-at P") and help.contains("The shape's share is")
+  })
+}
