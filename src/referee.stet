@@ -44,18 +44,24 @@ fn spots_to_reach(target: Target, spot_count: Int) -> Int {
   ((2 * target - 1) * spot_count).ceil_div(200)
 }
 
+// A share rounds to the target or more once it's within half a percent of it.
+spec fn has_reached(filled: Int, spot_count: Int, stop_at: Target?) -> Bool {
+  stop_at is some(target) and 200 * filled >= (2 * target - 1) * spot_count
+}
+
 // A run is over when the shape is full, its share has reached `stop_at`, no robots are left, or
 // none has settled for `patience` rounds.
 pub type Referee { goal: Int, patience: Rounds }
 
 pub fn Referee.new(swarm: Swarm, patience: Rounds, stop_at: Target? = none) -> Referee {
-  // While there's a spot to fill and a robot to fill it, it waits just as long as it was told.
+  // While there's a spot to fill and a robot to fill it, it waits just as long as it was told. But
+  // it stops as soon as the target is reached.
+  spec spots = swarm.program.shape.count(is_spot => is_spot)
   claim every later: Swarm {
-    if later.settled_count < swarm.program.shape.count(is_spot => is_spot)
-        and later.settled_count < swarm.robots.size
-        and stop_at is none {
-      result.is_over(later) == (later.round - later.last_settling >= patience)
-    }
+    result.is_over(later)
+      == (later.settled_count >= min(spots, swarm.robots.size)
+        or has_reached(later.settled_count, spots, stop_at)
+        or later.round - later.last_settling >= patience)
   }
 
   spot_count = swarm.program.spot_count()
@@ -126,9 +132,18 @@ spec fn is_filled(swarm: Swarm, cell: Int, count: Int) -> Bool {
 pub fn judge(swarm: Swarm, stop_at: Target? = none) -> Outcome {
   claim is_fair(swarm, result)
 
-  // An unfinished swarm is called jammed just if it has robots left.
+  // An unfinished swarm is called stopped just if it has reached the target. If it hasn't, it's
+  // called jammed just if it has robots left.
+  spec spots = swarm.program.shape.count(is_spot => is_spot)
+  spec is_stopped = has_reached(swarm.settled_count, spots, stop_at)
+  claim (result.verdict is :stopped(_)) == (result.unfilled.size > 0 and is_stopped)
   claim (result.verdict == :jammed)
-    == (result.unfilled.size > 0 and swarm.settled_count < swarm.robots.size)
+    == (result.unfilled.size > 0 and not is_stopped and swarm.settled_count < swarm.robots.size)
+
+  // The share that's given is never more than half a percent off, and a half goes up.
+  claim if result.verdict is :stopped(percent) {
+    (2 * percent - 1) * spots <= 200 * swarm.settled_count < (2 * percent + 1) * spots
+  }
 
   var is_unfilled = copy swarm.program.shape
   for i, robot in swarm.robots {
