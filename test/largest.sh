@@ -28,3 +28,9 @@ awk 'BEGIN {
 }' > sieve
 "$PROGRAM" sieve -o sieve.gif > report
 grep -qx 'Spots filled: 14,981 of 14,981' report
+
+# The same, stopped when it's half built.
+code=0
+"$PROGRAM" sieve --stop-at 50 -o sieve.gif > report || code=$?
+test "$code" = 1
+grep -q '^Unfinished: stopped at 50% in round' report

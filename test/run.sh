@@ -20,3 +20,18 @@ code=0
 "$PROGRAM" "$shapes/heart.txt" --chatter 100 > report || code=$?
 test "$code" = 1
 grep -q '^Unfinished: jammed' report
+
+# A run can be stopped, with or without a film. Half a percent short of full is a share of 100, but
+# it isn't finished.
+while read -r target filled; do
+  for film in "" "-o star.gif" "-o /dev/null"; do
+    code=0
+    "$PROGRAM" "$shapes/star.txt" --stop-at "$target" $film > report || code=$?
+    test "$code" = 1
+    grep -q "^Unfinished: stopped at $target% in round" report
+    grep -qx "Spots filled: $filled of 1,000" report
+  done
+done <<END
+50 495
+100 995
+END
