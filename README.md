@@ -8,6 +8,7 @@ memory, six touch sensors and a radio that reaches only the robots beside it.
     tmp/swarm shapes/heart.txt                   # this drawing has its own clump
     tmp/swarm shapes/heart.txt --chatter 90      # too much talk is so slow that it counts as a jam
     tmp/swarm shapes/star.txt --robots 990       # too few robots leave spots unfilled
+    tmp/swarm shapes/heart.txt --stop-at 50      # stop when it's half built
 
 It prints the final table, with `S` for the seed, `@` for a settled robot, `o` for any other robot
 and `_` for an unfilled spot. Then it gives its verdict, and lists the unfilled spots. It exits with
@@ -17,6 +18,23 @@ and `_` for an unfilled spot. Then it gives its verdict, and lists the unfilled 
 they walk, and orange to green once they've settled. The stripes are their hop counts, the seed is
 pink, and spots that end up unfilled turn red. For slow motion, try a small shape with `--every 2`.
 `--help` lists the other options.
+
+## Stopping part of the way
+`--stop-at P` stops the swarm with its clump and its walkers still on the table, so that a class can
+guess what comes next. P is a whole number from 1 to 100. Up to then, the run is just the same as
+without the option, so give a larger P to see who was right.
+
+The shape's *share* is its filled spots as a percentage of all its spots, to the nearest whole number,
+with halves rounded up. So 3 of 8 is 38. The seed counts, and holes don't. The run and its film end
+after the first round that brings the share to P or more, or in round 0 if the seed is enough. The
+verdict gives the share that was reached, and the exit code is 1:
+
+    Unfinished: stopped at 50% in round 4,891.
+
+If that round fills the last spot, the swarm is finished as usual. One that jams or runs out of robots
+before it reaches P is reported as usual too. In a shape of 200 spots or more, the share rounds to 100
+before the last spot is filled. So `--stop-at 100` stops the star at 995 of its 1,000 spots, and calls
+it unfinished. Leave the option out to see it finish.
 
 ## Drawing a shape
 Draw the outline with `#`. All that it encloses is part of the shape, unless it's marked as a hole.
@@ -112,14 +130,16 @@ checked as it runs, and one that's out of range would stop it with no report.
   That the swarm takes each shortcut only where it applies is only tested.
 - **A robot's memory fits in 18 bytes, and a message in 5.** The simulator doesn't pack them so tightly.
 - **Every run ends,** within `--patience` rounds for each robot that it's waiting for. Each reel of a
-  film ends too, and brings the run nearer its end. While there's a spot and a robot left, the
-  referee waits out its whole patience. Handing it `--patience`, and the loop that saves the reels,
-  are only tested.
+  film ends too, and brings the run nearer its end. The referee calls a run over exactly when
+  the shape is full, no robot is left, the share has reached `--stop-at` or its whole patience has
+  run out. Handing it those options, asking it after each round in which a robot settles, and the
+  loop that saves the reels, are only tested.
 - **The verdict is "finished" exactly when every spot has a settled robot,** and the unfilled spots
-  are exactly the others. An unfinished swarm is "jammed" if it has robots left. The count of settled
-  robots is the real one, and after a report the exit code is 0 if no spot is unfilled, and
-  otherwise 1. If the report can't be written, it's 3. The report's text, and the verdict in the
-  film, are only tested.
+  are exactly the others. An unfinished swarm is "stopped" exactly when its share has reached
+  `--stop-at`, and that share is rightly rounded. Otherwise it's "jammed" if it has robots left. The
+  count of settled robots is the real one, and after a report the exit code is 0 if no spot is
+  unfilled, and otherwise 1. If the report can't be written, it's 3. The report's text, and the
+  verdict in the film, are only tested.
 
 The compiler also checks that parsing, running, painting and wording the report use no clock, file
 or outside random numbers, so a run repeats exactly.
@@ -133,6 +153,8 @@ or outside random numbers, so a run repeats exactly.
   memories are compared after each round: on small drawings with and without holes until they're
   filled, on tangled clumps at any chatter, and on 3,100 robots that outgrow the radio's links and then
   fit again. Larger runs with no holes are compared with the untuned program's reports and films.
+- A run with `--stop-at` ends in the first round that reaches it, with every robot's cell and memory
+  as they are in that round without it. Its film is the start of the whole one, and then a last frame.
 - The clump stays in one piece, and walkers keep to its edge. A hole that it touches counts as a part
   of that piece.
 - No robot is in a hole after any round, and the shape walls in no robot and no unfilled spot.
