@@ -103,43 +103,56 @@ checked as it runs, and one that's out of range would stop it with no report.
 
 - **Two robots never share a cell,** from the start, whether the clump is drawn or poured.
 - **No robot settles outside the shape, and a settled robot never moves.** Every robot that has woken
-  knows which cell it's really in. The table gets just the drawing's spots, and as many robots as
-  were asked for. Finding the spots, the holes and the robots in the text is only tested.
-- **The plan leads only to spots, and a walker on a spot doesn't choose a step into a hole.** The
-  second is for one robot in one round. It takes for granted that a walker which isn't yet following
-  the plan is going around a robot that it has heard, and that the clump touches no hole. That those
-  hold, and that a whole swarm keeps out of the holes, are only tested.
-- **With a plan, a walker settles exactly when** it has met a settled robot, has heard from all its
-  neighbors, and knows the earlier spots beside it to be filled.
-- **A robot moves at most one cell in a round,** into one that was empty. Cells are numbered row by
-  row, so a step off the table's side would wrap around. That no robot gets there is only tested.
-- **A listening robot feels just the robots beside it,** and hears a side exactly when the robot
-  there is marked as having sent, and neither it nor another neighbor is. That goes for a swarm of any
-  size. Keeping those marks from one round to the next, and handing the robot's program what it felt
-  and heard, are only tested.
-- **A robot's program can't see the table.** It's given one memory, one set of senses and the shared
-  program, and each of the 64 walkers in a vector depends only on its own lane. The simulator rebuilds
-  a part of a walker's memory from the table. That this adds nothing unheard is only tested.
-- **The shortcuts do what the whole program would,** for one robot in one round:
-  - The routine remembers, sends and steps the same, if it's told truly what the walker stands on and
-    what kind of neighbor it heard. A round that it hands on to the whole program loses nothing.
-  - Off the shape, it makes no difference which of a walker's walls have settled.
-  - A spot that one walker passes would be passed by another that had heard from the same walls.
-  - A robot that has nothing to learn and can't leave only rolls its dice.
-
-  That the swarm takes each shortcut only where it applies is only tested.
+  knows which cell it's really in.
+- **The table is laid out with just the drawing's spots,** and a starting cell for each robot. Finding
+  the spots, the holes and the robots in the text is only tested, as is putting a robot in each of
+  those cells.
+- **A robot moves at most one cell in a round,** into one that was empty. A step off the table's side
+  would wrap around to the other side. That no robot gets there is only tested.
+- **A robot's program can't see the table.** It's given only its own memory, its own senses and the
+  shared program, even when 64 walkers are run at once. The simulator rebuilds a part of a walker's
+  memory from the table. That this adds nothing unheard is only tested.
+- **A robot that's run in a round feels just the robots beside it.** It hears a neighbor exactly when
+  that one sent, and neither the robot itself nor another neighbor did. Keeping track of who sent from
+  one round to the next, and handing the robot's program what it felt and heard, are only tested.
 - **A robot's memory fits in 18 bytes, and a message in 5.** The simulator doesn't pack them so tightly.
-- **Every run ends,** within `--patience` rounds for each robot that it's waiting for. Each reel of a
-  film ends too, and brings the run nearer its end. The referee calls a run over exactly when
-  the shape is full, no robot is left, the share has reached `--stop-at` or its whole patience has
-  run out. Handing it those options, asking it after each round in which a robot settles, and the
-  loop that saves the reels, are only tested.
-- **The verdict is "finished" exactly when every spot has a settled robot,** and the unfilled spots
-  are exactly the others. An unfinished swarm is "stopped" exactly when its share has reached
-  `--stop-at`, and that share is rightly rounded. Otherwise it's "jammed" if it has robots left. The
-  count of settled robots is the real one, and after a report the exit code is 0 if no spot is
-  unfilled, and otherwise 1. If the report can't be written, it's 3. The report's text, and the
-  verdict in the film, are only tested.
+
+For a shape with holes:
+- **The plan leads only to spots.** That it leaves each spot a way in is only tested.
+- **A walker on a spot settles exactly when** it has met a settled robot, has heard from all its
+  neighbors, and knows the earlier spots beside it to be filled.
+- **A walker that follows the plan doesn't choose a step from a spot into a hole.** Nor does one that's
+  still going around the clump, if it has heard the robot that it's going around, and that robot
+  touches no hole. That a whole swarm keeps out of the holes is only tested.
+
+For the end of a run:
+- **Every run ends,** within `--patience` rounds for each robot that has still to settle.
+- **A run counts as over exactly when** the shape is full, no robot is left, the share has reached
+  `--stop-at`, or no robot has settled for `--patience` rounds. That the command hands this rule your
+  options, and stops in just the round when it's first met, is only tested. So is the loop that saves
+  the film.
+- **The verdict fits the table as it was left:**
+  - It's "finished" exactly when every spot has a settled robot.
+  - Otherwise it's "stopped" exactly when the share has reached `--stop-at`, and that share is rightly
+    rounded.
+  - Otherwise it's "jammed" if there are robots left, and "ran out" if there aren't. That a swarm was
+    given its whole patience before it's called jammed is only tested.
+- **The unfilled spots are exactly those with no settled robot,** and the count of settled robots is
+  the real one. Putting these and the verdict into the report and the film is only tested.
+- **After a report, the exit code is 0 if no spot is unfilled,** and otherwise 1. If the report can't
+  be written, it's 3.
+
+For speed, the simulator takes shortcuts in place of a robot's whole program. These are proved for one
+robot in one round:
+- A walker's quick routine remembers, sends and steps as the whole program would, or else hands the
+  round on to it with nothing lost.
+- Off the shape, it makes no difference which of the robots that a walker goes around have settled.
+- A spot that one walker passes would be passed by another that had heard the same from the robots
+  that stand around it.
+- A robot that has nothing to learn and can't leave only rolls its dice, to see whether it sends.
+
+It's only tested that each shortcut is taken just where it applies, that the routine is told the truth
+about a walker's cell and neighbors, and that a skipped robot's dice are rightly caught up.
 
 The compiler also checks that parsing, running, painting and wording the report use no clock, file
 or outside random numbers, so a run repeats exactly.
@@ -176,4 +189,5 @@ or outside random numbers, so a run repeats exactly.
   hangs into a hole from the `S` alone is never filled, so put the `S` elsewhere.
 - The GIF reads back with a separate decoder, and has the same bytes as one that's painted and
   compressed a pixel at a time. It's saved whole or not at all, despite a full disk, a kill or a
-  power cut, and never over the drawing.
+  power cut. It isn't saved over a drawing that's named or comes by `<`. But a drawing that's piped in,
+  as by `cat a.txt | tmp/swarm - -o a.txt`, is replaced.
