@@ -38,3 +38,47 @@ Each of these is deliberate or already known, but could hurt a user. The worst i
   `--chatter 80`. A part that hangs from the `S` alone stays unfilled. A porous clump of about 15,000
   took 41 s to be called jammed. Straggly drawn clumps jammed in 25% of runs, or 43% with holes, but a
   neat block beside a supplied shape jammed in only 1 of 140.
+
+## 2027-01-08, at 6e0f858
+**No bug was found.** This review looked where the one above didn't, and that one's three points stand.
+
+### For the owner to decide
+1. **An outline that looks closed can leak, and the run is still called finished.** This drawing gives
+   `Spots filled: 29 of 29`. Put a blank line above it, and only the outline is built, with
+   `Finished in round 577.`, `Spots filled: 17 of 17`, exit code 0 and no warning:
+
+       # # # # #
+       #         #
+       #         #
+       #         #
+       # # # # # #
+
+   The top right corner steps two columns in one line, and those cells touch only on every second line.
+   A drawing that's cut short passes the same way: `head -n 25 shapes/star.txt | swarm -` finishes with
+   78 of 78. Open outlines are allowed on purpose, and the map shows what was built. But README.md
+   doesn't say that such a corner can be a gap, or that a blank line can change the shape. Should it,
+   or should the report say when an outline encloses nothing?
+2. **A jam that's certain from the start can take two minutes to report.** At `--chatter 100` no robot
+   ever steps. The sieve in test/largest.sh then prints nothing for 122 s, and is called jammed with 1
+   of 14,981 spots filled. At `--chatter 0` the same verdict takes 0.2 s. A disk of 18,280 spots takes
+   11 s, and the supplied flower 1 s. NOTES.md allows minutes, since the patience has no cap.
+
+### What was tried
+- 11,200 generated runs against a separate, plain simulator in Go, which follows src/robot.stet and runs
+  every robot in every round. They had nested rings, crossing circles, strokes and porous blocks, poured
+  and drawn clumps of up to 39,600 robots, chatter from 1 to 99, and `--stop-at`. In 60 of them, over
+  400 robots walked at once. Every report was the same, byte for byte. In that simulator, no robot
+  entered a hole or reached the table's side in any round.
+- The films of 1,744 of those runs, at all 15 sizes of cell. In each of 285,000 frames, the caption and
+  every cell's color were right for that round.
+- All 28,057 shapes with holes that fit in a hexagon of 19 cells, and 229,000 larger shapes, about half
+  of them with holes. A poured clump finished each one. In 139,000 more runs, at chatter from 2 to 70
+  and with too few robots or up to 4,000 spares, no shape with holes jammed.
+- An `S` on each outer spot of 46,000 shapes with holes, in the separate simulator's copy of the plan.
+  It left out only the parts that hang from the `S` alone, as NOTES.md says.
+- Tables of 65,535 cells, with the clump in the last corner, and one that's a row too large.
+- A save that's interrupted by each of four signals or by a limit on file size, and six saves of one
+  file at once. The film was always a whole one. An interrupted save leaves a hidden file, which the
+  next save removes.
+- One, two and three cores, which give the same bytes. Closed standard streams, a named pipe as
+  `--out`, a drawing that arrives in parts, and one that's replaced during the run.
