@@ -480,3 +480,41 @@ test "the help explains --stop-at" with scenarios {
     expect help.contains("--stop-at P") and help.contains("The shape's share is")
   })
 }
+
+const not_a_gif = "--out would replace a file that isn't a GIF"
+
+test "the film replaces neither a drawing that's piped in, nor another drawing" with scenarios {
+  with_tool(() => {
+    write_file("a.txt", hexagon)
+    result = run_command("{each("-", "ring")} -o a.txt", input: hexagon)
+    expect read_file_bytes("a.txt") == hexagon.bytes
+    expect result == refusal(not_a_gif)
+  })
+}
+
+test "a file is judged by how it begins, and not by its name" with scenarios {
+  set_time_limit(120s)
+  with_tool(() => {
+    write_file("a.txt", hexagon)
+    write_file("notes.gif", "GIF ideas for the lesson\n")
+    expect run_command("a.txt -o notes.gif") == refusal(not_a_gif)
+
+    stdout = """
+        @ @ @
+       @ @ @ @
+      S @ @ @ @
+       @ @ @ @
+        @ @ @
+
+      Finished in round 803.
+      Spots filled: 19 of 19
+      Robots left over: 0
+
+      """
+    write_file("film", "GIF89a and the rest of an old film")
+    write_file("empty.gif", "")
+    for command in ["a.txt", "- -o film", "- -o empty.gif"] {
+      expect run_command(command, input: hexagon) == CommandResult { stdout }
+    }
+  })
+}
