@@ -1,4 +1,6 @@
 // These tests run the real main on a simulated machine.
+import file_details
+import sim
 import server/scenarios {
   CommandResult, main_host, read_file, read_file_bytes, run_command, write_file,
 }
@@ -515,6 +517,71 @@ test "a file is judged by how it begins, and not by its name" with scenarios {
     write_file("empty.gif", "")
     for command in ["a.txt", "- -o film", "- -o empty.gif"] {
       expect run_command(command, input: hexagon) == CommandResult { stdout }
+    }
+  })
+}
+
+// Any file that isn't empty or a GIF has to be kept, whatever it holds.
+fn expect_only_films_replaced(contents: [u8]) {
+  with_tool(() => {
+    write_file("out", contents)
+    result = run_command("{each("-", "ring")} -o out --robots 1", input: ring)
+    saved = read_file_bytes("out") else panic("the file is gone")
+    if contents.is_empty() or contents.starts_with("GIF87a") or contents.starts_with("GIF89a") {
+      expect result == run_command("ring -o new --robots 1") and saved == read_file_bytes("new")
+    } else {
+      expect result == refusal(not_a_gif) and saved == contents
+    }
+  })
+}
+
+test "a file is replaced just if it's empty or a GIF" (rest: List<u8>) with scenarios {
+  set_time_limit(120s)
+  expect_only_films_replaced(concat([each("", "GIF87a", "GIF89a"), rest]))
+}
+
+test "a file that only nearly begins as a GIF is kept" with scenarios {
+  set_time_limit(120s)
+  (start, at) = (each("GIF87a", "GIF89a").bytes, each(0..6))
+  expect_only_films_replaced(
+    each(
+      copy start[..at],
+      concat([start[..at], " ", start[at..]]),
+      concat([start[..at], [start[at] ^ 0x20], start[at + 1..]]),
+    )
+  )
+}
+
+test "a file that can't be read is left alone" with scenarios {
+  with_tool(() => {
+    contents = each(ring, "GIF89a")
+    write_file("out", contents)
+    main_host().run_function(() => file_details.chmod("out", 0o200) catch e { panic("{e}") })
+    result = run_command("ring -o out")
+    expect result.exit_code == 3 and result.stdout == "" and read_file("out") == contents
+  })
+}
+
+test "a drawing that's saved as --out during the run is kept" with scenarios {
+  set_time_limit(120s)
+  with_tool(() => {
+    if each(true, false) { write_file("out", "GIF89a") }
+    operation = each(1..=60)
+    (result, was_filmed) = sim.pause_at_file_operation(
+      operation,
+      1m,
+      () => run_command("ring -o out --every 100"),
+      _ => {
+        write_file("out", ring)
+        main_host().edit_disk(disk => disk.files.any((_, bytes) => bytes.ends_with([0, ';'])))
+      },
+    )
+
+    if operation == 60 { expect was_filmed is none }  // So no operation was left out.
+
+    // Once the film is complete, there's a moment before it takes the file's place.
+    if was_filmed == false {
+      expect read_file_bytes("out") == ring.bytes and result == refusal(not_a_gif)
     }
   })
 }

@@ -15,6 +15,9 @@ by_name() { "$PROGRAM" "$1" -o "$2"; }
 by_dash() { "$PROGRAM" - -o "$2" < "$1"; }
 by_device() { "$PROGRAM" /dev/stdin -o "$2" < "$1"; }
 
+# This way hides which file the drawing came from.
+by_pipe() { cat "$1" | "$PROGRAM" - -o "$2"; }
+
 expect_code() {
   expected=$1
   shift
@@ -34,12 +37,27 @@ for way in $ways; do
       grep -q 'is the drawing itself' errors
     done
   done
-
-  # Any other file is, even one with the same bytes.
-  cp original twin
-  expect_code 0 $way ring twin
-  test "$(head -c 6 twin)" = GIF89a
 done
+
+ln -s film film_link
+for way in $ways by_pipe; do
+  # Nor is any other file that isn't a GIF, and a link is judged by the file that it leads to.
+  for out in $names; do
+    expect_code 2 $way original $out
+    grep -q -e "--out .* isn't a GIF" errors
+    test ! -s report
+  done
+
+  for old in '' GIF87a GIF89a; do
+    printf '%s' "$old" > film
+    expect_code 0 $way ring film_link
+    test "$(head -c 6 film)$(tail -c 1 film)" = 'GIF89a;'
+  done
+done
+
+# A pipe, a device or a stream is refused as such, whatever could be read from it.
+mkfifo pipe
+for out in pipe /dev/zero /dev/fd/3; do expect_code 3 by_name original $out 3>> ring; done
 
 # Whatever is wrong with a path, the exit code says whether it was the drawing's or the film's.
 ln -s loop loop
