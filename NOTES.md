@@ -23,6 +23,7 @@
 10. A robot's memory fits in 36 bytes, and a message in 8. The shape, and anything that's worked out
     from the drawing beforehand, is a part of the shared program and not of that memory.
 11. Up to the round where `--stop-at` ends a run, every robot does just what it does without it.
+12. Saving a film never destroys a file that holds anything but a GIF, however the drawing arrives.
 
 ## Other rules that a user would notice
 - The table is just large enough for the shape and the clump, with a margin. It can have at most
@@ -60,7 +61,7 @@
 - If two robots step toward one cell, the one that was drawn or poured first gets it.
 - A spot that has only a walker on it counts as unfilled.
 - An unfilled spot is listed by the first of its cell's two columns, even if its `#` is in the second.
-- `--out` replaces its file, but never the drawing, whether that's named or comes by `<`. It can't
-  tell where standard input came from if that's a pipe, is partly read or is open for writing too.
+- What `--out` holds is looked at last of all before the run. So a mistake in the drawing, or a path
+  that can't be saved to, is reported as that, even if the file isn't a GIF.
 - `--out` can't be a pipe or a device, other than /dev/null. If the GIF can't be saved, no report is
   printed.

@@ -19,6 +19,10 @@ they walk, and orange to green once they've settled. The stripes are their hop c
 pink, and spots that end up unfilled turn red. For slow motion, try a small shape with `--every 2`.
 `--help` lists the other options.
 
+`-o` replaces a file only if it's empty, or begins with `GIF87a` or `GIF89a`. Its name doesn't matter,
+and a link is judged by the file that it leads to. Any other file is refused, with exit code 2 and no
+report, or with 3 if it can't be read. That's checked before the run, and again when the film is ready.
+
 ## Stopping part of the way
 `--stop-at P` stops the swarm with its clump and its walkers still on the table, so that a class can
 guess what comes next. P is a whole number from 1 to 100. Up to then, the run is just the same as
@@ -189,5 +193,6 @@ or outside random numbers, so a run repeats exactly.
   hangs into a hole from the `S` alone is never filled, so put the `S` elsewhere.
 - The GIF reads back with a separate decoder, and has the same bytes as one that's painted and
   compressed a pixel at a time. It's saved whole or not at all, despite a full disk, a kill or a
-  power cut. It isn't saved over a drawing that's named or comes by `<`. But a drawing that's piped in,
-  as by `cat a.txt | tmp/swarm - -o a.txt`, is replaced.
+  power cut.
+- The film replaces only an empty file or a GIF, however the drawing arrives, and even if the file is
+  written during the run. But one that's written in the instant after the second check would be lost.

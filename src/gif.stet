@@ -8,6 +8,10 @@ pub const trailer = ";"
 
 const max_block_bytes = 255
 
+// Every GIF begins with one of these.
+pub const signatures: [Str; 2] = ["GIF87a", "GIF89a"]
+pub const signature_size = 6
+
 // Returns the start of a file that plays in a loop. Each color is written as 0xrrggbb.
 pub fn header(width: u16, height: u16, palette: [u32]) -> List<u8> {
   require palette.size <= color_count

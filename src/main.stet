@@ -8,6 +8,7 @@ import io
 import ./animation { Camera }
 import ./dice { Percent }
 import ./drawing
+import ./gif
 import ./layout { Layout, RobotCount }
 import ./referee { Outcome, Referee, Rounds, Target }
 import ./report
@@ -28,6 +29,8 @@ const most_cores = 8
 // The shape's share is its filled spots as a percentage of all its spots, to the nearest whole
 // number. With --stop-at, the run ends after the first round that brings the share to P or more.
 // It's then unfinished, unless every spot is filled.
+//
+// --out replaces a file only if it's empty or a GIF.
 data Options {
   drawing: cli.FileOrDash,  // a text file with an outline drawn in #, or - for standard input
   out: cli.File?,           // save the animation here, as a GIF
@@ -61,6 +64,20 @@ fn stat_drawing(options: Options) -> io.Stat? {
 
 fn stat_out(options: Options) -> io.Stat? { io.stat((try options.out).path()) }
 
+type NotAGif {}
+
+// A save calls this once it has begun, so that a path that can't be saved to is reported as that.
+// It calls it again as it ends, since a run can take minutes, and the file may have changed.
+fn check_replaceable(path: Path) {
+  if io.stat(path)?.kind != :file { return }
+
+  var buffer = [u8(0); gif.signature_size]
+  size = io.open(path).read_at(0, edit buffer)
+  if size > 0 and not gif.signatures.any(signature => buffer[..size] == signature.bytes) {
+    fail NotAGif {}
+  }
+}
+
 fn set_up(options: Options, start: Layout) -> (Swarm, Referee) {
   swarm = Swarm.new(start, options.chatter, options.random_seed)
   patience = options.patience else referee.default_patience(start)
@@ -78,6 +95,7 @@ fn film(options: Options, start: Layout, path: Path) -> Swarm {
   cores.at_most(most_cores)
   var ended: Swarm? = none
   file_changes.save_by_writer(path, (edit file) => {
+    check_replaceable(path)
     (written, camera) = cores.fold_stream(
       set_up_camera(options, start),
       Camera.next_reel,
@@ -89,6 +107,8 @@ fn film(options: Options, start: Layout, path: Path) -> Swarm {
 
     file = written
     ended = camera.swarm
+    file.sync()  // This is slow, so it mustn't come between the check and the replacing.
+    check_replaceable(path)
   }) catch io.Error { reason: :invalid, .. } {
     return film_on_one_core(options, start, path)
   }
@@ -100,7 +120,9 @@ fn film(options: Options, start: Layout, path: Path) -> Swarm {
 fn film_on_one_core(options: Options, start: Layout, path: Path) -> Swarm {
   var camera = set_up_camera(options, start)
   io.save_with(path, add => {
+    check_replaceable(path)
     while camera.next_reel() is some(reel) { add(reel.paint()) }
+    check_replaceable(path)
   })
 
   camera.swarm
@@ -138,11 +160,17 @@ fn main() -> u8 {
     result == if outcome.unfilled.is_empty() { 0 } else { 1 }
   }
 
-  claim run never failed or result == 3
+  claim run never failed or result == if run failed NotAGif(_) { 2 } else { 3 }
 
   options = cli.read<Options>("swarm") catch e { return cli.report(e) }
   replaced = stat_out(options) catch e { return io.report(exit_output_lost, "swarm: {e}") }
   start = read_layout(options, replaced) catch e { return io.report(exit_bad_input, "swarm: {e}") }
-  outcome = run(options, start) catch e { return io.report(exit_output_lost, "swarm: {e}") }
+  outcome = run(options, start) catch e {
+    return match e {
+      NotAGif(_) => io.report(exit_bad_input, "swarm: --out would replace a file that isn't a GIF")
+      io.Error(lost) => io.report(exit_output_lost, "swarm: {lost}")
+    }
+  }
+
   if outcome.verdict == :finished { 0 } else { exit_unfinished }
 }

@@ -112,12 +112,12 @@ test "a film that can't be saved is reported, and the drawing is never overwritt
 
 test "a full disk is reported, and leaves the old film" with scenarios {
   with_tool(() => {
-    write_file("ring.gif", "the old film")
+    write_file("ring.gif", "GIF89a, the old film")
     room = each(0, 1000, 30_000)
     main_host().edit_disk(disk => { disk.free_bytes = room })
     result = run_command("ring -o ring.gif")
     expect result.exit_code == 3 and result.stdout == ""
-    expect read_file("ring.gif") == "the old film"
+    expect read_file("ring.gif") == "GIF89a, the old film"
   })
 }
 
@@ -125,7 +125,7 @@ test "a film is saved whole or not at all, despite kills, power cuts and a faili
     with scenarios {
   set_time_limit(120s)
   with_tool(() => {
-    write_file("ring.gif", "the old film")
+    write_file("ring.gif", "GIF89a, the old film")
     scenarios.check_all_or_nothing("ring -o ring.gif --every 100")
   })
 }
@@ -572,8 +572,9 @@ test "a drawing that's saved as --out during the run is kept" with scenarios {
       1m,
       () => run_command("ring -o out --every 100"),
       _ => {
+        files = main_host().edit_disk(disk => disk.files.values())
         write_file("out", ring)
-        main_host().edit_disk(disk => disk.files.any((_, bytes) => bytes.ends_with([0, ';'])))
+        files.any(bytes => bytes.ends_with([0, ';']))
       },
     )
 

@@ -55,6 +55,9 @@ for way in $ways by_pipe; do
   done
 done
 
+# The refusal comes before the run, which here would never end.
+expect_code 2 timeout 20 "$PROGRAM" original -o ring --chatter 0 --patience 1000000000000000
+
 # A pipe, a device or a stream is refused as such, whatever could be read from it.
 mkfifo pipe
 for out in pipe /dev/zero /dev/fd/3; do expect_code 3 by_name original $out 3>> ring; done
