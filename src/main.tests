@@ -586,3 +586,28 @@ test "a drawing that's saved as --out during the run is kept" with scenarios {
     }
   })
 }
+
+const no_inside =
+  "swarm: the shape has no inside. If it should have one, look for a gap in the outline.\n"
+
+test "an outline that leaks at a corner is built as it's read, with a warning" with scenarios {
+  with_tool(() => {
+    box = "# # # # #\n#         #\n#         #\n#         #\n# # # # # #\n"
+    closed = run_command("-", input: box)
+    expect closed.stdout.contains("Spots filled: 29 of 29") and closed.stderr == ""
+
+    stdout = """
+      S @ @ @ @
+       @         @
+      @         @
+       @         @
+      @ @ @ @ @ @
+
+      Finished in round 577.
+      Spots filled: 17 of 17
+      Robots left over: 0
+
+      """
+    expect run_command("-", input: "\n{box}") == CommandResult { stdout, stderr: no_inside }
+  })
+}

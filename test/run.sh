@@ -12,6 +12,11 @@ grep -q '^Finished' report
 test "$(head -c 6 heart.gif)" = GIF89a
 test "$(tail -c 1 heart.gif)" = ';'
 
+# A drawing that's cut short is built, and a warning follows the report.
+head -n 25 "$shapes/star.txt" | "$PROGRAM" - > both 2>&1
+grep -qx 'Spots filled: 78 of 78' both
+tail -n 1 both | grep -q '^swarm: the shape has no inside'
+
 # A film can be thrown away.
 "$PROGRAM" "$shapes/heart.txt" -o /dev/null | cmp - report
 
