@@ -1,10 +1,13 @@
 // These tests run the real main on a simulated machine.
 import file_details
+import random
 import sim
 import server/scenarios {
   CommandResult, main_host, read_file, read_file_bytes, run_command, write_file,
 }
 import ./gif_reader { read_gif }
+import ./hex { Point }
+import ./holed
 
 const ring = "  # #\n #   #\n  # #\n"
 
@@ -609,5 +612,46 @@ test "an outline that leaks at a corner is built as it's read, with a warning" w
 
       """
     expect run_command("-", input: "\n{box}") == CommandResult { stdout, stderr: no_inside }
+  })
+}
+
+// A line that wanders from cell to cell, and may cross itself.
+fn scribble(random_seed: Int) -> Text {
+  var rng = random.new(random_seed), pen = Point { x: 4, y: 2 }
+  var lines = List.filled(5, List.filled(10, u8(' ')))
+  for _ in 0..=rng.below(60) {
+    lines[pen.y][pen.x] = '#'
+    next = pen.neighbor(hex.sides[rng.below(6)])
+    if 0 <= next.x < 10 and 0 <= next.y < 5 { pen = next }
+  }
+
+  lines.map(line => line.utf8_lossy()).join("\n")
+}
+
+// With only a seed, the report's map shows each spot and nothing else.
+fn has_surrounded_spot(input: Str) -> Bool {
+  var spots = Set<(Int, Int)>()
+  for y, line in run_command("- --robots 1", input: input).stdout.cut_text("\n\n").0.lines() {
+    for x, symbol in line.bytes {
+      if symbol != ' ' { spots.add((x, y)) }
+    }
+  }
+
+  around = [(-1, -1), (1, -1), (-2, 0), (2, 0), (-1, 1), (1, 1)]
+  spots.any(((x, y)) => around.all(((right, down)) => spots.has((x + right, y + down))))
+}
+
+test "just the shapes with no hole and no surrounded spot get a warning, whatever the verdict" (
+  random_seed: Int,
+) with scenarios {
+  set_time_limit(120s)
+  with_tool(() => {
+    input = each(scribble(random_seed), holed.ragged(random_seed, 4))
+    stderr = if input.has('x') or has_surrounded_spot(input) { "" } else { no_inside }
+    for options in ["", "--robots 1 -o /dev/null", "--stop-at 50", "--patience 1"] {
+      result = run_command("- {options}", input: input)
+      expect result.stderr == stderr
+      expect result.exit_code == if result.stdout.contains("\nFinished") { 0 } else { 1 }
+    }
   })
 }
