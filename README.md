@@ -44,6 +44,24 @@ it unfinished. Leave the option out to see it finish.
 Draw the outline with `#`. All that it encloses is part of the shape, unless it's marked as a hole.
 Spaces and periods are empty. A cell is two characters wide, and you can draw freehand.
 
+An outline with a gap encloses nothing, so only the line itself is built. A corner that steps two
+columns from one line to the next can be a gap, since those cells touch only on every second line. For
+the same reason, a blank line above a drawing can change its shape. To be sure that an outline is
+closed, have each `#` touch the next, side by side, one above the other or corner to corner:
+
+    may leak        surely closed
+    # # # # #       ##########
+    #         #     #         #
+    #         #     #         #
+    # # # # # #     ###########
+
+If the shape has no hole, and no spot with six spots around it, this line goes to standard error after
+the report, whatever the verdict. An open outline may be meant, so the exit code is as usual.
+
+    swarm: the shape has no inside. If it should have one, look for a gap in the outline.
+
+A gap gets no warning if another part of the shape has an inside, so look at the map too.
+
 An `x` marks a hole: its own cell, and every cell that can be reached from there without entering the
 outline. So a thick O is two circles, with an `x` in the inner one:
 
@@ -172,6 +190,8 @@ or outside random numbers, so a run repeats exactly.
   fit again. Larger runs with no holes are compared with the untuned program's reports and films.
 - A run with `--stop-at` ends in the first round that reaches it, with every robot's cell and memory
   as they are in that round without it. Its film is the start of the whole one, and then a last frame.
+- The warning is given for just the shapes that have no inside, and an outline whose characters touch
+  is closed wherever it's drawn.
 - The clump stays in one piece, and walkers keep to its edge. A hole that it touches counts as a part
   of that piece.
 - No robot is in a hole after any round, and the shape walls in no robot and no unfilled spot.

@@ -23,6 +23,23 @@ test "a freehand outline doesn't leak at its corners, wherever it's drawn" {
   expect spots.count(spot => spot.y == blank_lines + 3) == 4
 }
 
+test "no loop of characters that touch leaks, whatever is above it or beside it" (
+  random_seed: Int,
+) {
+  // Each side moves by at most one column from line to line.
+  var rng = random.new(random_seed), left = 8 + rng.below(2), right = 26 + rng.below(2)
+  top = each(0..2)
+  var text = "\n".repeat(top), cells = Set<Point>()
+  for y in top..top + 8 {
+    between = if y - top is 0 | 7 { "#" } else { " " }
+    text.add("{" ".repeat(left)}#{between.repeat(right - left - 1)}#\n")
+    for x in left..=right { cells.add(Point { x: x - (x + y) % 2, y }) }
+    (left, right) = (left + rng.below(3) - 1, right + rng.below(3) - 1)
+  }
+
+  expect parse(text).spots == cells.keys()
+}
+
 test "a clump is read with its seed" {
   drawing = parse("o o S #\n o . #")
   expect drawing.seed == Point { x: 4, y: 0 }

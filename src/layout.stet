@@ -50,6 +50,19 @@ pub fn Layout.new(drawn: Drawing, robot_count: RobotCount?) -> Layout uses nothi
   lay_out(spots, drawn.holes, seed, pour(seed, (robot_count else spots.size) - 1))
 }
 
+// Returns whether the shape has a hole, or a spot with six spots around it.
+pub fn Layout.has_inside(self) -> Bool {
+  if @plan is not none { return true }
+
+  for cell, is_spot in @shape {
+    if is_spot and @grid.sides_where(Cell(cell), next => @shape[next]) == hex.all_sides {
+      return true
+    }
+  }
+
+  false
+}
+
 fn lay_out(spots: [Point], holes: [List<Point>], seed: Point, clump: [Point]) -> Layout {
   proved require hex.are_different_cells(clump), seed.is_cell(), not clump.has(seed)
   claim if succeeds { result.has_shape(spots) and result.clump.size == clump.size }

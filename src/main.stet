@@ -172,5 +172,11 @@ fn main() -> u8 {
     }
   }
 
+  if not start.has_inside() {
+    Log.line(
+      "swarm: the shape has no inside. If it should have one, look for a gap in the outline."
+    )
+  }
+
   if outcome.verdict == :finished { 0 } else { exit_unfinished }
 }

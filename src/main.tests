@@ -334,7 +334,7 @@ test "a share's half is rounded up" with scenarios {
 
       """
     expect run_command("- --stop-at 38", input: "# # # #\n # # # #\n")
-      == CommandResult { exit_code: 1, stdout }
+      == CommandResult { exit_code: 1, stdout, stderr: no_inside }
   })
 }
 
