@@ -655,3 +655,34 @@ test "just the shapes with no hole and no surrounded spot get a warning, whateve
     }
   })
 }
+
+test "--stop-at 100 runs on until the last spot is filled, or the robots run out" with scenarios {
+  set_time_limit(120s)
+  with_tool(() => {
+    row = "#" + " #".repeat(19)
+    input = "{row}\n {row}\n".repeat(5)
+    all_but_one = "S" + input[1..input.size - 2].replace("#", "@")
+    finished = """
+      {all_but_one}@
+
+      Finished in round 8,123.
+      Spots filled: 200 of 200
+      Robots left over: 0
+
+      """
+    expect run_command("- --stop-at 100", input: input) == CommandResult { stdout: finished }
+
+    ran_out = """
+      {all_but_one}_
+
+      Unfinished: the robots ran out in round 8,282.
+      Spots filled: 199 of 200
+      Robots left over: 0
+      Unfilled spots, by their places in the drawing:
+        line 10, column 40
+
+      """
+    expect run_command("- --stop-at 100 --robots 199", input: input)
+      == CommandResult { exit_code: 1, stdout: ran_out }
+  })
+}
