@@ -37,7 +37,11 @@ pub fn default_patience(layout: Layout) -> Rounds {
 
 // Returns the filled spots as a percentage of all the spots, to the nearest, with halves rounded
 // up. So a large shape's share is 100 a little before it's full.
-fn share(filled: Int, spot_count: Int) -> Int { (200 * filled + spot_count) / (2 * spot_count) }
+fn share(filled: Int, spot_count: Int) -> Int {
+  claim if 0 <= filled <= spot_count { (result >= 100) == (filled == spot_count) }
+
+  (200 * filled + spot_count) / (2 * spot_count)
+}
 
 // Returns the fewest filled spots whose share is `target` or more.
 fn spots_to_reach(target: Target, spot_count: Int) -> Int {
@@ -67,6 +71,12 @@ pub fn Referee.new(swarm: Swarm, patience: Rounds, stop_at: Target? = none) -> R
   spot_count = swarm.program.spot_count()
   wanted = if stop_at is some(target) { spots_to_reach(target, spot_count) } else { spot_count }
   Referee { goal: min(swarm.robots.size, wanted), patience }
+}
+
+// Asking for the whole shape ends and judges a run just as giving no target does.
+pub proof fn target_of_100_changes_nothing(swarm: Swarm, patience: Rounds) {
+  claim Referee.new(swarm, patience, 100) == Referee.new(swarm, patience)
+  claim judge(swarm, 100).verdict == judge(swarm).verdict
 }
 
 pub fn Referee.is_over(self, swarm: Swarm) -> Bool {
@@ -144,6 +154,9 @@ pub fn judge(swarm: Swarm, stop_at: Target? = none) -> Outcome {
   claim if result.verdict is :stopped(percent) {
     (2 * percent - 1) * spots <= 200 * swarm.settled_count < (2 * percent + 1) * spots
   }
+
+  // No run is said to have stopped at 100%.
+  claim if result.verdict is :stopped(percent) { percent < 100 }
 
   var is_unfilled = copy swarm.program.shape
   for i, robot in swarm.robots {
