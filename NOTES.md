@@ -1,12 +1,5 @@
 # Notes
 
-## Open questions
-- **What should `--stop-at` do when the share rounds to 100 with spots still unfilled?** That can
-  happen in a shape of 200 spots or more: 995 of 1,000 is a share of 100. The ticket calls such a run
-  finished, but rule 5 forbids that, and the rule is kept. So the run stops in the round that the
-  ticket gives, says `Unfinished: stopped at 100% in round N.`, lists the unfilled spots and exits
-  with 1. Should it instead count as 99 until the last spot is filled, so that `--stop-at 100` runs on?
-
 ## Rules that must always hold
 1. Two robots never share a cell.
 2. No robot settles outside the shape, and one that has settled never moves again.
@@ -24,6 +17,7 @@
     from the drawing beforehand, is a part of the shared program and not of that memory.
 11. Up to the round where `--stop-at` ends a run, every robot does just what it does without it.
 12. Saving a film never destroys a file that holds anything but a GIF, however the drawing arrives.
+13. A share is 100 only when every spot is filled.
 
 ## Other rules that a user would notice
 - The table is just large enough for the shape and the clump, with a margin. It can have at most

@@ -29,16 +29,15 @@ guess what comes next. P is a whole number from 1 to 100. Up to then, the run is
 without the option, so give a larger P to see who was right.
 
 The shape's *share* is its filled spots as a percentage of all its spots, to the nearest whole number,
-with halves rounded up. So 3 of 8 is 38. The seed counts, and holes don't. The run and its film end
-after the first round that brings the share to P or more, or in round 0 if the seed is enough. The
-verdict gives the share that was reached, and the exit code is 1:
+with halves rounded up. So 3 of 8 is 38. But it's at most 99 until the last spot is filled. The seed
+counts, and holes don't. The run and its film end after the first round that brings the share to P or
+more, or in round 0 if the seed is enough. The verdict gives the share that was reached, and the exit
+code is 1:
 
     Unfinished: stopped at 50% in round 4,891.
 
 If that round fills the last spot, the swarm is finished as usual. One that jams or runs out of robots
-before it reaches P is reported as usual too. In a shape of 200 spots or more, the share rounds to 100
-before the last spot is filled. So `--stop-at 100` stops the star at 995 of its 1,000 spots, and calls
-it unfinished. Leave the option out to see it finish.
+before it reaches P is reported as usual too. So `--stop-at 100` is the same as leaving the option out.
 
 ## Drawing a shape
 Draw the outline with `#`. All that it encloses is part of the shape, unless it's marked as a hole.
@@ -156,7 +155,8 @@ For the end of a run:
 - **The verdict fits the table as it was left:**
   - It's "finished" exactly when every spot has a settled robot.
   - Otherwise it's "stopped" exactly when the share has reached `--stop-at`, and that share is rightly
-    rounded.
+    rounded. It's never 100 while a spot is unfilled, so no run is stopped at 100%, and
+    `--stop-at 100` changes no verdict.
   - Otherwise it's "jammed" if there are robots left, and "ran out" if there aren't. That a swarm was
     given its whole patience before it's called jammed is only tested.
 - **The unfilled spots are exactly those with no settled robot,** and the count of settled robots is

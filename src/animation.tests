@@ -61,7 +61,7 @@ fn plain_captions(
   goal = min(spot_count, swarm.robots.size)
   var captions = List<Text>(), last_shown = 0
   while swarm.settled_count < goal and swarm.round - swarm.last_settling < patience {
-    share = (100.0 * F64(swarm.settled_count) / F64(spot_count)).round()
+    share = min((100.0 * F64(swarm.settled_count) / F64(spot_count)).round(), 99.0)
     if stop_at is some(target) and share >= F64(target) { break }
 
     stalled = swarm.round - swarm.last_settling

@@ -27,8 +27,9 @@ const most_cores = 8
 // reaches as far as the outline around it. So a thick O is two circles, with an x in the inner one.
 //
 // The shape's share is its filled spots as a percentage of all its spots, to the nearest whole
-// number. With --stop-at, the run ends after the first round that brings the share to P or more.
-// It's then unfinished, unless every spot is filled.
+// number, but at most 99 until the last spot is filled. With --stop-at, the run ends after the
+// first round that brings the share to P or more. It's then unfinished, unless every spot is
+// filled.
 //
 // --out replaces a file only if it's empty or a GIF.
 data Options {

@@ -36,21 +36,24 @@ pub fn default_patience(layout: Layout) -> Rounds {
 }
 
 // Returns the filled spots as a percentage of all the spots, to the nearest, with halves rounded
-// up. So a large shape's share is 100 a little before it's full.
+// up. But it's at most 99 until the last spot is filled.
 fn share(filled: Int, spot_count: Int) -> Int {
   claim if 0 <= filled <= spot_count { (result >= 100) == (filled == spot_count) }
 
-  (200 * filled + spot_count) / (2 * spot_count)
+  if filled == spot_count { return 100 }
+  min((200 * filled + spot_count) / (2 * spot_count), 99)
 }
 
 // Returns the fewest filled spots whose share is `target` or more.
 fn spots_to_reach(target: Target, spot_count: Int) -> Int {
-  ((2 * target - 1) * spot_count).ceil_div(200)
+  if target == 100 { spot_count } else { ((2 * target - 1) * spot_count).ceil_div(200) }
 }
 
-// A share rounds to the target or more once it's within half a percent of it.
+// A share rounds to the target or more once it's within half a percent of it, but 100 takes every
+// spot.
 spec fn has_reached(filled: Int, spot_count: Int, stop_at: Target?) -> Bool {
-  stop_at is some(target) and 200 * filled >= (2 * target - 1) * spot_count
+  target = stop_at else return false
+  if target == 100 { filled >= spot_count } else { 200 * filled >= (2 * target - 1) * spot_count }
 }
 
 // A run is over when the shape is full, its share has reached `stop_at`, no robots are left, or
@@ -76,7 +79,9 @@ pub fn Referee.new(swarm: Swarm, patience: Rounds, stop_at: Target? = none) -> R
 // Asking for the whole shape ends and judges a run just as giving no target does.
 pub proof fn target_of_100_changes_nothing(swarm: Swarm, patience: Rounds) {
   claim Referee.new(swarm, patience, 100) == Referee.new(swarm, patience)
-  claim judge(swarm, 100).verdict == judge(swarm).verdict
+  claim if judge(swarm, 100) returns targeted and judge(swarm) returns whole {
+    targeted.verdict == whole.verdict
+  }
 }
 
 pub fn Referee.is_over(self, swarm: Swarm) -> Bool {
@@ -140,19 +145,21 @@ spec fn is_filled(swarm: Swarm, cell: Int, count: Int) -> Bool {
 
 // This goes by where the robots really are, and not by their count.
 pub fn judge(swarm: Swarm, stop_at: Target? = none) -> Outcome {
+  spec spots = swarm.program.shape.count(is_spot => is_spot)
   claim is_fair(swarm, result)
+  claim swarm.settled_count + result.unfilled.size == spots
 
   // An unfinished swarm is called stopped just if it has reached the target. If it hasn't, it's
   // called jammed just if it has robots left.
-  spec spots = swarm.program.shape.count(is_spot => is_spot)
   spec is_stopped = has_reached(swarm.settled_count, spots, stop_at)
   claim (result.verdict is :stopped(_)) == (result.unfilled.size > 0 and is_stopped)
   claim (result.verdict == :jammed)
     == (result.unfilled.size > 0 and not is_stopped and swarm.settled_count < swarm.robots.size)
 
-  // The share that's given is never more than half a percent off, and a half goes up.
+  // The share that's given is the nearest, and a half goes up, unless that would take it past 99.
   claim if result.verdict is :stopped(percent) {
-    (2 * percent - 1) * spots <= 200 * swarm.settled_count < (2 * percent + 1) * spots
+    (2 * percent - 1) * spots <= 200 * swarm.settled_count
+      and (percent == 99 or 200 * swarm.settled_count < (2 * percent + 1) * spots)
   }
 
   // No run is said to have stopped at 100%.
@@ -164,12 +171,16 @@ pub fn judge(swarm: Swarm, stop_at: Target? = none) -> Outcome {
       is_unfilled[cell] == (swarm.program.shape[cell] and not is_filled(swarm, cell, i))
     }
 
+    invariant is_unfilled.count(is_open => is_open)
+      == spots - swarm.robots[..i].count(other => other.phase == :settled)
+
     if robot.phase == :settled { is_unfilled[swarm.cells[i]] = false }
   }
 
   var unfilled = List<Cell>()
   for cell in 0..is_unfilled.size {
     invariant every listed in unfilled { listed < cell and is_unfilled[listed] }
+    invariant unfilled.size == is_unfilled[..cell].count(is_open => is_open)
 
     if is_unfilled[cell] { unfilled.push(Cell(cell)) }
   }

@@ -55,12 +55,13 @@ test "a part that hangs into a hole from a drawn seed alone is listed as unfille
 
 expect share(3, 8) == 38 and share(1, 3) == 33 and share(2, 3) == 67
 expect share(1, 200) == 1 and share(1, 201) == 0
-expect share(994, 1000) == 99 and share(995, 1000) == 100
+expect share(994, 1000) == 99 and share(995, 1000) == 99 and share(1000, 1000) == 100
 
 fn plain_share(swarm: Swarm) -> Int {
   filled = swarm.robots.count(robot => robot.phase == :settled)
   spot_count = swarm.program.shape.count(is_spot => is_spot)
-  100 * filled / spot_count + Int(2 * (100 * filled % spot_count) >= spot_count)
+  nearest = 100 * filled / spot_count + Int(2 * (100 * filled % spot_count) >= spot_count)
+  if nearest == 100 and filled < spot_count { 99 } else { nearest }
 }
 
 // Runs a swarm that knows of no target, and looks at it after every round.
@@ -99,11 +100,13 @@ test "a target changes nothing that a robot does, in a ragged shape with holes" 
   expect_plain_ending(Swarm.new(layout, 25, random_seed), default_patience(layout), target)
 }
 
-test "a share of 100 isn't finished while a spot is unfilled" {
+test "a share is at most 99 while a spot is unfilled" {
   set_time_limit(120s)
   row = "# ".repeat(20)
   block = "{row}\n {row}\n".repeat(5)
-  (outcome, swarm) = outcome_of(block, each(199, 200), stop_at: 100)
-  expect outcome.verdict == :stopped(100) and outcome.unfilled.size == 1
+  (outcome, swarm) = outcome_of(block, 199, stop_at: 100)
+  expect outcome.verdict == :out_of_robots and outcome.unfilled.size == 1
   expect swarm.settled_count == 199 and swarm.last_settling == swarm.round
+  expect judge(swarm, 99).verdict == :stopped(99)
+  expect outcome_of(block, 200, stop_at: 100).0.verdict == :finished
 }

@@ -26,8 +26,7 @@ code=0
 test "$code" = 1
 grep -q '^Unfinished: jammed' report
 
-# A run can be stopped, with or without a film. Half a percent short of full is a share of 100, but
-# it isn't finished.
+# A run can be stopped, with or without a film.
 while read -r target filled; do
   for film in "" "-o star.gif" "-o /dev/null"; do
     code=0
@@ -38,5 +37,12 @@ while read -r target filled; do
   done
 done <<END
 50 495
-100 995
+99 985
 END
+
+# Stopping at 100 is the same as not stopping.
+"$PROGRAM" "$shapes/star.txt" -o whole.gif > whole
+"$PROGRAM" "$shapes/star.txt" --stop-at 100 -o star.gif > report
+grep -qx 'Finished in round 45,653.' report
+cmp report whole
+cmp star.gif whole.gif
