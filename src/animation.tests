@@ -93,3 +93,17 @@ test "the camera shows the rounds that a look at every one would, in a fast run 
 
   expect captions == plain_captions(swarm, patience, interval, stop_at)
 }
+
+test "a walker on an unfilled spot is white in the last frame" {
+  set_time_limit(120s)
+  hexagon = "  # # #\n #     #\n#       #\n #     #\n  # # #"
+  swarm = Swarm.new(Layout.new(drawing.parse(hexagon), none), 25, 1)
+  var camera = Camera.new(swarm, Referee.new(swarm, 1000, 50), 1000), bytes = List<u8>()
+  while camera.next_reel() is some(reel) { bytes.extend(reel.paint()) }
+
+  grid = swarm.program.grid
+  spot = grid.cell(Point { x: 4, y: 0 })
+  expect camera.swarm.cells.has(spot) and referee.judge(camera.swarm).unfilled.has(spot)
+  last = read_gif(bytes).frames.last() else panic("there's always one")
+  expect last.pixels[plain_film.Picture.new(grid).middle_of(spot)] == Color.walker.pixel()
+}
