@@ -1,9 +1,11 @@
 import ./drawing
 import ./gif_reader { read_gif }
 import ./hex { Point }
+import ./holed
 import ./layout { Layout }
 import ./plain_film
 import ./referee { Target }
+import ./report
 
 test "each cell shows what's on it" {
   set_time_limit(120s)
@@ -106,4 +108,48 @@ test "a walker on an unfilled spot is white in the last frame" {
   expect camera.swarm.cells.has(spot) and referee.judge(camera.swarm).unfilled.has(spot)
   last = read_gif(bytes).frames.last() else panic("there's always one")
   expect last.pixels[plain_film.Picture.new(grid).middle_of(spot)] == Color.walker.pixel()
+}
+
+// Returns the symbol that a report's map has for what's shown in this color.
+fn symbol_for(pixel: u8) -> u8 {
+  color = Color.all.get(pixel) else {
+    [_, _, green, blue] = palette.all_rgb()[pixel].be_bytes()
+    return if blue > green { 'o' } else { '@' }  // The clump is blue.
+  }
+
+  match color {
+    :unfilled => '_'
+    :asleep | :walker => 'o'
+    :seed => 'S'
+    :bare_cell => ' '
+    else => '?'
+  }
+}
+
+test "the last frame shows just what the report's map does, however the run ends" (
+  random_seed: Int,
+  target: Target,
+) {
+  set_time_limit(120s)
+  text = holed.ragged(random_seed, 8).replace("x", each("x", " "))
+  swarm = Swarm.new(Layout.new(drawing.parse(text), each(9, 70)), 25, random_seed)
+  var camera = Camera.new(swarm, Referee.new(swarm, each(90, 5000), target), none)
+  var shown = List.filled(swarm.colors.size, u8(0))
+  while camera.next_reel() is some(reel) {
+    for shot in reel.shots {
+      for change in shot.changes { shown[change.cell] = change.color }
+      expect shot.caption.ends_with("UNFINISHED") or not shown.has(Color.unfilled.pixel())
+    }
+  }
+
+  (grid, outcome) = (swarm.program.grid, referee.judge(camera.swarm))
+  printed = report.describe(camera.swarm, outcome)
+  lines = printed.cut_text("\n\n").0.lines()
+  bounds =
+    hex.Bounds.around((camera.swarm.cells + outcome.unfilled).map(cell => grid.point(cell)), 0)
+  for cell, pixel in shown {
+    point = grid.point(Cell(cell))
+    line = lines.get(point.y - bounds.top) else ""
+    expect symbol_for(pixel) == (line.get(point.x - bounds.left) else ' ')
+  }
 }
