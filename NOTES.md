@@ -18,6 +18,7 @@
 11. Up to the round where `--stop-at` ends a run, every robot does just what it does without it.
 12. Saving a film never destroys a file that holds anything but a GIF, however the drawing arrives.
 13. A share is 100 only when every spot is filled.
+14. The film's last frame shows every robot that the report's map shows.
 
 ## Other rules that a user would notice
 - The table is just large enough for the shape and the clump, with a margin. It can have at most

@@ -16,8 +16,8 @@ and `_` for an unfilled spot. Then it gives its verdict, and lists the unfilled 
 
 `-o` saves an animated GIF. Robots are gray until they hear something, blue in the clump, white as
 they walk, and orange to green once they've settled. The stripes are their hop counts, the seed is
-pink, and spots that end up unfilled turn red. For slow motion, try a small shape with `--every 2`.
-`--help` lists the other options.
+pink, and the last frame is red just where the map has `_`. For slow motion, try a small shape with
+`--every 2`. `--help` lists the other options.
 
 `-o` replaces a file only if it's empty, or begins with `GIF87a` or `GIF89a`. Its name doesn't matter,
 and a link is judged by the file that it leads to. Any other file is refused, with exit code 2 and no
@@ -190,6 +190,7 @@ or outside random numbers, so a run repeats exactly.
   fit again. Larger runs with no holes are compared with the untuned program's reports and films.
 - A run with `--stop-at` ends in the first round that reaches it, with every robot's cell and memory
   as they are in that round without it. Its film is the start of the whole one, and then a last frame.
+- The film's last frame shows each robot and each `_` that the report's map does, and no others.
 - The warning is given for just the shapes that have no inside, and an outline whose characters touch
   is closed wherever it's drawn.
 - The clump stays in one piece, and walkers keep to its edge. A hole that it touches counts as a part

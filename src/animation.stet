@@ -104,7 +104,11 @@ fn Camera.next_shot(edit self) -> Shot {
   @has_ended = true
   outcome = referee.judge(@swarm)  // The film doesn't say why a run is unfinished.
   var colors = copy @swarm.colors
-  for cell in outcome.unfilled { colors[cell] = Color.unfilled.pixel() }
+  for cell in outcome.unfilled {
+    // A walker on an unfilled spot stays in view.
+    if colors[cell] == Color.open_spot.pixel() { colors[cell] = Color.unfilled.pixel() }
+  }
+
   verdict = if outcome.verdict == :finished { "FINISHED" } else { "UNFINISHED" }
   @shoot(take_changes(colors, edit @colors), verdict, last_frame_delay)
 }

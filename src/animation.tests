@@ -47,7 +47,8 @@ test "a stopped film's last frame shows the table as it was left, with its unfil
   plain = plain_film.Picture.new(swarm.program.grid)
   unfilled = referee.judge(camera.swarm).unfilled
   for cell in camera.swarm.cells + unfilled {
-    color = if unfilled.has(cell) { Color.unfilled.pixel() } else { camera.swarm.colors[cell] }
+    has_robot = camera.swarm.cells.has(cell)
+    color = if has_robot { camera.swarm.colors[cell] } else { Color.unfilled.pixel() }
     expect last.pixels[plain.middle_of(cell)] == color
   }
 }
