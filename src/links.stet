@@ -179,33 +179,13 @@ inline fn Links.fetch(self, air: [Page], first: Size, edit bytes: [Row; 6]) {
 
   first_page = air[0]
   for side in 0..6 {
-    for k in 0..lane_count {
-      invariant every any_side in 0..6 {
-        every j in 0..lane_count {
-          is_done = any_side < side or (any_side == side and j < k)
-          is_fetched(bytes[any_side][j], @bytes[any_side][first + j], air, Int(is_done))
-        }
-      }
-
-      bytes[side][k] = first_page[@bytes[side][first + k] & 63]
-    }
+    for k in 0..lane_count { bytes[side][k] = first_page[@bytes[side][first + k] & 63] }
   }
 
   for number in 1..air.size {
     page = air[number]
     start = u8(number * 64)
     for side in 0..6 {
-      invariant every any_side in 0..6 {
-        every k in 0..lane_count {
-          is_fetched(
-            bytes[any_side][k],
-            @bytes[any_side][first + k],
-            air,
-            number + Int(any_side < side),
-          )
-        }
-      }
-
       for k in 0..lane_count {
         invariant every any_side in 0..6 {
           every j in 0..lane_count {

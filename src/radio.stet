@@ -271,8 +271,6 @@ inline fn sends_of_block(air: [Page], block: Size) -> u64 {
     block * block_size + k == vacant
       or has_bit(result, k) == links.has_sent(air, block * block_size + k)
   } by {
-    spec seat = block * block_size + k
-    prove seat / 512 == block / 8 and seat / 8 % 64 == block % 8 * 8 + k / 8 and seat % 8 == k % 8
     bit_of_word(air[block / 8], block % 8 * 8, k)
   }
 
@@ -426,7 +424,6 @@ pub inline fn Radio.list_steps(self, edit steps: List<Step>) {
   for i, block in @blocks[..(@listeners_end + block_size - 1) / block_size] {
     var bits = block.steps
     while bits != 0 {
-      invariant are_by_different_robots(steps)
       invariant every step in steps {
         @is_listening(step.from)
           and @seat_of(step.from) < i * block_size + masks.first_set_bit(bits)
