@@ -198,7 +198,7 @@ or outside random numbers, so a run repeats exactly.
 - No robot is in a hole after any round, and the shape walls in no robot and no unfilled spot.
 - Runs usually finish. A poured clump has filled every outline that was tried at the usual chatter. A
   ragged clump that's drawn against a ragged outline jams in about one run in forty, and one that's
-  packed around the shape in about two of five. NOTES.md has more.
+  packed around the shape in about two of five.
 - With holes, a poured clump finished on all of 30,000 ragged shapes (blobs, scribbles, sponges,
   cracked disks and mazes), both with a robot for each spot and with spares, and on all of 400 sponges
   of up to 6,800 spots. A drawn clump jams more often than it does without holes. These are 5,000 of
