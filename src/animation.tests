@@ -1,15 +1,14 @@
-import ./drawing
+import ./fixtures { block_of_8, hexagon, read_map, swarm_of }
 import ./gif_reader { read_gif }
 import ./hex { Point }
 import ./holed
-import ./layout { Layout }
 import ./plain_film
 import ./referee { Target }
 import ./report
 
 test "each cell shows what's on it" {
   set_time_limit(120s)
-  swarm = Swarm.new(Layout.new(drawing.parse("o S # #"), none), 0, 1)
+  swarm = swarm_of("o S # #", chatter: 0)
   grid = swarm.program.grid
   var camera = Camera.new(swarm, Referee.new(swarm, 1), none)
   movie = read_gif((camera.next_reel() else panic("there's always one")).paint())
@@ -27,7 +26,7 @@ test "each cell shows what's on it" {
 
 test "a hole is bare table in every frame" {
   set_time_limit(120s)
-  swarm = Swarm.new(Layout.new(drawing.parse("  # #\n # x #\n  # #"), each(3, 6)), 25, 1)
+  swarm = swarm_of("  # #\n # x #\n  # #", each(3, 6))
   grid = swarm.program.grid
   var camera = Camera.new(swarm, Referee.new(swarm, 1000), 50), bytes = List<u8>()
   while camera.next_reel() is some(reel) { bytes.extend(reel.paint()) }
@@ -38,7 +37,7 @@ test "a hole is bare table in every frame" {
 
 test "a stopped film's last frame shows the table as it was left, with its unfilled spots" {
   set_time_limit(120s)
-  swarm = Swarm.new(Layout.new(drawing.parse("# # # #\n # # # #"), none), 25, 1)
+  swarm = swarm_of(block_of_8)
   var camera = Camera.new(swarm, Referee.new(swarm, 1000, 38), 50), bytes = List<u8>()
   while camera.next_reel() is some(reel) { bytes.extend(reel.paint()) }
   expect camera.caption == "3/8  ROUND 80  UNFINISHED"
@@ -83,8 +82,7 @@ fn plain_captions(
 
 test "the camera shows the rounds that a look at every one would, in a fast run or a slow one" {
   set_time_limit(120s)
-  layout = Layout.new(drawing.parse("# # # # # #\n # # # # # #"), each(5, 12, 20))
-  swarm = Swarm.new(layout, each(25, 75, 100), 1)
+  swarm = swarm_of("# # # # # #\n # # # # # #", each(5, 12, 20), each(25, 75, 100))
   (patience, interval) = (each(90, 700), each(none, Rounds.of(7)))
   stop_at = each(none, Target.of(8), Target.of(42), Target.of(95))
   var camera = Camera.new(swarm, Referee.new(swarm, patience, stop_at), interval)
@@ -99,8 +97,7 @@ test "the camera shows the rounds that a look at every one would, in a fast run 
 
 test "a walker on an unfilled spot is white in the last frame" {
   set_time_limit(120s)
-  hexagon = "  # # #\n #     #\n#       #\n #     #\n  # # #"
-  swarm = Swarm.new(Layout.new(drawing.parse(hexagon), none), 25, 1)
+  swarm = swarm_of(hexagon)
   var camera = Camera.new(swarm, Referee.new(swarm, 1000, 50), 1000), bytes = List<u8>()
   while camera.next_reel() is some(reel) { bytes.extend(reel.paint()) }
 
@@ -133,7 +130,7 @@ test "the last frame shows just what the report's map does, however the run ends
 ) {
   set_time_limit(120s)
   text = holed.ragged(random_seed, 8).replace("x", each("x", " "))
-  swarm = Swarm.new(Layout.new(drawing.parse(text), each(9, 70)), 25, random_seed)
+  swarm = swarm_of(text, each(9, 70), random_seed: random_seed)
   var camera = Camera.new(swarm, Referee.new(swarm, each(90, 5000), target), none)
   var shown = List.filled(swarm.colors.size, u8(0))
   while camera.next_reel() is some(reel) {
@@ -144,13 +141,12 @@ test "the last frame shows just what the report's map does, however the run ends
   }
 
   (grid, outcome) = (swarm.program.grid, referee.judge(camera.swarm))
-  printed = report.describe(camera.swarm, outcome)
-  lines = printed.cut_text("\n\n").0.lines()
+  symbols = read_map(report.describe(camera.swarm, outcome))
   bounds =
     hex.Bounds.around((camera.swarm.cells + outcome.unfilled).map(cell => grid.point(cell)), 0)
   for cell, pixel in shown {
     point = grid.point(Cell(cell))
-    line = lines.get(point.y - bounds.top) else ""
-    expect symbol_for(pixel) == (line.get(point.x - bounds.left) else ' ')
+    in_map = Point { x: point.x - bounds.left, y: point.y - bounds.top }
+    expect symbol_for(pixel) == (symbols.get(in_map) else ' ')
   }
 }

@@ -1,10 +1,10 @@
 import random
+import ./fixtures { ring }
 
 fn points(pairs: [(Int, Int)]) -> List<Point> { pairs.map(((x, y)) => Point { x, y }) }
 
 test "a closed outline is filled" {
-  expect parse("  # #\n #   #\n  # #").spots
-    == points([(2, 0), (4, 0), (1, 1), (3, 1), (5, 1), (2, 2), (4, 2)])
+  expect parse(ring).spots == points([(2, 0), (4, 0), (1, 1), (3, 1), (5, 1), (2, 2), (4, 2)])
 }
 
 test "an outline with a gap isn't filled" {

@@ -1,6 +1,4 @@
-fn layout_of(text: Str, robot_count: RobotCount? = none) -> Layout {
-  Layout.new(drawing.parse(text), robot_count)
-}
+import ./fixtures { layout_of }
 
 test "a drawn clump starts where it was drawn" {
   layout = layout_of("o S #\n o")

@@ -5,11 +5,10 @@ import sim
 import server/scenarios {
   CommandResult, main_host, read_file, read_file_bytes, run_command, write_file,
 }
+import ./fixtures { block_of_200, block_of_8, hexagon, holed_hexagon, read_map, ring }
 import ./gif_reader { read_gif }
 import ./hex { Point }
 import ./holed
-
-const ring = "  # #\n #   #\n  # #\n"
 
 fn with_tool(scene: fn()) {
   scenarios.run(main, autostart: false, files: [("ring", ring)], scene)
@@ -209,13 +208,6 @@ test "a pane with no x is still a part of the shape" with scenarios {
 
 test "no robot is poured for a hole, and its edge adds to the patience" with scenarios {
   with_tool(() => {
-    input = """
-        # # #
-       #     #
-      #   x   #
-       #     #
-        # # #
-      """
     stdout = """
           o     _ _ _
          o o   _     _
@@ -234,7 +226,8 @@ test "no robot is poured for a hole, and its edge adds to the patience" with sce
         line 5, columns 3, 5, 7
 
       """
-    expect run_command("- --chatter 0", input: input) == CommandResult { exit_code: 1, stdout }
+    expect run_command("- --chatter 0", input: holed_hexagon)
+      == CommandResult { exit_code: 1, stdout }
   })
 }
 
@@ -291,9 +284,6 @@ test "the help explains the x" with scenarios {
   with_tool(() => { expect run_command("--help").stdout.contains("An x marks") })
 }
 
-const hexagon = "  # # #\n #     #\n#       #\n #     #\n  # # #\n"
-const holed_hexagon = "  # # #\n #     #\n#   x   #\n #     #\n  # # #\n"
-
 test "a stopped run shows its clump and its walkers, and the share that it reached" with scenarios {
   with_tool(() => {
     stdout = """
@@ -333,7 +323,7 @@ test "a share's half is rounded up" with scenarios {
         line 2, columns 4, 6, 8
 
       """
-    expect run_command("- --stop-at 38", input: "# # # #\n # # # #\n")
+    expect run_command("- --stop-at 38", input: block_of_8)
       == CommandResult { exit_code: 1, stdout, stderr: no_inside }
   })
 }
@@ -630,15 +620,11 @@ fn scribble(random_seed: Int) -> Text {
 
 // With only a seed, the report's map shows each spot and nothing else.
 fn has_surrounded_spot(input: Str) -> Bool {
-  var spots = Set<(Int, Int)>()
-  for y, line in run_command("- --robots 1", input: input).stdout.cut_text("\n\n").0.lines() {
-    for x, symbol in line.bytes {
-      if symbol != ' ' { spots.add((x, y)) }
-    }
-  }
-
+  spots = read_map(run_command("- --robots 1", input: input).stdout)
   around = [(-1, -1), (1, -1), (-2, 0), (2, 0), (-1, 1), (1, 1)]
-  spots.any(((x, y)) => around.all(((right, down)) => spots.has((x + right, y + down))))
+  spots.keys().any(spot => {
+    around.all(((right, down)) => spots.has(Point { x: spot.x + right, y: spot.y + down }))
+  })
 }
 
 test "just the shapes with no hole and no surrounded spot get a warning, whatever the verdict" (
@@ -659,8 +645,7 @@ test "just the shapes with no hole and no surrounded spot get a warning, whateve
 test "--stop-at 100 runs on until the last spot is filled, or the robots run out" with scenarios {
   set_time_limit(120s)
   with_tool(() => {
-    row = "#" + " #".repeat(19)
-    input = "{row}\n {row}\n".repeat(5)
+    input = block_of_200
     all_but_one = "S" + input[1..input.size - 2].replace("#", "@")
     finished = """
       {all_but_one}@

@@ -1,9 +1,7 @@
 import random
-import ./drawing
+import ./fixtures { swarm_of }
 import ./hex { Point }
-import ./layout { Layout }
 import ./plain_film
-import ./swarm { Swarm }
 
 // Paints these colors and captions in turn, in both ways.
 fn expect_same_as_plain(grid: Grid, scenes: [(List<u8>, Text)]) {
@@ -69,5 +67,3 @@ test "the widest and the tallest tables fit in a GIF" {
   picture.paint(shot, edit compressor, edit frame)
   expect max(picture.width, picture.height) > 35_000
 }
-
-fn swarm_of(text: Str) -> Swarm { Swarm.new(Layout.new(drawing.parse(text), none), 25, 1) }

@@ -1,5 +1,6 @@
 import random
 import ./drawing
+import ./fixtures { layout_of, ring }
 import ./hex { Point }
 import ./holed
 import ./layout { Layout }
@@ -34,6 +35,4 @@ test "each unfilled spot can always be reached from outside, and not through a h
   for text in holed.awkward + [holed.ragged(random_seed, 12)] { expect_a_way_in(text, random_seed) }
 }
 
-test "a shape with no hole has no plan" {
-  expect Layout.new(drawing.parse("  # #\n #   #\n  # #"), none).plan is none
-}
+test "a shape with no hole has no plan" { expect layout_of(ring).plan is none }

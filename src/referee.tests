@@ -1,9 +1,7 @@
 import ./dice { Percent }
-import ./drawing
+import ./fixtures { block_of_200, block_of_8, hanging_from_seed, layout_of, ring }
 import ./holed
 import ./layout { RobotCount }
-
-const ring = "  # #\n #   #\n  # #"
 
 fn outcome_of(
   text: Str,
@@ -12,7 +10,7 @@ fn outcome_of(
   random_seed: Int = 1,
   stop_at: Target? = none,
 ) -> (Outcome, Swarm) {
-  layout = Layout.new(drawing.parse(text), robots)
+  layout = layout_of(text, robots)
   var swarm = Swarm.new(layout, chatter, random_seed)
   Referee.new(swarm, default_patience(layout), stop_at).run_to_end(edit swarm)
   (judge(swarm, stop_at), swarm)
@@ -42,14 +40,7 @@ test "a large ragged shape with holes is finished within the usual patience" (ra
 }
 
 test "a part that hangs into a hole from a drawn seed alone is listed as unfilled" {
-  text = """
-    . . . . . . . . . # # #
-     . o o o o o o . #   x #
-    . . o o o o o o o S #   #
-     . . . . . . . . #     #
-    . . . . . . . . . # # #
-    """
-  (outcome, swarm) = outcome_of(text, none)
+  (outcome, swarm) = outcome_of(hanging_from_seed, none)
   expect outcome == Outcome { verdict: :jammed, unfilled: [swarm.cells[0] + 1] }
 }
 
@@ -85,7 +76,7 @@ fn expect_plain_ending(take swarm: Swarm, patience: Rounds, target: Target) {
 
 test "a run stops in the first round that reaches its target, unless it jams or runs out first" {
   set_time_limit(120s)
-  layout = Layout.new(drawing.parse("# # # #\n # # # #"), each(1, 3, 8, 11))
+  layout = layout_of(block_of_8, each(1, 3, 8, 11))
   swarm = Swarm.new(layout, 25, 1)
   patience = each(60, 5000)
   for target in 1..=100 { expect_plain_ending(swarm, patience, target) }
@@ -96,17 +87,15 @@ test "a target changes nothing that a robot does, in a ragged shape with holes" 
   target: Target,
 ) {
   set_time_limit(120s)
-  layout = Layout.new(drawing.parse(holed.ragged(random_seed, 10)), none)
+  layout = layout_of(holed.ragged(random_seed, 10))
   expect_plain_ending(Swarm.new(layout, 25, random_seed), default_patience(layout), target)
 }
 
 test "a share is at most 99 while a spot is unfilled" {
   set_time_limit(120s)
-  row = "# ".repeat(20)
-  block = "{row}\n {row}\n".repeat(5)
-  (outcome, swarm) = outcome_of(block, 199, stop_at: 100)
+  (outcome, swarm) = outcome_of(block_of_200, 199, stop_at: 100)
   expect outcome.verdict == :out_of_robots and outcome.unfilled.size == 1
   expect swarm.settled_count == 199 and swarm.last_settling == swarm.round
   expect judge(swarm, 99).verdict == :stopped(99)
-  expect outcome_of(block, 200, stop_at: 100).0.verdict == :finished
+  expect outcome_of(block_of_200, 200, stop_at: 100).0.verdict == :finished
 }

@@ -1,17 +1,6 @@
+import ./fixtures { read_map }
 import ./hex { Point }
 import ./layout { Layout }
-
-// Returns each symbol of a report's map, by its place in the text.
-fn read_map(report: Str) -> Map<Point, u8> {
-  var symbols = Map<Point, u8>()
-  for y, line in report.cut_text("\n\n").0.lines() {
-    for x, symbol in line.bytes {
-      if symbol != ' ' { symbols[Point { x, y }] = symbol }
-    }
-  }
-
-  symbols
-}
 
 // Returns the cell of the drawing that each listed line and column falls in.
 fn read_unfilled(report: Str) -> List<Point> {

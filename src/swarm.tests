@@ -1,11 +1,8 @@
 import ./drawing
+import ./fixtures { clump_along_outline, hexagon, swarm_of }
 import ./hex { Point }
 import ./holed
 import ./robot { Message, Phase }
-
-fn swarm_of(text: Str, chatter: Percent = 25, random_seed: Int = 1) -> Swarm {
-  Swarm.new(Layout.new(drawing.parse(text), none), chatter, random_seed)
-}
 
 fn Swarm.run_round(edit self) { @run_rounds(1) }
 
@@ -151,7 +148,7 @@ fn Swarm.expect_to_fill(edit self, holes: Set<Point> = Set()) {
 }
 
 test "a shape grows in layers, so each hop count is the distance from the seed" (random_seed: Int) {
-  var swarm = swarm_of("  # # #\n #     #\n#       #\n #     #\n  # # #", random_seed: random_seed)
+  var swarm = swarm_of(hexagon, random_seed: random_seed)
   swarm.expect_to_fill()
   seed = swarm.points()[0]
   for i, point in swarm.points() {
@@ -167,14 +164,7 @@ test "a stencil's gap is left open, and traps nobody" (random_seed: Int) {
 
 test "a clump that lies along the outline doesn't hem the seed in" (random_seed: Int) {
   set_time_limit(120s)
-  text = """
-    o o o o # # #
-     o o o #     #
-    o o o o S     #
-     o o o #     #
-    o o o o # # #
-    """
-  var swarm = swarm_of(text, random_seed: random_seed)
+  var swarm = swarm_of(clump_along_outline, random_seed: random_seed)
   swarm.expect_to_fill()
 }
 
@@ -268,7 +258,7 @@ test "every robot's memory is the same as on a plain table" (
   random_seed: Int,
 ) {
   set_time_limit(120s)
-  var swarm = swarm_of(scribble(strokes), chatter, random_seed)
+  var swarm = swarm_of(scribble(strokes), chatter: chatter, random_seed: random_seed)
   var model = Model { robots: swarm.robots, points: swarm.points() }
   swarm.expect_same_as(edit model, 600)
 }
@@ -432,7 +422,7 @@ test "around holes too, it's the same as on a plain table" (spare: SpareCount, r
 
 test "it's the same around each awkward kind of hole, at other chatters too" {
   set_time_limit(120s)
-  var swarm = swarm_of(each(holed.awkward), each(5, 25, 60))
+  var swarm = swarm_of(each(holed.awkward), chatter: each(5, 25, 60))
   var model = Model { robots: swarm.robots, points: swarm.points() }
   swarm.expect_same_as(edit model, 3000)
 }
