@@ -1,5 +1,6 @@
 import random
 import ./fixtures { ring }
+import ./sheet { Sheet }
 
 fn points(pairs: [(Int, Int)]) -> List<Point> { pairs.map(((x, y)) => Point { x, y }) }
 
@@ -96,27 +97,36 @@ fn freehand(random_seed: Int, x_count: Int) -> Text {
   var rng = random.new(random_seed)
   ink = "#".repeat(1 + rng.below(30)) + "o".repeat(rng.below(4)) + " .".repeat(rng.below(12))
   (width, height) = (1 + rng.below(10), 1 + rng.below(6))
-  var lines = List.filled_by(height, _ => List.filled_by(width, _ => ink[rng.below(ink.size)]))
-  for _ in 0..x_count { lines[rng.below(height)][rng.below(width)] = 'x' }
-  if rng.below(4) > 0 { lines[rng.below(height)][rng.below(width)] = 'S' }
-  lines.map(line => line.utf8_lossy()).join("\n")
+  var sheet = Sheet.filled_by(width, height, _ => ink[rng.below(ink.size)])
+  for _ in 0..x_count {
+    sheet.put(Point { y: rng.below(height), x: rng.below(width) }, 'x')
+  }
+
+  if rng.below(4) > 0 {
+    sheet.put(Point { y: rng.below(height), x: rng.below(width) }, 'S')
+  }
+
+  sheet.drawing()
 }
 
 // A closed frame with marks strewn inside it, so that an x is likely to make a hole.
 fn framed(random_seed: Int) -> Text {
   var rng = random.new(random_seed)
   ink = "#".repeat(rng.below(4)) + "      "
-  var lines = List.filled_by(6, y => List.filled_by(10, x => {
-    if y is 0 | 5 or x is 0 | 9 { u8('#') } else { ink[rng.below(ink.size)] }
-  }))
+  var sheet = Sheet.filled_by(10, 6, at => {
+    if at.y is 0 | 5 or at.x is 0 | 9 { '#' } else { ink[rng.below(ink.size)] }
+  })
 
-  for mark in "xxSo".bytes[..1 + rng.below(4)] { lines[1 + rng.below(4)][1 + rng.below(8)] = mark }
-  lines.map(line => line.utf8_lossy()).join("\n")
+  for mark in "xxSo".bytes[..1 + rng.below(4)] {
+    sheet.put(Point { y: 1 + rng.below(4), x: 1 + rng.below(8) }, mark)
+  }
+
+  sheet.drawing()
 }
 
-// A slow reading of README.md's rules, which goes by cells and not by characters. The sheet is
+// A slow reading of README.md's rules, which goes by cells and not by characters. The canvas is
 // larger than any freehand drawing.
-const sheet = Bounds { left: -4, top: -2, right: 14, bottom: 8 }
+const canvas = Bounds { left: -4, top: -2, right: 14, bottom: 8 }
 
 fn marks_in(lines: [Str], cell: Point, symbols: Str) -> List<Position> {
   [cell.x, cell.x + 1]
@@ -126,7 +136,7 @@ fn marks_in(lines: [Str], cell: Point, symbols: Str) -> List<Position> {
 
 fn cells_where(is_wanted: fn(Point) -> Bool) -> List<Point> {
   var cells = List<Point>()
-  sheet.each_point(cell => if is_wanted(cell) { cells.push(cell) })
+  canvas.each_point(cell => if is_wanted(cell) { cells.push(cell) })
   cells
 }
 
@@ -144,8 +154,8 @@ fn read_slowly(text: Str) -> Reading {
   outline = cells_where(cell => not marks_in(lines, cell, "#S").is_empty())
   robots = cells_where(cell => not marks_in(lines, cell, "o").is_empty())
   seed = cells_where(cell => not marks_in(lines, cell, "S").is_empty()).first()
-  corner = Point { x: sheet.left, y: sheet.top }
-  outside = hex.flood(corner, cell => sheet.has(cell) and not outline.has(cell))
+  corner = Point { x: canvas.left, y: canvas.top }
+  outside = hex.flood(corner, cell => canvas.has(cell) and not outline.has(cell))
 
   var faults = List<Text>(), holes = List<Set<Point>>()
   for marked in cells_where(cell => not marks_in(lines, cell, "x").is_empty()) {

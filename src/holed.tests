@@ -1,6 +1,7 @@
 // Drawings with holes, for other modules' tests.
 import random
 import ./hex { Bounds, Point }
+import ./sheet { Sheet }
 
 const one_cell = """
     # #
@@ -75,15 +76,15 @@ pub fn ragged(random_seed: Int, size: Int) -> Text {
 }
 
 fn draw(spots: Set<Point>) -> Text {
-  sheet = Bounds.around(spots.keys(), 1)
-  corner = Point { x: sheet.left, y: sheet.top }
-  outside = hex.flood(corner, point => sheet.has(point) and not spots.has(point))
-  var lines = List.filled(sheet.bottom, List.filled(sheet.right, u8(' ')))
-  sheet.each_point(point => {
+  bounds = Bounds.around(spots.keys(), 1)
+  corner = Point { x: bounds.left, y: bounds.top }
+  outside = hex.flood(corner, point => bounds.has(point) and not spots.has(point))
+  var sheet = Sheet.blank(bounds.right, bounds.bottom)
+  bounds.each_point(point => {
     if not outside.has(point) {
-      lines[point.y][point.x] = if spots.has(point) { '#' } else { 'x' }
+      sheet.put(point, if spots.has(point) { '#' } else { 'x' })
     }
   })
 
-  lines.map(line => line.utf8_lossy()).join("\n")
+  sheet.drawing()
 }

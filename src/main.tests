@@ -9,6 +9,7 @@ import ./fixtures { block_of_200, block_of_8, hexagon, holed_hexagon, read_map, 
 import ./gif_reader { read_gif }
 import ./hex { Point }
 import ./holed
+import ./sheet { Sheet }
 
 fn with_tool(scene: fn()) {
   scenarios.run(main, autostart: false, files: [("ring", ring)], scene)
@@ -606,16 +607,16 @@ test "an outline that leaks at a corner is built as it's read, with a warning" w
 }
 
 // A line that wanders from cell to cell, and may cross itself.
-fn scribble(random_seed: Int) -> Text {
+fn wandering_line(random_seed: Int) -> Text {
   var rng = random.new(random_seed), pen = Point { x: 4, y: 2 }
-  var lines = List.filled(5, List.filled(10, u8(' ')))
+  var sheet = Sheet.blank(10, 5)
   for _ in 0..=rng.below(60) {
-    lines[pen.y][pen.x] = '#'
+    sheet.put(pen, '#')
     next = pen.neighbor(hex.sides[rng.below(6)])
-    if 0 <= next.x < 10 and 0 <= next.y < 5 { pen = next }
+    if sheet.get(next) is not none { pen = next }
   }
 
-  lines.map(line => line.utf8_lossy()).join("\n")
+  sheet.drawing()
 }
 
 // With only a seed, the report's map shows each spot and nothing else.
@@ -632,7 +633,7 @@ test "just the shapes with no hole and no surrounded spot get a warning, whateve
 ) with scenarios {
   set_time_limit(120s)
   with_tool(() => {
-    input = each(scribble(random_seed), holed.ragged(random_seed, 4))
+    input = each(wandering_line(random_seed), holed.ragged(random_seed, 4))
     stderr = if input.has('x') or has_surrounded_spot(input) { "" } else { no_inside }
     for options in ["", "--robots 1 -o /dev/null", "--stop-at 50", "--patience 1"] {
       result = run_command("- {options}", input: input)

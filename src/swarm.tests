@@ -3,6 +3,7 @@ import ./fixtures { clump_along_outline, hexagon, swarm_of }
 import ./hex { Point }
 import ./holed
 import ./robot { Message, Phase }
+import ./sheet { Sheet }
 
 fn Swarm.run_round(edit self) { @run_rounds(1) }
 
@@ -173,16 +174,16 @@ type Strokes = List<Side> where it.size <= 16
 
 fn scribble(strokes: Strokes) -> Text {
   var pen = Point { x: 64, y: 32 }
-  var lines = List.filled(65, List.filled(129, u8(' ')))
-  lines[pen.y][pen.x] = '#'
+  var sheet = Sheet.blank(129, 65)
+  sheet.put(pen, '#')
   for side in strokes {
     for _ in 0..2 {
       pen = pen.neighbor(side)
-      lines[pen.y][pen.x] = '#'
+      sheet.put(pen, '#')
     }
   }
 
-  lines.map(line => line.utf8_lossy()).join("\n")
+  sheet.drawing()
 }
 
 type SpareCount = Int where 0 <= it <= 20
@@ -281,19 +282,19 @@ test "it's the same with more listeners than one vector holds" {
 type Growth = List<(u8, Side, Bool)>
 
 fn tangle(growth: Growth) -> Text {
-  var lines = List.filled(41, List.filled(81, u8(' ')))
+  var sheet = Sheet.blank(81, 41)
   var outline: List<Point> = [Point { x: 40, y: 20 }], clump = copy outline
-  lines[20][40] = 'S'
+  sheet.put(outline[0], 'S')
   for (parent, side, is_robot) in growth.first_items(60) {
     edit group = if is_robot { clump } else { outline }
     point = group[group.size - 1 - parent % min(group.size, 4)].neighbor(side)
-    if 0 <= point.y < 41 and 0 <= point.x < 81 and lines[point.y][point.x] == ' ' {
-      lines[point.y][point.x] = if is_robot { 'o' } else { '#' }
+    if sheet.get(point) == ' ' {
+      sheet.put(point, if is_robot { 'o' } else { '#' })
       group.push(point)
     }
   }
 
-  lines.map(line => line.utf8_lossy()).join("\n")
+  sheet.drawing()
 }
 
 test "the rules hold for any drawn clump, even one that jams" (growth: Growth, random_seed: Int) {
@@ -345,19 +346,19 @@ fn sponge(radius: Int) -> Text {
   var rng = random.new(1)
   seed = Point { x: 2 * radius + radius % 2, y: radius }
   bounds = hex.Bounds { left: 0, top: 0, right: 4 * radius, bottom: 2 * radius }
-  var lines = List.filled(bounds.bottom + 1, List.filled(bounds.right + 1, u8(' ')))
+  var sheet = Sheet.blank(bounds.right + 1, bounds.bottom + 1)
   var solid = Set<Point>()
   bounds.each_point(point => {
     if (point.y - seed.y).abs() <= point.x - seed.x <= 5 {
-      lines[point.y][point.x] = '#'
+      sheet.put(point, '#')
     } else if rng.below(4) > 0 {
       solid.add(point)
     }
   })
 
-  for point in hex.flood(seed, point => solid.has(point)) { lines[point.y][point.x] = 'o' }
-  lines[seed.y][seed.x] = 'S'
-  lines.map(line => line.utf8_lossy()).join("\n")
+  for point in hex.flood(seed, point => solid.has(point)) { sheet.put(point, 'o') }
+  sheet.put(seed, 'S')
+  sheet.drawing()
 }
 
 test "it's the same as the seats outgrow the links, and fit in them again" {
