@@ -1,5 +1,5 @@
 // These tests run the real main on a simulated machine. Their subjects are, in order: how a run
-// ends, bad input, holes, shapes with no inside, --stop-at, the film, and the file that --out
+// ends, the input, holes, shapes with no inside, --stop-at, the film, and the file that --out
 // names.
 import file_details
 import random
@@ -7,7 +7,10 @@ import sim
 import server/scenarios {
   CommandResult, main_host, read_file, read_file_bytes, run_command, write_file,
 }
-import ./fixtures { block_of_200, block_of_8, hexagon, holed_hexagon, read_map, ring }
+import ./fixtures {
+  block_of_200, block_of_8, clump_along_outline, hanging_from_seed, hexagon, holed_hexagon,
+  read_map, ring,
+}
 import ./gif_reader { Movie, read_gif }
 import ./hex { Point }
 import ./holed
@@ -56,6 +59,25 @@ test "a seed alone fills a shape of one spot" with scenarios {
   })
 }
 
+test "a drawn clump fills its shape, and its spare robot is left over" with scenarios {
+  with_tool(() => {
+    stdout = """
+          o
+       @ @ @
+      @ @ @ @
+       S @ @ @
+      @ @ @ @
+       @ @ @
+
+      Finished in round 722.
+      Spots filled: 18 of 18
+      Robots left over: 1
+
+      """
+    expect run_command("-", input: clump_along_outline) == CommandResult { stdout }
+  })
+}
+
 test "too few robots leave spots unfilled" with scenarios {
   with_tool(() => {
     stdout = """
@@ -96,7 +118,25 @@ test "a jammed swarm is unfinished" with scenarios {
   })
 }
 
-// Bad input
+// Reading the input
+
+test "a drawing from Windows is built like any other" with scenarios {
+  with_tool(() => {
+    stdout = """
+        @ @ @ @
+       S @ @ @ @
+        @ @ @ @
+       @ @ @ @ @
+
+      Finished in round 662.
+      Spots filled: 18 of 18
+      Robots left over: 0
+
+      """
+    input = "\u{feff}########\r\n#......#\r\n#......#\r\n########\r\n"
+    expect run_command("-", input: input) == CommandResult { stdout }
+  })
+}
 
 test "bad input exits with 2" with scenarios {
   with_tool(() => {
@@ -105,6 +145,8 @@ test "bad input exits with 2" with scenarios {
       == refusal("line 1, column 3: expected #, x, o, S, a period or a space")
     expect run_command("ring --chatter 101").exit_code == 2
     expect run_command("- --robots 5", input: "o S #")
+      == refusal("--robots is only for a drawing that has no seed or clump of its own")
+    expect run_command("- --robots 30", input: clump_along_outline)
       == refusal("--robots is only for a drawing that has no seed or clump of its own")
   })
 }
@@ -240,6 +282,47 @@ test "no robot is poured for a hole, and its edge adds to the patience" with sce
       """
     expect run_command("- --chatter 0", input: holed_hexagon)
       == CommandResult { exit_code: 1, stdout }
+  })
+}
+
+test "spare robots end up outside a shape with a hole" with scenarios {
+  with_tool(() => {
+    stdout = """
+          o   o
+           @ @ @
+        o @     @
+       o S       @
+          @     @
+           @ @ @
+
+      Finished in round 549.
+      Spots filled: 12 of 12
+      Robots left over: 4
+
+      """
+    expect run_command("- --robots 16 --chatter 40 --random-seed 7", input: holed_hexagon)
+      == CommandResult { stdout }
+  })
+}
+
+test "a part that hangs into a hole from a drawn seed alone jams the swarm" with scenarios {
+  with_tool(() => {
+    stdout = """
+      o
+       @ @ @
+      @     @ o
+       S _   @
+      @     @
+       @ @ @
+
+      Unfinished: jammed. No robot settled from round 501 to 8,500.
+      Spots filled: 12 of 13
+      Robots left over: 2
+      Unfilled spots, by their places in the drawing:
+        line 3, column 21
+
+      """
+    expect run_command("-", input: hanging_from_seed) == CommandResult { exit_code: 1, stdout }
   })
 }
 
@@ -561,7 +644,55 @@ test "filming doesn't change the run, and the film has every Nth round and the l
   })
 }
 
+test "a run whose film goes to /dev/null is reported as usual" with scenarios {
+  with_tool(() => {
+    stdout = """
+            o
+           @ @ _
+      o o @ @ @ _
+       o S @ @ @ _
+          @ @ @ _
+           @ @ @
+
+      Unfinished: stopped at 79% in round 667.
+      Spots filled: 15 of 19
+      Robots left over: 4
+      Unfilled spots, by their places in the drawing:
+        line 1, column 7
+        line 2, column 8
+        line 3, column 9
+        line 4, column 8
+
+      """
+    expect run_command("- -o /dev/null --every 50 --stop-at 75", input: hexagon)
+      == CommandResult { exit_code: 1, stdout }
+  })
+}
+
 // The file that --out names
+
+test "a refusal of --out names the drawing itself, or the folder that's missing" with scenarios {
+  with_tool(() => {
+    write_file("a.txt", hexagon)
+    expect run_command("a.txt -o ./a.txt") == refusal("--out is the drawing itself")
+
+    result = run_command("- -o missing/film.gif", input: hexagon)
+    expect result.exit_code == 3 and result.stdout == "" and result.stderr.contains("missing")
+  })
+}
+
+test "the refusals of --out and of the drawing come in a fixed order" with scenarios {
+  with_tool(() => {
+    write_file("bad", "?")
+    expect run_command("bad -o {"too_long".repeat(40)}").exit_code == 3
+    expect run_command("bad -o bad") == refusal("--out is the drawing itself")
+
+    mistake = refusal("line 1, column 1: expected #, x, o, S, a period or a space")
+    for out in ["missing/film.gif", "ring/film.gif", "ring"] {
+      expect run_command("bad -o {out}") == mistake
+    }
+  })
+}
 
 test "a film that can't be saved is reported, and the drawing is never overwritten" with scenarios {
   with_tool(() => {
