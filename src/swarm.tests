@@ -188,14 +188,20 @@ fn scribble(strokes: Strokes) -> Text {
 
 type SpareCount = Int where 0 <= it <= 20
 
+// Pours a robot for each spot, and `spare` more.
+fn swarm_with_spares(text: Str, spare: Int, random_seed: Int) -> Swarm {
+  swarm_of(text, drawing.parse(text).spots.size + spare, random_seed: random_seed)
+}
+
+fn holes_of(text: Str) -> Set<Point> { Set.of(drawing.parse(text).holes.join([])) }
+
 test "any scribble is filled, with or without spare robots" (
   strokes: Strokes,
   spare: SpareCount,
   random_seed: Int,
 ) {
   set_time_limit(120s)
-  drawn = drawing.parse(scribble(strokes))
-  var swarm = Swarm.new(Layout.new(drawn, drawn.spots.size + spare), 25, random_seed)
+  var swarm = swarm_with_spares(scribble(strokes), spare, random_seed)
   swarm.expect_to_fill()
 }
 
@@ -245,36 +251,55 @@ fn Model.memories(self, program: Program) -> List<Robot> {
 
 fn Swarm.memories(self) -> List<Robot> { List.filled_by(@robots.size, id => @memory(id)) }
 
-fn Swarm.expect_same_as(edit self, edit model: Model, rounds: Int) {
+// A swarm, and a plain table that started as it did.
+type Twins { swarm: Swarm, model: Model }
+
+fn Twins.new(take swarm: Swarm) -> Twins {
+  Twins { model: Model { robots: swarm.robots, points: swarm.points() }, swarm }
+}
+
+// Runs both, and compares each robot's memory and cell after every round.
+fn Twins.expect_same_for(edit self, rounds: Int) {
   for _ in 0..rounds {
-    @run_round()
-    model.run_round(@program)
-    expect @memories() == model.memories(@program) and @points() == model.points
+    @swarm.run_round()
+    @model.run_round(@swarm.program)
+    expect @swarm.memories() == @model.memories(@swarm.program) and @swarm.points() == @model.points
   }
 }
 
-test "every robot's memory is the same as on a plain table" (
+fn expect_same_as_plain(swarm: Swarm, rounds: Int) {
+  var twins = Twins(swarm)
+  twins.expect_same_for(rounds)
+}
+
+fn expect_same_as_plain_until_full(swarm: Swarm) {
+  var twins = Twins(swarm)
+  spot_count = swarm.program.spot_count()
+  while twins.swarm.settled_count < spot_count and twins.swarm.round < 20_000 {
+    twins.expect_same_for(1)
+  }
+
+  expect twins.swarm.settled_count == spot_count
+}
+
+test "a poured clump does the same as on a plain table, at any chatter" (
   strokes: Strokes,
   chatter: Percent,
   random_seed: Int,
 ) {
   set_time_limit(120s)
-  var swarm = swarm_of(scribble(strokes), chatter: chatter, random_seed: random_seed)
-  var model = Model { robots: swarm.robots, points: swarm.points() }
-  swarm.expect_same_as(edit model, 600)
+  expect_same_as_plain(swarm_of(scribble(strokes), chatter: chatter, random_seed: random_seed), 600)
 }
 
-test "it's the same with more listeners than one vector holds" {
+test "a swarm does the same as on a plain table, with more listeners than one vector holds" {
   set_time_limit(120s)
-  drawn = drawing.parse("# # # #\n # # # #\n# # # #")
-  var swarm = Swarm.new(Layout.new(drawn, 250), 40, 1), most_listeners = 0
-  var model = Model { robots: swarm.robots, points: swarm.points() }
+  var twins = Twins(swarm_of("# # # #\n # # # #\n# # # #", 250, chatter: 40)), most_listeners = 0
   for _ in 0..100 {
-    swarm.expect_same_as(edit model, 10)
-    most_listeners = max(most_listeners, swarm.radio.listeners_end)
+    twins.expect_same_for(10)
+    most_listeners = max(most_listeners, twins.swarm.radio.listeners_end)
   }
 
-  expect most_listeners > routine.lane_count and swarm.settled_count > 1
+  expect most_listeners > routine.lane_count and twins.swarm.settled_count > 1
 }
 
 // Each item adds a cell beside an earlier one, to the clump or to the outline. So the clump may
@@ -297,47 +322,43 @@ fn tangle(growth: Growth) -> Text {
   sheet.drawing()
 }
 
-test "the rules hold for any drawn clump, even one that jams" (growth: Growth, random_seed: Int) {
+// Returns none if the outline has grown around a robot, since that drawing is refused.
+fn tangled_swarm(growth: Growth, chatter: Percent, random_seed: Int) -> Swarm? {
+  swarm_of(tangle(growth), chatter: chatter, random_seed: random_seed) catch :robot_in_shape(_) {
+    return none
+  }
+}
+
+test "the table's rules hold for any drawn clump, even one that jams" (
+  growth: Growth,
+  random_seed: Int,
+) {
   set_time_limit(120s)
-  drawn = drawing.parse(tangle(growth)) catch :robot_in_shape(_) { return }
-  var swarm = Swarm.new(Layout.new(drawn, none), 25, random_seed)
+  var swarm = tangled_swarm(growth, 25, random_seed) else return
   for _ in 0..600 { swarm.run_checked_round() }
 }
 
 test "a drawn clump does the same as on a plain table" (growth: Growth, random_seed: Int) {
   set_time_limit(120s)
-  drawn = drawing.parse(tangle(growth)) catch :robot_in_shape(_) { return }
-  var swarm = Swarm.new(Layout.new(drawn, none), 25, random_seed)
-  var model = Model { robots: swarm.robots, points: swarm.points() }
-  swarm.expect_same_as(edit model, 600)
+  expect_same_as_plain(tangled_swarm(growth, 25, random_seed) else return, 600)
 }
 
-test "a drawn clump does the same at any chatter" (
+test "a drawn clump does the same as on a plain table, at any chatter" (
   growth: Growth,
   chatter: Percent,
   random_seed: Int,
 ) {
   set_time_limit(120s)
-  drawn = drawing.parse(tangle(growth)) catch :robot_in_shape(_) { return }
-  var swarm = Swarm.new(Layout.new(drawn, none), chatter, random_seed)
-  var model = Model { robots: swarm.robots, points: swarm.points() }
-  swarm.expect_same_as(edit model, 600)
+  expect_same_as_plain(tangled_swarm(growth, chatter, random_seed) else return, 600)
 }
 
-test "it's the same until the last spot is filled" (
+test "a poured clump does the same as on a plain table, until the last spot is filled" (
   strokes: Strokes,
   spare: SpareCount,
   random_seed: Int,
 ) {
   set_time_limit(120s)
-  drawn = drawing.parse(scribble(strokes))
-  var swarm = Swarm.new(Layout.new(drawn, drawn.spots.size + spare), 25, random_seed)
-  var model = Model { robots: swarm.robots, points: swarm.points() }
-  while swarm.settled_count < drawn.spots.size and swarm.round < 20_000 {
-    swarm.expect_same_as(edit model, 1)
-  }
-
-  expect swarm.settled_count == drawn.spots.size
+  expect_same_as_plain_until_full(swarm_with_spares(scribble(strokes), spare, random_seed))
 }
 
 // A clump with holes all through it, around a small shape. Robots leave it at every hole, so many
@@ -361,26 +382,24 @@ fn sponge(radius: Int) -> Text {
   sheet.drawing()
 }
 
-test "it's the same as the seats outgrow the links, and fit in them again" {
+test "a swarm does the same as on a plain table, as its seats outgrow the links and fit again" {
   set_time_limit(120s)
-  var swarm = swarm_of(sponge(32))
-  var model = Model { robots: swarm.robots, points: swarm.points() }
+  var twins = Twins(swarm_of(sponge(32)))
   for should_be_linked in [false, true] {
-    while swarm.radio.are_seats_linked() != should_be_linked and swarm.round < 500 {
-      swarm.expect_same_as(edit model, 1)
+    while twins.swarm.radio.are_seats_linked() != should_be_linked and twins.swarm.round < 500 {
+      twins.expect_same_for(1)
     }
 
-    expect swarm.radio.are_seats_linked() == should_be_linked
-    swarm.expect_same_as(edit model, 150)
+    expect twins.swarm.radio.are_seats_linked() == should_be_linked
+    twins.expect_same_for(150)
   }
 
-  expect swarm.settled_count > 1
+  expect twins.swarm.settled_count > 1
 }
 
 fn expect_to_close_holes(text: Str, spare: Int, random_seed: Int) {
-  drawn = drawing.parse(text)
-  var swarm = Swarm.new(Layout.new(drawn, drawn.spots.size + spare), 25, random_seed)
-  swarm.expect_to_fill(Set.of(drawn.holes.join([])))
+  var swarm = swarm_with_spares(text, spare, random_seed)
+  swarm.expect_to_fill(holes_of(text))
 }
 
 test "each awkward kind of hole is closed with nobody in it, with or without spare robots" {
@@ -402,28 +421,22 @@ test "a drawn clump that lies along a thin wall keeps out of the holes" (random_
      o o o # x     #
     o o o o S # # #
     """
-  drawn = drawing.parse(text)
-  holes = Set.of(drawn.holes.join([]))
-  var swarm = Swarm.new(Layout.new(drawn, none), 25, random_seed)
+  holes = holes_of(text)
+  var swarm = swarm_of(text, random_seed: random_seed)
   for _ in 0..1500 { swarm.run_checked_round(holes) }
   expect swarm.settled_count > 1
 }
 
-test "around holes too, it's the same as on a plain table" (spare: SpareCount, random_seed: Int) {
+test "a ragged shape with holes is built just as on a plain table" (
+  spare: SpareCount,
+  random_seed: Int,
+) {
   set_time_limit(120s)
-  drawn = drawing.parse(holed.ragged(random_seed, 8))
-  var swarm = Swarm.new(Layout.new(drawn, drawn.spots.size + spare), 25, random_seed)
-  var model = Model { robots: swarm.robots, points: swarm.points() }
-  while swarm.settled_count < drawn.spots.size and swarm.round < 20_000 {
-    swarm.expect_same_as(edit model, 1)
-  }
-
-  expect swarm.settled_count == drawn.spots.size
+  text = holed.ragged(random_seed, 8)
+  expect_same_as_plain_until_full(swarm_with_spares(text, spare, random_seed))
 }
 
-test "it's the same around each awkward kind of hole, at other chatters too" {
+test "each awkward kind of hole is built just as on a plain table, at several chatters" {
   set_time_limit(120s)
-  var swarm = swarm_of(each(holed.awkward), chatter: each(5, 25, 60))
-  var model = Model { robots: swarm.robots, points: swarm.points() }
-  swarm.expect_same_as(edit model, 3000)
+  expect_same_as_plain(swarm_of(each(holed.awkward), chatter: each(5, 25, 60)), 3000)
 }
