@@ -6,7 +6,9 @@ import ./hex { Side }
 import ./routine { Row, lane_count }
 
 // A page of the air has a bit for each of 512 seats, which is set if it sends.
-pub type Page = [u8; 64]
+pub type Page = [u8; page_size]
+
+pub const page_size = 64
 
 // A byte can say where a seat's bit is in the first four pages.
 pub const capacity = 2048

@@ -8,7 +8,7 @@
 // swapped. So no robot hears a message in the round in which it's sent.
 //
 // This file has the radio's data, and what all its parts use. Start with radio/round.stet.
-part radio/round, radio/wiring, radio/flags, radio/steps, radio/seats, proofs/radio
+part radio/blocks, radio/round, radio/wiring, radio/flags, radio/steps, radio/seats, proofs/radio
 
 import masks
 import ./dice { Percent, Rolls }
@@ -28,24 +28,6 @@ const unseated_asleep: Seat = 0xfffe
 const unseated_awake: Seat = 0xffff
 
 const southeast: Side = 1
-const block_size = routine.lane_count
-const blocks_per_page = 8
-
-// The seats that are worked on at once, with one in each lane of a vector.
-type Block {
-  dice: [u32; block_size] = [0; block_size],
-  cells: [Cell; block_size] = [0; block_size],
-  lanes: Lanes = Lanes.new(),
-
-  // What the listeners sensed in this round. `heard` has one side or none.
-  touching: Row = [0; block_size],
-  heard: Row = [0; block_size],
-
-  // These have a bit for each seat.
-  awake: u64 = 0,
-  steps: u64 = 0,
-  unusual: u64 = 0,
-}
 
 type RowLength = Int where 2 <= it <= hex.max_cells
 
@@ -66,8 +48,8 @@ pub type Radio {
   stopped_count: Size = 0,  // how many have stopped listening since the seats were last thinned
 
   links: Box<Links> = Links.new(),  // These are only kept up while all the seats fit in them.
-  now: List<Page> = [[0; 64]],
-  next: List<Page> = [[0; 64]],
+  now: List<Page> = [silent_page],
+  next: List<Page> = [silent_page],
 }
   claim 1 <= @listeners_end <= @seats_end <= unseated_asleep
   claim @seats_end <= @blocks.size * block_size and @seat_at.size <= hex.max_cells
@@ -158,37 +140,37 @@ pub fn Radio.wake_seed(edit self, cell: Cell, seed_dice: u32) {
 
 pub fn Radio.seat(self, cell: Cell) -> Seat { @seat_at[cell] }
 
-fn Radio.cell(self, seat: Seat) -> Cell { @blocks[seat / block_size].cells[seat % block_size] }
+fn Radio.cell(self, seat: Seat) -> Cell { @blocks[block_of(seat)].cells[lane_of(seat)] }
 
 // Returns the dice of a robot that's awake.
 pub fn Radio.dice(self, cell: Cell) -> u32 {
   seat = @seat_at[cell]
   if seat == unseated_awake { return @rolls.make(@first_dice[cell]) }
-  @blocks[seat / block_size].dice[seat % block_size]
+  @blocks[block_of(seat)].dice[lane_of(seat)]
 }
 
 // Says that a robot is awake, and has ended this round with these dice.
 pub fn Radio.set_dice(edit self, seat: Seat, rolled: u32) {
-  edit block = @blocks[seat / block_size]
-  block.dice[seat % block_size] = rolled
+  edit block = @blocks[block_of(seat)]
+  block.dice[lane_of(seat)] = rolled
   set_bit(edit block.awake, seat, true)
   set_sending(edit @next, seat, (rolled <= @sending_limit) & (not @is_silent))
 }
 
 pub fn Radio.track(self, cell: Cell) -> Track {
   seat = @seat_at[cell]
-  @blocks[seat / block_size].lanes.get(seat % block_size).track
+  @blocks[block_of(seat)].lanes.get(lane_of(seat)).track
 }
 
 // These two are for listeners.
 pub fn Radio.set_lane(edit self, cell: Cell, lane: Lane) {
   seat = @seat_at[cell]
-  @blocks[seat / block_size].lanes.set(seat % block_size, lane)
+  @blocks[block_of(seat)].lanes.set(lane_of(seat), lane)
 }
 
 pub fn Radio.set_cues(edit self, cell: Cell, cues: Cues) {
   seat = @seat_at[cell]
-  @blocks[seat / block_size].lanes.set_cues(seat % block_size, cues)
+  @blocks[block_of(seat)].lanes.set_cues(lane_of(seat), cues)
 }
 
 inline fn Radio.seats_around(self, cell: Cell) -> [Seat; 6] { around(@seat_at, cell, @row) }
@@ -202,30 +184,3 @@ inline fn around(by_cell: [u16], cell: Cell, row: RowLength) -> [u16; 6] {
 }
 
 fn Radio.is_listener(self, seat: Seat) -> Bool { (vacant < seat) & (seat < @listeners_end) }
-
-inline fn sends_of_block(air: [Page], block: Size) -> u64 {
-  claim every k in 0..block_size {
-    block * block_size + k == vacant
-      or has_bit(result, k) == links.has_sent(air, block * block_size + k)
-  } by {
-    bit_of_word(air[block / 8], block % 8 * 8, k)
-  }
-
-  air[block / blocks_per_page].load_le64(block % blocks_per_page * 8)
-}
-
-fn is_sending(air: [Page], seat: Seat) -> Bool {
-  (air[seat / 512][seat / 8 % 64] >> (seat % 8)) & 1 == 1
-}
-
-fn set_sending(edit air: [Page], seat: Seat, sends: Bool) {
-  edit byte = air[seat / 512][seat / 8 % 64]
-  byte = (byte & ~(u8(1) << (seat % 8))) | (u8(Int(sends)) << (seat % 8))
-}
-
-fn get_bit(word: u64, seat: Seat) -> Bool { (word >> (seat % block_size)) & 1 == 1 }
-
-fn set_bit(edit word: u64, seat: Seat, is_set: Bool) {
-  lane = Int(seat % block_size)
-  word = (word & ~(u64(1) << lane)) | (u64(Int(is_set)) << lane)
-}

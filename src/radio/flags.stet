@@ -13,7 +13,7 @@ fn Radio.sense_singly(edit self) {
 
   flags = @flags()
   row = @row
-  for i in 0..@listeners_end.ceil_div(block_size) {
+  for i in 0..blocks_for(@listeners_end) {
     invariant every seat in 1..min(@listeners_end, i * block_size) {
       (old self).are_true_sides(seat, @touching_of(seat), @heard_of(seat))
     }
@@ -36,7 +36,7 @@ fn Radio.flags(self) -> List<u16> {
   }
 
   var flags = List.filled(@seat_at.size, u16(0))
-  for i, block in @blocks[..@seats_end.ceil_div(block_size)] {
+  for i, block in @blocks[..blocks_for(@seats_end)] {
     invariant every cell, flag in flags {
       flag
         == if vacant < @seat_of(cell) < min(@seats_end, i * block_size) {

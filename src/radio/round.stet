@@ -16,8 +16,8 @@ pub inline fn Radio.begin_round(edit self) -> Bool {
   if not is_linked { @sense_singly() }
 
   can_send = if @is_silent { 0 } else { u64.max_value() }
-  listening_blocks = (@listeners_end + block_size - 1) / block_size
-  used_blocks = (@seats_end + block_size - 1) / block_size
+  listening_blocks = blocks_for(@listeners_end)
+  used_blocks = blocks_for(@seats_end)
   used_pages = (used_blocks + blocks_per_page - 1) / blocks_per_page
   var unusual: u64 = 0
   for i in 0..listening_blocks {
@@ -49,7 +49,7 @@ pub inline fn Radio.begin_round(edit self) -> Bool {
     (block.touching, block.heard) = (touching, heard)
     decisions = block.lanes.run(touching, heard, edit block.dice, @sending_limit)
     sends = decisions.sends & block.awake & can_send
-    @next[i / blocks_per_page].store_le64(i % blocks_per_page * 8, sends)
+    set_sends_of_block(edit @next, i, sends)
     block.steps = decisions.steps
     block.unusual = decisions.unusual
     unusual |= decisions.unusual
@@ -61,7 +61,7 @@ pub inline fn Radio.begin_round(edit self) -> Bool {
     for k in 0..block_size { rolled[k] = dice.roll(block.dice[k]) }
     block.dice = rolled
     sends = routine.at_most(rolled, @sending_limit) & block.awake & can_send
-    @next[i / blocks_per_page].store_le64(i % blocks_per_page * 8, sends)
+    set_sends_of_block(edit @next, i, sends)
   }
 
   @rolls.add_one()
@@ -75,9 +75,9 @@ pub fn Radio.next_unusual(self, edit seat: Size) -> Cell? {
   claim if result is some(cell) { @is_listening(cell) and old seat <= @seat_of(cell) < seat }
 
   while seat < @listeners_end {
-    bits = @blocks[seat / block_size].unusual >> (seat % block_size)
+    bits = @blocks[block_of(seat)].unusual >> lane_of(seat)
     if bits == 0 {
-      seat += block_size - seat % block_size
+      seat += block_size - lane_of(seat)
     } else {
       found = Seat(seat + masks.first_set_bit(bits))
       seat = Int(found) + 1
@@ -93,9 +93,9 @@ pub fn Radio.senses(self, seat: Seat) -> (Sides, Side?) {
   claim result.0 == @touching_of(seat)
   claim if result.1 is some(side) { has_bit(@heard_of(seat), side) } else { @heard_of(seat) == 0 }
 
-  block = @blocks[seat / block_size]
-  heard = block.heard[seat % block_size]
-  (block.touching[seat % block_size], if heard == 0 { none } else { Side(heard.trailing_zeros()) })
+  block = @blocks[block_of(seat)]
+  heard = block.heard[lane_of(seat)]
+  (block.touching[lane_of(seat)], if heard == 0 { none } else { Side(heard.trailing_zeros()) })
 }
 
 spec fn Radio.touching_of(self, seat: Int) -> u8 {

@@ -51,15 +51,15 @@ fn Radio.add_seat(edit self, cell: Cell) {
   @seats_end += 1
   if @seats_end > @blocks.size * block_size { @blocks.push(Block {}) }
   if @blocks.size > @now.size * blocks_per_page {
-    @now.push([0; 64])
-    @next.push([0; 64])
+    @now.push(silent_page)
+    @next.push(silent_page)
   }
 
-  @blocks[seat / block_size].cells[seat % block_size] = cell
+  @blocks[block_of(seat)].cells[lane_of(seat)] = cell
   if replace(edit @seat_at[cell], seat) == unseated_awake {
     @set_dice(seat, @rolls.make(@first_dice[cell]))
   } else {
-    set_bit(edit @blocks[seat / block_size].awake, seat, false)
+    set_bit(edit @blocks[block_of(seat)].awake, seat, false)
     set_sending(edit @next, seat, false)
   }
 }
@@ -83,7 +83,7 @@ fn Radio.thin(edit self) {
     @swap_seats(Seat(seat), last)
     @first_dice[cell] = @rolls.undo(@dice(cell))
     @seats_end -= 1
-    is_awake = get_bit(@blocks[last / block_size].awake, last)
+    is_awake = get_bit(@blocks[block_of(last)].awake, last)
     @seat_at[cell] = if is_awake { unseated_awake } else { unseated_asleep }
   }
 
@@ -124,23 +124,23 @@ fn Radio.swap_seats(edit self, a: Seat, b: Seat) {
 }
 
 fn Radio.occupant(self, seat: Seat) -> Occupant {
-  block = @blocks[seat / block_size]
+  block = @blocks[block_of(seat)]
   Occupant {
-    cell: block.cells[seat % block_size],
-    dice: block.dice[seat % block_size],
+    cell: block.cells[lane_of(seat)],
+    dice: block.dice[lane_of(seat)],
     is_awake: get_bit(block.awake, seat),
     sends: is_sending(@next, seat),
     steps: get_bit(block.steps, seat),
-    lane: block.lanes.get(seat % block_size),
+    lane: block.lanes.get(lane_of(seat)),
   }
 }
 
 fn place(occupant: Occupant, seat: Seat, edit blocks: [Block], edit air: [Page]) {
-  edit block = blocks[seat / block_size]
-  block.cells[seat % block_size] = occupant.cell
-  block.dice[seat % block_size] = occupant.dice
+  edit block = blocks[block_of(seat)]
+  block.cells[lane_of(seat)] = occupant.cell
+  block.dice[lane_of(seat)] = occupant.dice
   set_bit(edit block.awake, seat, occupant.is_awake)
   set_bit(edit block.steps, seat, occupant.steps)
   set_sending(edit air, seat, occupant.sends)
-  block.lanes.set(seat % block_size, occupant.lane)
+  block.lanes.set(lane_of(seat), occupant.lane)
 }

@@ -3,7 +3,7 @@ part of radio
 
 // Says that a walker tries to step in this round.
 pub fn Radio.set_stepping(edit self, seat: Seat) {
-  set_bit(edit @blocks[seat / block_size].steps, seat, true)
+  set_bit(edit @blocks[block_of(seat)].steps, seat, true)
 }
 
 pub data Step { from: Cell, side: Side }
@@ -19,7 +19,7 @@ pub inline fn Radio.list_steps(self, edit steps: List<Step>) {
   claim are_by_different_robots(steps) and every step in steps { @is_listening(step.from) }
 
   steps.clear()
-  for i, block in @blocks[..(@listeners_end + block_size - 1) / block_size] {
+  for i, block in @blocks[..blocks_for(@listeners_end)] {
     var bits = block.steps
     while bits != 0 {
       invariant every step in steps {
@@ -55,10 +55,10 @@ pub inline fn Radio.move(edit self, from: Cell, to: Cell, track: Track, cues: Cu
 
   seat = replace(edit @seat_at[from], vacant)
   @seat_at[to] = seat
-  edit block = @blocks[seat / block_size]
-  block.cells[seat % block_size] = to
-  block.lanes.set_track(seat % block_size, track)
-  block.lanes.set_cues(seat % block_size, cues)
+  edit block = @blocks[block_of(seat)]
+  block.cells[lane_of(seat)] = to
+  block.lanes.set_track(lane_of(seat), track)
+  block.lanes.set_cues(lane_of(seat), cues)
 
   (before, after) = (@seats_around(from), @seats_around(to))
   var all_bits = seat
