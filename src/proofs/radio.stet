@@ -37,8 +37,13 @@ spec fn is_only_sender(senders: u8, own_sends: Bool, heard: u8) -> Bool {
   }
 }
 
-// A cell's two flags are a byte apart, so that six cells' can be shifted into two sets of sides.
 spec fn flags_for(has_robot: Bool, has_sent: Bool) -> Int { Int(has_robot) + 256 * Int(has_sent) }
+
+spec fn Radio.are_true_flags(self, flags: [u16]) -> Bool {
+  every cell, flag in flags {
+    flag == if vacant < @seat_of(cell) < @seats_end { flags_for(true, @has_sent(cell)) } else { 0 }
+  }
+}
 
 // Each robot that has a seat beside this cell can sense it.
 spec fn Radio.is_sensed(self, cell: Cell) -> Bool {

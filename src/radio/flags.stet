@@ -2,38 +2,15 @@
 // robot's cell with flags, and then reads the six cells around each listener.
 part of radio
 
-// Does what the links would, when there are too many seats for them. It leaves all the sides that
-// sent in `heard`.
-fn Radio.sense_singly(edit self) {
-  proved require @is_wired()
-  claim @seat_at == old @seat_at and @blocks.size == old @blocks.size
-  claim every seat in 1..@listeners_end {
-    (old self).are_true_sides(seat, @touching_of(seat), @heard_of(seat))
-  }
-
-  flags = @flags()
-  row = @row
-  for i in 0..blocks_for(@listeners_end) {
-    invariant every seat in 1..min(@listeners_end, i * block_size) {
-      (old self).are_true_sides(seat, @touching_of(seat), @heard_of(seat))
-    }
-
-    edit block = @blocks[i]
-    for k in Int(i == 0)..min(block_size, @listeners_end - i * block_size) {
-      invariant every j in Int(i == 0)..k {
-        (old self).are_true_sides(i * block_size + j, block.touching[j], block.heard[j])
-      }
-
-      (block.touching[k], block.heard[k]) = read_flags(around(flags, block.cells[k], row))
-    }
-  }
-}
+// A cell's two flags are a byte apart. So when each neighbor's are shifted by its side, the low
+// bytes add up to the sides that have a robot, and the high bytes to the sides that sent.
+const sent_shift = 8
+const robot_flag: u16 = 1
+const sender_flags: u16 = robot_flag | (1 << sent_shift)
 
 // Returns the flags for each cell, but leaves out the robots that have no seat.
 fn Radio.flags(self) -> List<u16> {
-  claim every cell, flag in result {
-    flag == if vacant < @seat_of(cell) < @seats_end { flags_for(true, @has_sent(cell)) } else { 0 }
-  }
+  claim @are_true_flags(result)
 
   var flags = List.filled(@seat_at.size, u16(0))
   for i, block in @blocks[..blocks_for(@seats_end)] {
@@ -58,23 +35,45 @@ fn Radio.flags(self) -> List<u16> {
       }
 
       prove block.cells[k] == @cell_of(i * block_size + k)
-      flags[block.cells[k]] = 1 | u16(((sent >> k) & 1) << 8)
+      flags[block.cells[k]] = robot_flag | u16(((sent >> k) & 1) << sent_shift)
     }
   }
 
   flags
 }
 
+// Finds the sides that each listener of a block touches, and those that sent, as the links would.
+fn Radio.sense_singly(self, flags: [u16], block: Size) -> (Row, Row) {
+  proved require @is_wired(), @are_true_flags(flags)
+  claim every k in 0..block_size {
+    if 0 < block * block_size + k < @listeners_end {
+      @are_true_sides(block * block_size + k, result.0[k], result.1[k])
+    }
+  }
+
+  var touching: Row = [0; block_size], senders: Row = [0; block_size]
+  (cells, row) = (@blocks[block].cells, @row)
+  for k in Int(block == 0)..min(block_size, @listeners_end - block * block_size) {
+    invariant every j in Int(block == 0)..k {
+      @are_true_sides(block * block_size + j, touching[j], senders[j])
+    }
+
+    (touching[k], senders[k]) = read_flags(around(flags, cells[k], row))
+  }
+
+  (touching, senders)
+}
+
 // Returns the sides that have a robot, and those that sent.
 inline fn read_flags(neighbors: [u16; 6]) -> (u8, u8) {
-  proved require every side: Side { neighbors[side] is 0 | 1 | 257 }
+  proved require every side: Side { neighbors[side] is 0 | radio.robot_flag | radio.sender_flags }
   claim result.0 <= hex.all_sides and result.1 <= hex.all_sides
   claim every side in 0..6 {
     has_bit(result.0, side) == (neighbors[side] != 0)
-      and has_bit(result.1, side) == (neighbors[side] == 257)
+      and has_bit(result.1, side) == (neighbors[side] == sender_flags)
   }
 
   var sides = 0
   for side in 0..6 { sides |= Int(neighbors[side]) << side }
-  (u8(sides & 0xff), u8(sides >> 8))
+  (u8(sides & 0xff), u8(sides >> sent_shift))
 }

@@ -13,7 +13,7 @@ pub inline fn Radio.begin_round(edit self) -> Bool {
   }
 
   is_linked = @are_seats_linked()
-  if not is_linked { @sense_singly() }
+  flags: List<u16> = if is_linked { [] } else { @flags() }
 
   can_send = if @is_silent { 0 } else { u64.max_value() }
   listening_blocks = blocks_for(@listeners_end)
@@ -25,12 +25,11 @@ pub inline fn Radio.begin_round(edit self) -> Bool {
       (old self).are_true_senses(seat, @touching_of(seat), @heard_of(seat))
     }
 
-    edit block = @blocks[i]
     var touching: Row = [0; block_size], senders: Row = [0; block_size]
     if is_linked {
       @links.sense(@now[..used_pages], i, edit touching, edit senders)
     } else {
-      (touching, senders) = (copy block.touching, copy block.heard)
+      (touching, senders) = @sense_singly(flags, i)
     }
 
     prove every k in 0..block_size {
@@ -46,6 +45,7 @@ pub inline fn Radio.begin_round(edit self) -> Bool {
       }
     }
 
+    edit block = @blocks[i]
     (block.touching, block.heard) = (touching, heard)
     decisions = block.lanes.run(touching, heard, edit block.dice, @sending_limit)
     sends = decisions.sends & block.awake & can_send
