@@ -36,6 +36,9 @@ pub spec fn offset(side: Int, row: Int) -> Int {
   }
 }
 
+// Returns those distances for all six sides.
+pub fn offsets_for(row: i32) -> [i32; 6] { [1, row, row - 1, -1, -row, 1 - row] }
+
 // Returns a grid that covers the points and a margin, or none if that takes too many cells.
 pub fn Grid.around(points: [Point], margin: Int) -> Grid? {
   var bounds = Bounds.around(points, margin)
@@ -49,7 +52,7 @@ pub fn Grid.around(points: [Point], margin: Int) -> Grid? {
     width,
     height: bounds.bottom - bounds.top + 1,
     size: bounds.cell_count(),
-    offsets: [1, southeast, southeast - 1, -1, -southeast, 1 - southeast],
+    offsets: offsets_for(southeast),
   }
 }
 

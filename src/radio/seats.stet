@@ -32,12 +32,13 @@ pub fn Radio.stop_listening(edit self, cell: Cell) {
   if @stopped_count > 16 + @seats_end / 8 { @thin() }
 }
 
+// Gives a seat to each robot beside this cell that has none.
 fn Radio.seat_neighbors(edit self, cell: Cell) {
   claim @keeps_links(old self)
     and every side: Side { @seat_of(@beside(cell, side)) < unseated_asleep }
 
-  for offset in [1, @row, @row - 1, -1, -@row, 1 - @row] {
-    if @seat_at[cell + offset] >= unseated_asleep { @add_seat(Cell(cell + offset)) }
+  for offset in grid.offsets_for(i32(@row)) {
+    if @seat_at[Int(cell) + offset] >= unseated_asleep { @add_seat(Cell(Int(cell) + offset)) }
   }
 }
 
