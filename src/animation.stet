@@ -102,7 +102,7 @@ fn Camera.next_shot(edit self) -> Shot {
   }
 
   @has_ended = true
-  outcome = referee.judge(@swarm)  // The film doesn't say why a run is unfinished.
+  outcome = @rules.judge(@swarm)  // The film doesn't say why a run is unfinished.
   var colors = copy @swarm.colors
   for cell in outcome.unfilled {
     // A walker on an unfilled spot stays in view.

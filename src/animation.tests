@@ -1,5 +1,5 @@
 import ./dice { Percent }
-import ./fixtures { block_of_8, hexagon, read_map, swarm_of }
+import ./fixtures { block_of_8, hexagon, layout_of, read_map, swarm_of }
 import ./gif_reader { Frame, read_gif }
 import ./hex { Point }
 import ./holed
@@ -25,8 +25,8 @@ fn Setup.swarm(self) -> Swarm { swarm_of(@text, @robots, @chatter, @random_seed)
 data Film { reels: List<Reel>, camera: Camera }
 
 fn Setup.film(self) -> Film {
-  swarm = @swarm()
-  var camera = Camera.new(swarm, Referee.new(swarm, @patience, @stop_at), @interval)
+  rules = Referee.new(layout_of(@text, @robots), @patience, @stop_at)
+  var camera = Camera.new(@swarm(), rules, @interval)
   var reels = List<Reel>()
   while camera.next_reel() is some(reel) {
     expect reel.is_first == reels.is_empty() and reel.is_last == camera.has_ended
@@ -40,7 +40,7 @@ fn Film.shots(self) -> List<Shot> { @reels.flat_map(reel => reel.shots) }
 fn Film.frames(self) -> List<Frame> { read_gif(@reels.flat_map(reel => reel.paint())).frames }
 fn Film.last_frame(self) -> Frame { @frames().last() else panic("there's always one") }
 fn Film.cell(self, x: Int, y: Int) -> Cell { @camera.swarm.program.grid.cell(Point { x, y }) }
-fn Film.outcome(self) -> referee.Outcome { referee.judge(@camera.swarm) }
+fn Film.outcome(self) -> referee.Outcome { @camera.rules.judge(@camera.swarm) }
 
 // Returns the index of the pixel in the middle of a cell.
 fn Film.middle_of(self, cell: Cell) -> Int {

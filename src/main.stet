@@ -79,26 +79,26 @@ fn check_replaceable(path: Path) {
   }
 }
 
-fn set_up(options: Options, start: Layout) -> (Swarm, Referee) {
-  swarm = Swarm.new(start, options.chatter, options.random_seed)
-  patience = options.patience else referee.default_patience(start)
-  rules = Referee.new(swarm, patience, options.stop_at)
-  (swarm, rules)
+fn set_up_swarm(options: Options, start: Layout) -> Swarm {
+  Swarm.new(start, options.chatter, options.random_seed)
 }
 
-fn set_up_camera(options: Options, start: Layout) -> Camera uses nothing {
-  (swarm, rules) = set_up(options, start)
-  Camera.new(swarm, rules, options.interval)
+fn set_up_referee(options: Options, start: Layout) -> Referee uses nothing {
+  Referee.new(start, options.patience else referee.default_patience(start), options.stop_at)
+}
+
+fn set_up_camera(options: Options, start: Layout, rules: Referee) -> Camera uses nothing {
+  Camera.new(set_up_swarm(options, start), rules, options.interval)
 }
 
 // Returns the swarm as it ended. One core at a time runs it, while the others paint.
-fn film(options: Options, start: Layout, path: Path) -> Swarm {
+fn film(options: Options, start: Layout, rules: Referee, path: Path) -> Swarm {
   cores.at_most(most_cores)
   var ended: Swarm? = none
   file_changes.save_by_writer(path, (edit file) => {
     check_replaceable(path)
     (written, camera) = cores.fold_stream(
-      set_up_camera(options, start),
+      set_up_camera(options, start, rules),
       Camera.next_reel,
       :in_order,
       file.take(),
@@ -111,15 +111,15 @@ fn film(options: Options, start: Layout, path: Path) -> Swarm {
     file.sync()  // This is slow, so it mustn't come between the check and the replacing.
     check_replaceable(path)
   }) catch io.Error { reason: :invalid, .. } {
-    return film_on_one_core(options, start, path)
+    return film_on_one_core(options, start, rules, path)
   }
 
   ended else panic("a saved film has an ending")
 }
 
 // This can also save to /dev/null, which a Writer can't.
-fn film_on_one_core(options: Options, start: Layout, path: Path) -> Swarm {
-  var camera = set_up_camera(options, start)
+fn film_on_one_core(options: Options, start: Layout, rules: Referee, path: Path) -> Swarm {
+  var camera = set_up_camera(options, start, rules)
   io.save_with(path, add => {
     check_replaceable(path)
     while camera.next_reel() is some(reel) { add(reel.paint()) }
@@ -129,29 +129,30 @@ fn film_on_one_core(options: Options, start: Layout, path: Path) -> Swarm {
   camera.swarm
 }
 
-fn run_unfilmed(options: Options, start: Layout) -> Swarm uses nothing {
-  var (swarm, rules) = set_up(options, start)
+fn run_unfilmed(options: Options, start: Layout, rules: Referee) -> Swarm uses nothing {
+  var swarm = set_up_swarm(options, start)
   rules.run_to_end(edit swarm)
   swarm
 }
 
 fn run(options: Options, start: Layout) -> Outcome {
   claim if succeeds {
-    any referee.judge(_, stop_at) returned judged {
-      stop_at == options.stop_at and judged == result
+    any Referee.judge(judge, _) returned judged {
+      judge.target == (options.stop_at else 100) and judged == result
     }
   }
 
   claim if succeeds { (result.verdict == :finished) == result.unfilled.is_empty() }
   claim if succeeds { io.write_stdout returned _ }
 
+  rules = set_up_referee(options, start)
   swarm = if options.out is some(out) {
-    film(options, start, out.path())
+    film(options, start, rules, out.path())
   } else {
-    run_unfilmed(options, start)
+    run_unfilmed(options, start, rules)
   }
 
-  outcome = referee.judge(swarm, options.stop_at)
+  outcome = rules.judge(swarm)
   io.write_stdout(report.describe(swarm, outcome))
   outcome
 }

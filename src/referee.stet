@@ -5,7 +5,7 @@ import ./layout { Layout }
 import ./swarm { Swarm }
 
 // A step usually takes 10 to 30 rounds, so this leaves time for several laps.
-const patience_per_edge_cell = 200
+const patience_per_open_side = 100
 
 pub type Rounds = Int where it >= 1
 
@@ -32,21 +32,21 @@ pub fn default_patience(layout: Layout) -> Rounds {
     }
   }
 
-  patience_per_edge_cell * open_sides / 2
+  patience_per_open_side * open_sides
 }
 
 // Returns the filled spots as a percentage of all the spots, to the nearest, with halves rounded
 // up. But it's at most 99 until the last spot is filled.
 fn share(filled: Int, spot_count: Int) -> Int {
   claim if 0 <= filled <= spot_count { (result >= 100) == (filled == spot_count) }
+  claim every target: Target {
+    if 0 <= filled <= spot_count {
+      (result >= target) == has_reached(filled, spot_count, target)
+    }
+  }
 
   if filled == spot_count { return 100 }
   min((200 * filled + spot_count) / (2 * spot_count), 99)
-}
-
-// Returns the fewest filled spots whose share is `target` or more.
-fn spots_to_reach(target: Target, spot_count: Int) -> Int {
-  if target == 100 { spot_count } else { ((2 * target - 1) * spot_count).ceil_div(200) }
 }
 
 // A share rounds to the target or more once it's within half a percent of it, but 100 takes every
@@ -56,30 +56,39 @@ spec fn has_reached(filled: Int, spot_count: Int, stop_at: Target?) -> Bool {
   if target == 100 { filled >= spot_count } else { 200 * filled >= (2 * target - 1) * spot_count }
 }
 
-// A run is over when the shape is full, its share has reached `stop_at`, no robots are left, or
-// none has settled for `patience` rounds.
-pub type Referee { goal: Int, patience: Rounds }
+// A run is over when its share has reached `target`, no robots are left, or none has settled for
+// `patience` rounds.
+pub type Referee {
+  pub readonly target: Target,
+  patience: Rounds,
+  goal: Int,  // how many robots have settled when the target is reached or no robots are left
+}
 
-pub fn Referee.new(swarm: Swarm, patience: Rounds, stop_at: Target? = none) -> Referee {
+// With no `stop_at`, the target is the whole shape.
+pub fn Referee.new(layout: Layout, patience: Rounds, stop_at: Target? = none) -> Referee {
   // While there's a spot to fill and a robot to fill it, it waits just as long as it was told. But
   // it stops as soon as the target is reached.
-  spec spots = swarm.program.shape.count(is_spot => is_spot)
+  spec spots = layout.shape.count(is_spot => is_spot)
   claim every later: Swarm {
     result.is_over(later)
-      == (later.settled_count >= min(spots, swarm.robots.size)
+      == (later.settled_count >= min(spots, 1 + layout.clump.size)
         or has_reached(later.settled_count, spots, stop_at)
         or later.round - later.last_settling >= patience)
   }
 
-  spot_count = swarm.program.spot_count()
-  wanted = if stop_at is some(target) { spots_to_reach(target, spot_count) } else { spot_count }
-  Referee { goal: min(swarm.robots.size, wanted), patience }
+  claim result.target == (stop_at else 100)
+
+  target = stop_at else 100
+  spot_count = layout.shape.count(is_spot => is_spot)
+  fewest_to_reach = spot_count.partition_point(filled => share(filled, spot_count) < target)
+  Referee { target, patience, goal: min(fewest_to_reach, 1 + layout.clump.size) }
 }
 
 // Asking for the whole shape ends and judges a run just as giving no target does.
-pub proof fn target_of_100_changes_nothing(swarm: Swarm, patience: Rounds) {
-  claim Referee.new(swarm, patience, 100) == Referee.new(swarm, patience)
-  claim if judge(swarm, 100) returns targeted and judge(swarm) returns whole {
+pub proof fn target_of_100_changes_nothing(layout: Layout, swarm: Swarm, patience: Rounds) {
+  claim Referee.new(layout, patience, 100) == Referee.new(layout, patience)
+  claim if Referee.new(layout, patience, 100).judge(swarm) returns targeted
+      and Referee.new(layout, patience).judge(swarm) returns whole {
     targeted.verdict == whole.verdict
   }
 }
@@ -144,14 +153,14 @@ spec fn is_filled(swarm: Swarm, cell: Int, count: Int) -> Bool {
 }
 
 // This goes by where the robots really are, and not by their count.
-pub fn judge(swarm: Swarm, stop_at: Target? = none) -> Outcome {
+pub fn Referee.judge(self, swarm: Swarm) -> Outcome {
   spec spots = swarm.program.shape.count(is_spot => is_spot)
   claim is_fair(swarm, result)
   claim swarm.settled_count + result.unfilled.size == spots
 
   // An unfinished swarm is called stopped just if it has reached the target. If it hasn't, it's
   // called jammed just if it has robots left.
-  spec is_stopped = has_reached(swarm.settled_count, spots, stop_at)
+  spec is_stopped = has_reached(swarm.settled_count, spots, @target)
   claim (result.verdict is :stopped(_)) == (result.unfilled.size > 0 and is_stopped)
   claim (result.verdict == :jammed)
     == (result.unfilled.size > 0 and not is_stopped and swarm.settled_count < swarm.robots.size)
@@ -188,7 +197,7 @@ pub fn judge(swarm: Swarm, stop_at: Target? = none) -> Outcome {
   reached = share(swarm.settled_count, swarm.program.spot_count())
   verdict: Verdict = if unfilled.is_empty() {
     :finished
-  } else if stop_at is some(target) and reached >= target {
+  } else if reached >= @target {
     :stopped(reached)
   } else if swarm.robots.all(robot => robot.phase == :settled) {
     :out_of_robots

@@ -12,8 +12,9 @@ fn outcome_of(
 ) -> (Outcome, Swarm) {
   layout = layout_of(text, robots)
   var swarm = Swarm.new(layout, chatter, random_seed)
-  Referee.new(swarm, default_patience(layout), stop_at).run_to_end(edit swarm)
-  (judge(swarm, stop_at), swarm)
+  rules = Referee.new(layout, default_patience(layout), stop_at)
+  rules.run_to_end(edit swarm)
+  (rules.judge(swarm), swarm)
 }
 
 test "a run ends as soon as the shape is full or the robots are used up" (random_seed: Int) {
@@ -66,10 +67,12 @@ fn plain_ending(take swarm: Swarm, patience: Rounds, target: Target) -> (Verdict
   }
 }
 
-fn expect_plain_ending(take swarm: Swarm, patience: Rounds, target: Target) {
+fn expect_plain_ending(layout: Layout, random_seed: Int, patience: Rounds, target: Target) {
+  var swarm = Swarm.new(layout, 25, random_seed)
   (verdict, plain) = plain_ending(swarm, patience, target)
-  Referee.new(swarm, patience, target).run_to_end(edit swarm)
-  expect judge(swarm, target).verdict == verdict
+  rules = Referee.new(layout, patience, target)
+  rules.run_to_end(edit swarm)
+  expect rules.judge(swarm).verdict == verdict
   expect swarm.round == plain.round and swarm.cells == plain.cells
   for id in 0..swarm.robots.size { expect swarm.memory(id) == plain.memory(id) }
 }
@@ -77,9 +80,8 @@ fn expect_plain_ending(take swarm: Swarm, patience: Rounds, target: Target) {
 test "a run stops in the first round that reaches its target, unless it jams or runs out first" {
   set_time_limit(120s)
   layout = layout_of(block_of_8, each(1, 3, 8, 11))
-  swarm = Swarm.new(layout, 25, 1)
   patience = each(60, 5000)
-  for target in 1..=100 { expect_plain_ending(swarm, patience, target) }
+  for target in 1..=100 { expect_plain_ending(layout, 1, patience, target) }
 }
 
 test "a target changes nothing that a robot does, in a ragged shape with holes" (
@@ -88,7 +90,7 @@ test "a target changes nothing that a robot does, in a ragged shape with holes" 
 ) {
   set_time_limit(120s)
   layout = layout_of(holed.ragged(random_seed, 10))
-  expect_plain_ending(Swarm.new(layout, 25, random_seed), default_patience(layout), target)
+  expect_plain_ending(layout, random_seed, default_patience(layout), target)
 }
 
 test "a share is at most 99 while a spot is unfilled" {
@@ -96,6 +98,6 @@ test "a share is at most 99 while a spot is unfilled" {
   (outcome, swarm) = outcome_of(block_of_200, 199, stop_at: 100)
   expect outcome.verdict == :out_of_robots and outcome.unfilled.size == 1
   expect swarm.settled_count == 199 and swarm.last_settling == swarm.round
-  expect judge(swarm, 99).verdict == :stopped(99)
+  expect Referee.new(layout_of(block_of_200, 199), 1, 99).judge(swarm).verdict == :stopped(99)
   expect outcome_of(block_of_200, 200, stop_at: 100).0.verdict == :finished
 }

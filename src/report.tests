@@ -1,6 +1,7 @@
 import ./fixtures { read_map }
 import ./hex { Point }
 import ./layout { Layout }
+import ./referee { Referee }
 
 // Returns the cell of the drawing that each listed line and column falls in.
 fn read_unfilled(report: Str) -> List<Point> {
@@ -12,7 +13,7 @@ fn read_unfilled(report: Str) -> List<Point> {
   })
 }
 
-fn expect_true_report(swarm: Swarm, spots: [Point]) {
+fn expect_true_report(swarm: Swarm, rules: Referee, spots: [Point]) {
   var symbols = Map.of(spots, spot => (spot, u8('_'))), settled = Set<Point>()
   for i, robot in swarm.robots {
     point = swarm.program.grid.point(swarm.cells[i])
@@ -20,7 +21,7 @@ fn expect_true_report(swarm: Swarm, spots: [Point]) {
     symbols[point] = if i == 0 { 'S' } else if settled.has(point) { '@' } else { 'o' }
   }
 
-  report = describe(swarm, referee.judge(swarm))
+  report = describe(swarm, rules.judge(swarm))
   expect read_unfilled(report) == spots.filter(spot => not settled.has(spot))
   expect report.contains("\nFinished") == (settled.size == spots.size)
   expect report.contains("Spots filled: {settled.size} of {spots.size}\n")
@@ -35,9 +36,11 @@ fn expect_true_report(swarm: Swarm, spots: [Point]) {
 test "a report reads back as the table, in whichever round it's made" (random_seed: Int) {
   // The second line's first cell has only one character.
   drawn = drawing.parse("# # # . o o o\n## # S o o o o\n# # # . o o o")
-  var swarm = Swarm.new(Layout.new(drawn, none), 25, random_seed)
+  layout = Layout.new(drawn, none)
+  rules = Referee.new(layout, referee.default_patience(layout))
+  var swarm = Swarm.new(layout, 25, random_seed)
   for _ in 0..600 {
-    expect_true_report(swarm, drawn.spots)
+    expect_true_report(swarm, rules, drawn.spots)
     swarm.run_rounds(1)
   }
 }

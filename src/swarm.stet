@@ -104,6 +104,7 @@ spec fn is_well_placed(robot: Robot, cell: Cell, shape: [Bool]) -> Bool {
 pub fn Swarm.new(layout: Layout, chatter: Percent, random_seed: Int) -> Swarm {
   require layout.shape[layout.seed], layout.clump.size < nobody
   claim result.program.shape == layout.shape and result.round == 0
+  claim result.robots.size == 1 + layout.clump.size
 
   var rng = random.new(random_seed)
   var robots: List<Robot> = [Robot.seed(layout.seed, u32.wrap(rng.next()))]
