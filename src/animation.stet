@@ -70,7 +70,7 @@ pub fn Camera.next_reel(edit self) -> Reel? uses nothing {
     invariant @has_ended
       or @most_shots_left() <= (old self).most_shots_left() - Int(change_count > 0)
 
-    shot = @next_shot()
+    shot = @run_to_next_shot() else @last_shot()
     change_count += shot.changes.size + changes_per_caption
     shots.push(shot)
   }
@@ -83,9 +83,14 @@ spec fn Camera.most_shots_left(self) -> Int {
   @rules.most_rounds_left(@swarm) + Int(@last_shown != @swarm.round)
 }
 
-fn Camera.next_shot(edit self) -> Shot {
-  claim @has_ended or @most_shots_left() < (old self).most_shots_left()
-  claim if @has_ended and not old @has_ended { @rules.is_over(@swarm) }
+// Runs the swarm until a round is due to be shown. Returns none if the run is over first.
+fn Camera.run_to_next_shot(edit self) -> Shot? {
+  claim @has_ended == old @has_ended
+  claim if result is none {
+    @rules.is_over(@swarm)
+  } else {
+    @most_shots_left() < (old self).most_shots_left()
+  }
 
   while not @rules.is_over(@swarm) {
     invariant @most_shots_left() <= (old self).most_shots_left()
@@ -101,14 +106,23 @@ fn Camera.next_shot(edit self) -> Shot {
     @rules.run(edit @swarm, wait)
   }
 
+  none
+}
+
+// Ends the film with the table as it was left, its unfilled spots and the verdict.
+fn Camera.last_shot(edit self) -> Shot {
+  proved require @rules.is_over(@swarm)
+  claim @has_ended and @rules.is_over(@swarm)
+
   @has_ended = true
-  outcome = @rules.judge(@swarm)  // The film doesn't say why a run is unfinished.
+  outcome = @rules.judge(@swarm)
   var colors = copy @swarm.colors
   for cell in outcome.unfilled {
     // A walker on an unfilled spot stays in view.
     if colors[cell] == Color.open_spot.pixel() { colors[cell] = Color.unfilled.pixel() }
   }
 
+  // The film doesn't say why a run is unfinished.
   verdict = if outcome.verdict == :finished { "FINISHED" } else { "UNFINISHED" }
   @shoot(take_changes(colors, edit @colors), verdict, last_frame_delay)
 }
