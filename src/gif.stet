@@ -8,15 +8,21 @@ pub const trailer = ";"
 
 const max_block_bytes = 255
 
-// Every GIF begins with one of these.
-pub const signatures: [Str; 2] = ["GIF87a", "GIF89a"]
-pub const signature_size = 6
+// Every GIF begins with one of these signatures. A film is written with the newer one.
+const old_signature = "GIF87a"
+const signature = "GIF89a"
+pub const signature_size = signature.size
+
+// Returns whether a file that begins with these bytes is a GIF.
+pub fn has_signature(start: [u8]) -> Bool {
+  start.starts_with(old_signature) or start.starts_with(signature)
+}
 
 // Returns the start of a file that plays in a loop. Each color is written as 0xrrggbb.
 pub fn header(width: u16, height: u16, palette: [u32]) -> List<u8> {
   require palette.size <= color_count
 
-  var out = copy "GIF89a".bytes
+  var out = copy signature.bytes
   out.put_le16(width)
   out.put_le16(height)
   out.extend([0xf0 | (color_bits - 1), 0, 0])  // A palette follows, with 8 bits a channel.

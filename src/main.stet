@@ -74,9 +74,7 @@ fn check_replaceable(path: Path) {
 
   var buffer = [u8(0); gif.signature_size]
   size = io.open(path).read_at(0, edit buffer)
-  if size > 0 and not gif.signatures.any(signature => buffer[..size] == signature.bytes) {
-    fail NotAGif {}
-  }
+  if size > 0 and not gif.has_signature(buffer[..size]) { fail NotAGif {} }
 }
 
 fn set_up_swarm(options: Options, start: Layout) -> Swarm {
