@@ -1,6 +1,8 @@
 // swarm DRAWING [OPTIONS]
 //
 // Reads a drawing, runs a swarm on it, films it, and reports how it ended.
+part saving
+
 import cli
 import cores
 import file_changes
@@ -17,9 +19,6 @@ import ./swarm { Swarm }
 const exit_unfinished: u8 = 1
 const exit_bad_input: u8 = 2
 const exit_output_lost: u8 = 3
-
-// A film usually keeps three cores busy, and each one that starts takes time and memory.
-const most_cores = 8
 
 // Simulates a swarm of robots that forms a drawn shape.
 //
@@ -47,34 +46,9 @@ Options is cli.Cli {
   drawing as "DRAWING", out as "-o --out", interval as "--every", stop_at as "--stop-at P"
 }
 
-// `replaced` is the file that the film would be saved over.
-fn read_layout(options: Options, replaced: io.Stat?) -> Layout {
-  if replaced is some(out) and stat_drawing(options) is some(source) and source.is_same_file(out) {
-    fail cli.invalid("swarm", "--out is the drawing itself")
-  }
-
+fn read_layout(options: Options) -> Layout {
   text = io.reader_or_stdin(options.drawing.path()).read_all()
   Layout.new(drawing.parse(text), options.robots)
-}
-
-// Standard input may be redirected from a file.
-fn stat_drawing(options: Options) -> io.Stat? {
-  if options.drawing.path() is some(path) { return io.stat(path) }
-  if Stdin.stat_file() is :ok(stat) { stat } else { none }
-}
-
-fn stat_out(options: Options) -> io.Stat? { io.stat((try options.out).path()) }
-
-type NotAGif {}
-
-// A save calls this once it has begun, so that a path that can't be saved to is reported as that.
-// It calls it again as it ends, since a run can take minutes, and the file may have changed.
-fn check_replaceable(path: Path) {
-  if io.stat(path)?.kind != :file { return }
-
-  var buffer = [u8(0); gif.signature_size]
-  size = io.open(path).read_at(0, edit buffer)
-  if size > 0 and not gif.has_signature(buffer[..size]) { fail NotAGif {} }
 }
 
 fn set_up_swarm(options: Options, start: Layout) -> Swarm {
@@ -87,44 +61,6 @@ fn set_up_referee(options: Options, start: Layout) -> Referee uses nothing {
 
 fn set_up_camera(options: Options, start: Layout, rules: Referee) -> Camera uses nothing {
   Camera.new(set_up_swarm(options, start), rules, options.interval)
-}
-
-// Returns the swarm as it ended. One core at a time runs it, while the others paint.
-fn film(options: Options, start: Layout, rules: Referee, path: Path) -> Swarm {
-  cores.at_most(most_cores)
-  var ended: Swarm? = none
-  file_changes.save_by_writer(path, (edit file) => {
-    check_replaceable(path)
-    (written, camera) = cores.fold_stream(
-      set_up_camera(options, start, rules),
-      Camera.next_reel,
-      :in_order,
-      file.take(),
-      reel => reel.paint(),
-      (edit writer, take bytes) => writer.add(bytes),
-    )
-
-    file = written
-    ended = camera.swarm
-    file.sync()  // This is slow, so it mustn't come between the check and the replacing.
-    check_replaceable(path)
-  }) catch io.Error { reason: :invalid, .. } {
-    return film_on_one_core(options, start, rules, path)
-  }
-
-  ended else panic("a saved film has an ending")
-}
-
-// This can also save to /dev/null, which a Writer can't.
-fn film_on_one_core(options: Options, start: Layout, rules: Referee, path: Path) -> Swarm {
-  var camera = set_up_camera(options, start, rules)
-  io.save_with(path, add => {
-    check_replaceable(path)
-    while camera.next_reel() is some(reel) { add(reel.paint()) }
-    check_replaceable(path)
-  })
-
-  camera.swarm
 }
 
 fn run_unfilmed(options: Options, start: Layout, rules: Referee) -> Swarm uses nothing {
@@ -145,7 +81,7 @@ fn run(options: Options, start: Layout) -> Outcome {
 
   rules = set_up_referee(options, start)
   swarm = if options.out is some(out) {
-    film(options, start, rules, out.path())
+    save_film(out.path(), () => set_up_camera(options, start, rules))
   } else {
     run_unfilmed(options, start, rules)
   }
@@ -160,14 +96,20 @@ fn main() -> u8 {
     result == if outcome.unfilled.is_empty() { 0 } else { 1 }
   }
 
-  claim run never failed or result == if run failed NotAGif(_) { 2 } else { 3 }
+  claim run never failed or result == if run failed OutRefusal(_) { 2 } else { 3 }
 
   options = cli.read<Options>("swarm") catch e { return cli.report(e) }
-  replaced = stat_out(options) catch e { return io.report(exit_output_lost, "swarm: {e}") }
-  start = read_layout(options, replaced) catch e { return io.report(exit_bad_input, "swarm: {e}") }
+
+  // saving.stet lists the refusals of --out. These two come before the drawing is read.
+  replaced = find_replaced(options) catch e { return io.report(exit_output_lost, "swarm: {e}") }
+  check_is_not_drawing(replaced, options.drawing) catch e {
+    return io.report(exit_bad_input, "swarm: {e}")
+  }
+
+  start = read_layout(options) catch e { return io.report(exit_bad_input, "swarm: {e}") }
   outcome = run(options, start) catch e {
     return match e {
-      NotAGif(_) => io.report(exit_bad_input, "swarm: --out would replace a file that isn't a GIF")
+      OutRefusal(refusal) => io.report(exit_bad_input, "swarm: {refusal}")
       io.Error(lost) => io.report(exit_output_lost, "swarm: {lost}")
     }
   }
