@@ -211,10 +211,7 @@ fn Swarm.run_unusual_robots(edit self) {
     }
 
     update = @run_robot(cell)
-    has_new_handhold = update.robot.handhold != @robots[update.id].handhold
-    if update.is_news or has_new_handhold or not update.robot.phase.is_moving() {
-      @updates.push(update)
-    }
+    if @needs_applying(update) { @updates.push(update) }
   }
 
   for done, update in @updates {
@@ -228,7 +225,18 @@ fn Swarm.run_unusual_robots(edit self) {
     }
   }
 
-  while @updates.pop() is some(update) { @follow_up(update.id, update.is_news) }
+  while @updates.pop() is some(update) {
+    @reconsider_listening(update.id)
+    if update.is_news { @show_and_announce(update.id) }
+  }
+}
+
+// Most of what changes in a walker is already in the radio, from which `memory` rebuilds it. So its
+// update can be dropped, unless it has a new message or handhold, which only `robots` holds. For
+// any other robot, the radio has only the dice.
+fn Swarm.needs_applying(self, update: Update) -> Bool {
+  has_new_handhold = update.robot.handhold != @robots[update.id].handhold
+  update.is_news or has_new_handhold or not update.robot.phase.is_moving()
 }
 
 // Runs a robot's whole program. No other can hear what it changes until the update is applied.
@@ -274,25 +282,28 @@ fn Swarm.message_from(self, cell: Cell, side: Side) -> Heard {
   Heard { side, message: @robots[@robot_at[@program.grid.neighbor(cell, side)]].message() }
 }
 
-// Decides whether a robot whose memory has changed goes on listening, and tells its neighbors.
-fn Swarm.follow_up(edit self, id: RobotId, is_news: Bool) {
+// If a robot is in the clump, this works out afresh what it could learn from each neighbor, and so
+// whether it should listen.
+fn Swarm.reconsider_listening(edit self, id: RobotId) {
   robot = @robots[id]
+  if robot.phase is not :asleep | :waiting { return }
+
   cell = @cells[id]
-  if robot.phase is :asleep | :waiting {
-    var lessons: Sides = 0
-    for side in hex.sides {
-      if hex.has(@cues[cell].standing, side) and robot.would_learn(@message_from(cell, side)) {
-        lessons |= hex.only(side)
-      }
+  var lessons: Sides = 0
+  for side in hex.sides {
+    if hex.has(@cues[cell].standing, side) and robot.would_learn(@message_from(cell, side)) {
+      lessons |= hex.only(side)
     }
-
-    @review(cell, robot, lessons)
   }
 
-  if is_news {
-    @colors[cell] = palette.robot_pixel(robot)
-    @announce(cell, robot.message())
-  }
+  @start_or_stop_listening(cell, robot, lessons)
+}
+
+// When a robot has something else to say, both its color and its neighbors' cues change.
+fn Swarm.show_and_announce(edit self, id: RobotId) {
+  (robot, cell) = (@robots[id], @cells[id])
+  @colors[cell] = palette.robot_pixel(robot)
+  @announce(cell, robot.message())
 }
 
 // Brings the cells around a robot up to date with what it says now.
@@ -315,7 +326,7 @@ fn Swarm.announce(edit self, cell: Cell, message: Message) {
       @radio.set_cues(neighbor, @cues[neighbor])
     } else if robot.phase != :settled {
       is_lesson = robot.would_learn(Heard { side, message })
-      @review(neighbor, robot, with_side(@lessons[neighbor], side, is_lesson))
+      @start_or_stop_listening(neighbor, robot, with_side(@lessons[neighbor], side, is_lesson))
     }
   }
 }
@@ -326,7 +337,7 @@ fn with_side(set: u8, side: Side, is_in: Bool) -> u8 {
 
 // A robot in the clump listens while it could learn from a neighbor, or leave once no walker
 // touches it.
-fn Swarm.review(edit self, cell: Cell, robot: Robot, lessons: Sides) {
+fn Swarm.start_or_stop_listening(edit self, cell: Cell, robot: Robot, lessons: Sides) {
   proved require @robot_at.get(cell) is some(id) and id != nobody and @robots[id].phase != :settled
 
   @lessons[cell] = lessons
