@@ -106,6 +106,7 @@ pub fn Robot.message(self) -> Message { Message { phase: @phase, place: @place, 
 pub fn Robot.stepped(edit self, side: Side, grid: Grid) {
   claim @phase == old @phase and @place == Int(old @place) + grid.offsets[side]
   claim @settled == 0 and @lowest_hops == 0 and @highest_hops == 0
+  claim if side == (old self).ahead() { @track() == Track.after_step(side) }
 
   @place = grid.neighbor(@place, side)
   @pivot = clockwise(@pivot)
@@ -126,6 +127,11 @@ pub data Track { walls: u8, walkers: u8, ahead: u8 }
 
 pub fn Robot.track(self) -> Track {
   Track { walls: @walls, walkers: @walkers, ahead: only(@ahead()) }
+}
+
+// What `stepped` makes of the track of a walker that has stepped ahead, to this side.
+pub fn Track.after_step(side: Side) -> Track {
+  Track { walls: 0, walkers: 0, ahead: only(clockwise(side)) }
 }
 
 // Takes a walker's track back. What it knew of its settled neighbors is lost until it's reminded.

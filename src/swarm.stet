@@ -33,8 +33,10 @@ pub type Swarm {
   pub readonly settled_count: Int = 1,
   pub readonly last_settling: Int = 0,  // the last round in which a robot settled
   pub readonly colors: List<u8>,        // how each cell looks from above
-  robot_at: List<RobotId>,
   radio: Radio,
+
+  // Who is in each cell. Partway through `make_steps`, this also holds reservations.
+  robot_at: List<RobotId>,
 
   // For each cell, the cues for a walker in it, and the sides that a robot in the clump there could
   // learn from.
@@ -355,6 +357,9 @@ inline fn Swarm.make_steps(edit self) {
   claim every i in 0..@cells.size { (old self).can_reach(i, @cells[i]) }
 
   @radio.list_steps(edit @steps)
+
+  // First, each empty cell that's stepped toward is reserved, by writing the winner's id in
+  // `robot_at`. An id there is only a reservation if `cells` says that the robot is elsewhere.
   for done, step in @steps {
     invariant are_marked(@cells, @robot_at) and @robot_at.size == old @robot_at.size
     invariant every cell, id in @robot_at {
@@ -367,6 +372,7 @@ inline fn Swarm.make_steps(edit self) {
     if is_empty { @robot_at[to] = min(rival, @robot_at[step.from]) }
   }
 
+  // Then each winner moves in, which leaves no reservations.
   while @steps.pop() is some(step) {
     invariant @cells.size == @robots.size == old @cells.size
       and @robot_at.size == old @robot_at.size
@@ -402,8 +408,9 @@ inline fn Swarm.make_steps(edit self) {
       @colors[from] = palette.floor_pixel(@program.shape[from])
       @colors[to] = Color.walker.pixel()
       @robots[id].stepped(side, @program.grid)
-      track = Track { walls: 0, walkers: 0, ahead: hex.only(hex.clockwise(side)) }
-      @radio.move(from, to, track, @cues[to])
+
+      // Only the radio knew which way the walker faced, so `robots` can't supply its new track.
+      @radio.move(from, to, Track.after_step(side), @cues[to])
     }
   }
 }
