@@ -63,7 +63,7 @@ test "each cell shows what's on it" {
 
 test "a hole is bare table in every frame" {
   set_time_limit(120s)
-  film = Setup { text: "  # #\n # x #\n  # #", robots: each(3, 6), interval: 50 }.film()
+  film = Setup { text: holed.one_cell, robots: each(3, 6), interval: 50 }.film()
   middle = film.middle_of(film.cell(3, 1))
   expect film.frames().all(frame => frame.pixels[middle] == Color.bare_cell.pixel())
 }

@@ -3,7 +3,7 @@ import random
 import ./hex { Bounds, Point }
 import ./sheet { Sheet }
 
-const one_cell = """
+pub const one_cell = """
     # #
    # x #
     # #
