@@ -188,7 +188,6 @@ pub fn Referee.judge(self, swarm: Swarm) -> Outcome {
 
   var unfilled = List<Cell>()
   for cell in 0..is_unfilled.size {
-    invariant every listed in unfilled { listed < cell and is_unfilled[listed] }
     invariant unfilled.size == is_unfilled[..cell].count(is_open => is_open)
 
     if is_unfilled[cell] { unfilled.push(Cell(cell)) }

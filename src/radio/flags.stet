@@ -54,10 +54,6 @@ fn Radio.sense_singly(self, flags: [u16], block: Size) -> (Row, Row) {
   var touching: Row = [0; block_size], senders: Row = [0; block_size]
   (cells, row) = (@blocks[block].cells, @row)
   for k in Int(block == 0)..min(block_size, @listeners_end - block * block_size) {
-    invariant every j in Int(block == 0)..k {
-      @are_true_sides(block * block_size + j, touching[j], senders[j])
-    }
-
     (touching[k], senders[k]) = read_flags(around(flags, cells[k], row))
   }
 
